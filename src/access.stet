@@ -1,12 +1,16 @@
 // Who is calling, and which rows they may reach. A statement takes each table from one of these
-// functions, and the library adds the owner's condition, so a handler can't forget it.
+// functions, which narrows it to the caller's rows, so a handler can't forget to.
 
+import error
 import json { Json }
 import keys
 import sql { Row }
 import server/auth
+import server/db { Tx }
 import server/http { MaybeStaff, SignedIn, Staff }
 import server/tables
+import server/verbs
+import ./units { Amount }
 
 // ## Signing in
 
@@ -40,11 +44,90 @@ pub fn sign_in(request: http.SignInRequest, admin_token: keys.Key) -> auth.SignI
 
 pub type Accounts {}
 
-Accounts is tables.OfMember {
+Accounts is tables.Shared {
   name = "account"
-  member_column = "id"
+  fixed = ["role"]
 }
 
-pub fn accounts_for_staff(staff: Staff<Text>) -> sql.Writable<Accounts, sql.Everyone> {
-  Accounts.whole().for_staff(staff)
+pub fn accounts_for_staff(_: Staff<Text>) -> sql.Writable<Accounts, sql.Everyone> {
+  Accounts.rows()
+}
+
+// ## Events
+// Staff see every event, and a customer those that they host. Every other table's rows belong to
+// an event.
+
+pub type Events {}
+
+Events is tables.Shared {
+  name = "event"
+  fixed = ["starts_at", "cutoff_at", "minimum_spend"]
+}
+
+pub data Event is Json, Row {
+  id: Int,
+  name: Text,
+  starts_at: Moment,
+  cutoff_at: Moment,
+  minimum_spend: Amount,
+}
+
+pub type Hosts {}
+
+Hosts is tables.OfParent {
+  Parent = Events
+  name = "host"
+  parent_column = "event_id"
+}
+
+fn account_id(user: SignedIn<Text>) -> Int {
+  user.id.to_int() else panic("sign_in only gives numbers as ids")
+}
+
+fn hosted_by(user: SignedIn<Text>) -> sql.Writable<Events, sql.Everyone> {
+  all_hosts = Hosts.under(Events.rows().as_parents()).readable()
+  Events.rows().where(
+    "id in (select host.event_id from {all_hosts} where host.account_id = {account_id(user)})"
+  )
+}
+
+pub fn visible_events(user: MaybeStaff<Text>) -> sql.Rows<Events> {
+  if user.staff is none { hosted_by(user.caller).read_only() } else { Events.rows().read_only() }
+}
+
+pub fn events_for_staff(_: Staff<Text>) -> sql.Writable<Events, sql.Everyone> { Events.rows() }
+
+pub fn hosts_of_new_event(_: Staff<Text>, id: Int) -> sql.Writable<Hosts> {
+  Hosts.under(Events.rows().as_parents()).writable().under_parent(id)
+}
+
+// ## Reading an event
+
+// The event that a caller has been let into.
+pub check Scope { pub readonly event: Event }
+
+fn Scope.parent(self) -> sql.Parents<Events> {
+  Events.rows().where("id = {@event.id}").as_parents()
+}
+
+pub fn Scope.hosts(self) -> sql.Rows<Hosts> { Hosts.under(@parent()).readable() }
+
+pub data AccountName is Row { id: Int, name: Text }
+
+pub fn Scope.host_names(self) -> sql.Rows<AccountName> {
+  "select id, name from {Accounts.rows()} where id in (select host.account_id from {@hosts()})"
+}
+
+pub data InEvent { event: Int }
+
+// Staff, or one of the event's hosts. Anyone else gets 404, as if the event didn't exist.
+pub check Viewer { pub readonly scope: Scope }
+
+pub Viewer is verbs.Caller<Text> {
+  checks = ["staff or host"]
+  may_write = false
+
+  fn admit(take by: MaybeStaff<Text>, given: InEvent, edit tx: Tx) -> Viewer {
+    Viewer { scope: Scope { event: error.found(tx.find<Event>(visible_events(by), given.event)) } }
+  }
 }

@@ -21,5 +21,25 @@ pub Migrations is db.Schema {
         insert into account (name, role) values ('admin', 'staff')
         """,
     ),
+    db.step(
+      "create_event",
+      """
+        create table event (
+          id bigserial primary key,
+          name text not null,
+          starts_at timestamptz not null,
+          cutoff_at timestamptz not null check (cutoff_at <= starts_at),
+          minimum_spend numeric(11, 2) not null check (minimum_spend >= 0));
+        create table host (
+          event_id bigint not null references event,
+          account_id bigint not null references account,
+          is_authorized boolean not null,
+          meals_weight integer not null check (meals_weight >= 0),
+          bottles_weight integer not null check (bottles_weight >= 0),
+          extras_weight integer not null check (extras_weight >= 0),
+          primary key (event_id, account_id));
+        create index host_by_account on host (account_id, event_id)
+        """,
+    ),
   ]
 }

@@ -3,10 +3,12 @@
 import json
 import keys { FakeKeys }
 import server/db { Schema }
-import server/scenarios { TestClient, as_user }
+import server/scenarios { Reply, TestClient, as_user }
 import server/test_db
 import ./database
 import ./main
+import ./hosts { Host }
+import ./units { Weight }
 
 const admin_token: Str = "the admin's token for tests"
 
@@ -29,4 +31,36 @@ pub fn add_person(name: Str, role: Str = "customer") -> Person {
   body = json.object().text("name", name).text("role", role).finish()
   id = staff().post("/accounts", body).int_at("id")
   Person { id, client: with_token(name, staff().post("/accounts/{id}/token", "").text_at("token")) }
+}
+
+// Returns a refusal's status and code, as in "409 settled".
+pub fn refusal(reply: Reply) -> Text { "{reply.status()} {reply.text_at("code")}" }
+
+// The weights are for meals, bottles and extras.
+pub fn host(person: Person, is_authorized: Bool, weights: [Weight; 3]) -> Host {
+  Host {
+    account_id: person.id,
+    is_authorized,
+    meals_weight: weights[0],
+    bottles_weight: weights[1],
+    extras_weight: weights[2],
+  }
+}
+
+// The cutoff is an hour into the scene, and the dinner starts an hour after that.
+pub fn booking(all: [Host], minimum_spend: Str = "0", name: Str = "Golden anniversary") -> Text {
+  """
+    \{"name":"{name}","cutoff_at":"2027-03-01T10:00:00Z","starts_at":"2027-03-01T11:00:00Z",
+    "minimum_spend":{minimum_spend},"hosts":{json.encode(all)}}
+    """
+}
+
+// Three siblings share the meals and the extras, and Ann pays for the wine. Cy isn't authorized.
+pub data Party { path: Text, ann: Person, bo: Person, cy: Person }
+
+pub fn book_party(minimum_spend: Str = "0") -> Party {
+  (ann, bo, cy) = (add_person("ann"), add_person("bo"), add_person("cy"))
+  all = [host(ann, true, [1, 1, 1]), host(bo, true, [1, 0, 1]), host(cy, false, [1, 0, 1])]
+  id = staff().post("/events", booking(all, minimum_spend)).int_at("id")
+  Party { path: "/events/{id}", ann, bo, cy }
 }

@@ -1,0 +1,86 @@
+// Staff book an event for its hosts.
+import error
+import format
+import json { Json }
+import sql { Row }
+import server/db { Page, Tx }
+import server/http { Created, MaybeStaff, Staff }
+import server/row
+import server/verbs { Verbs }
+import ./access { Event, Viewer }
+import ./hosts { Host, every_part_has_a_payer, max_hosts }
+import ./units { Amount, Name }
+import ./replies { Added, Paging }
+
+pub fn add_routes(edit router: http.Router<Text>) {
+  router.change("POST /events", book)
+  router.read("GET /events", list)
+  router.query("GET /events/:event", show)
+}
+
+data Booking is Json {
+  name: Name,
+  starts_at: Moment,
+  cutoff_at: Moment,
+  minimum_spend: Amount,
+  hosts: List<Host>,
+}
+
+fn book(staff: Staff<Text>, edit tx: Tx, booking: Booking) -> Created<Added> {
+  error.check(
+    booking.cutoff_at <= booking.starts_at,
+    "the cutoff can't be after the event starts",
+    code: "cutoff_after_start",
+  )
+  check_hosts(edit tx, staff, booking.hosts)
+
+  event = row.required(tx.execute_one<Added>("""
+    insert into {access.events_for_staff(staff)} (name, starts_at, cutoff_at, minimum_spend)
+    values ({booking.name}, {booking.starts_at}, {booking.cutoff_at}, {booking.minimum_spend})
+    returning id
+    """))
+  _ = tx.insert_all(access.hosts_of_new_event(staff, event.id), booking.hosts)
+  Created(event)
+}
+
+fn check_hosts(edit tx: Tx, staff: Staff<Text>, all: [Host]) {
+  error.check(all.size <= max_hosts, "an event has at most {max_hosts} hosts", code: "too_many")
+  error.check(
+    all.any(host => host.is_authorized),
+    "at least one host has to be authorized",
+    code: "nobody_authorized",
+  )
+  error.check(
+    every_part_has_a_payer(all),
+    "meals, bottles and extras each need a host whose weight is above 0",
+    code: "part_unpaid",
+  )
+
+  // Staff can't be hosts, or they could approve the extras that they record.
+  ids = all.map(host => host.account_id)
+  customers = row.required(tx.one<Int>("""
+    select count(*) from {access.accounts_for_staff(staff)}
+    where id = any({ids}) and role = 'customer'
+    """))
+  error.check(
+    customers == all.size,
+    "each host has to be a different customer's account",
+    code: "bad_host",
+  )
+}
+
+fn list(user: MaybeStaff<Text>, paging: Paging) -> Page<Event> {
+  db.page<Event>(access.visible_events(user), "id", paging.page())
+}
+
+data NamedHost is Json, Row { name: Text, host: format.Flat<Host> }
+data EventWithHosts is Json { event: format.Flat<Event>, hosts: List<NamedHost> }
+
+fn show(viewer: Viewer, edit tx: Tx) -> EventWithHosts {
+  named = tx.all<NamedHost>("""
+    select host.*, account.name from {viewer.scope.hosts()}
+    join {viewer.scope.host_names()} account on account.id = host.account_id
+    order by host.account_id
+    """)
+  EventWithHosts { event: format.Flat(viewer.scope.event), hosts: named }
+}
