@@ -80,6 +80,15 @@ Hosts is tables.OfParent {
   parent_column = "event_id"
 }
 
+pub type MenuItems {}
+
+MenuItems is tables.OfParent {
+  Parent = Events
+  name = "menu_item"
+  parent_column = "event_id"
+  fixed = ["kind", "name", "price"]
+}
+
 fn account_id(user: SignedIn<Text>) -> Int {
   user.id.to_int() else panic("sign_in only gives numbers as ids")
 }
@@ -112,6 +121,8 @@ fn Scope.parent(self) -> sql.Parents<Events> {
 
 pub fn Scope.hosts(self) -> sql.Rows<Hosts> { Hosts.under(@parent()).readable() }
 
+pub fn Scope.menu(self) -> sql.Rows<MenuItems> { MenuItems.under(@parent()).readable() }
+
 pub data AccountName is Row { id: Int, name: Text }
 
 pub fn Scope.host_names(self) -> sql.Rows<AccountName> {
@@ -130,4 +141,27 @@ pub Viewer is verbs.Caller<Text> {
   fn admit(take by: MaybeStaff<Text>, given: InEvent, edit tx: Tx) -> Viewer {
     Viewer { scope: Scope { event: error.found(tx.find<Event>(visible_events(by), given.event)) } }
   }
+}
+
+// ## Changing an event
+// Each caller below locks the event's row before its handler runs. So the changes to one event take
+// turns, and what a handler has read is still true when it commits.
+
+fn lock(edit tx: Tx, events: sql.Writable<Events, sql.Everyone>, id: Int) -> Scope {
+  Scope { event: error.found(tx.one<Event>("select * from {events} where id = {id} for update")) }
+}
+
+// A member of staff, who keeps the event's records.
+pub check Clerk { pub readonly scope: Scope }
+
+pub Clerk is verbs.Caller<Text> {
+  checks = ["staff"]
+
+  fn admit(take by: Staff<Text>, given: InEvent, edit tx: Tx) -> Clerk {
+    Clerk { scope: lock(edit tx, events_for_staff(by), given.event) }
+  }
+}
+
+pub fn Clerk.menu(self) -> sql.Writable<MenuItems> {
+  MenuItems.under(@scope.parent()).writable().under_parent(@scope.event.id)
 }

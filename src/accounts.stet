@@ -6,7 +6,7 @@ import server/http { Created, Staff }
 import server/row
 import server/verbs { Verbs }
 import ./access { Role }
-import ./replies { Added }
+import ./common { Added }
 import ./units { Name }
 
 pub fn add_routes(edit router: http.Router<Text>) {

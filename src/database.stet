@@ -41,5 +41,17 @@ pub Migrations is db.Schema {
         create index host_by_account on host (account_id, event_id)
         """,
     ),
+    db.step(
+      "create_menu_item",
+      """
+        create table menu_item (
+          id bigserial primary key,
+          event_id bigint not null references event,
+          kind text not null check (kind in ('meal', 'bottle')),
+          name text not null,
+          price numeric(8, 2) not null check (price >= 0),
+          unique (event_id, id))
+        """,
+    ),
   ]
 }

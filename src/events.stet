@@ -10,7 +10,7 @@ import server/verbs { Verbs }
 import ./access { Event, Viewer }
 import ./hosts { Host, every_part_has_a_payer, max_hosts }
 import ./units { Amount, Name }
-import ./replies { Added, Paging }
+import ./common { Added, Paging }
 
 pub fn add_routes(edit router: http.Router<Text>) {
   router.change("POST /events", book)

@@ -56,11 +56,30 @@ pub fn booking(all: [Host], minimum_spend: Str = "0", name: Str = "Golden annive
 }
 
 // Three siblings share the meals and the extras, and Ann pays for the wine. Cy isn't authorized.
-pub data Party { path: Text, ann: Person, bo: Person, cy: Person }
+pub data Party {
+  path: Text,
+  ann: Person,
+  bo: Person,
+  cy: Person,
+  beef: Int,
+  fish: Int,
+  pasta: Int,
+  wine: Int,
+}
+
+pub fn add_item(event_path: Str, kind: Str, name: Str, price: Str) -> Int {
+  body = "\{\"kind\":\"{kind}\",\"name\":\"{name}\",\"price\":{price}}"
+  staff().post("{event_path}/menu", body).int_at("id")
+}
 
 pub fn book_party(minimum_spend: Str = "0") -> Party {
   (ann, bo, cy) = (add_person("ann"), add_person("bo"), add_person("cy"))
   all = [host(ann, true, [1, 1, 1]), host(bo, true, [1, 0, 1]), host(cy, false, [1, 0, 1])]
   id = staff().post("/events", booking(all, minimum_spend)).int_at("id")
-  Party { path: "/events/{id}", ann, bo, cy }
+  path = "/events/{id}"
+  beef = add_item(path, "meal", "Beef", "60")
+  fish = add_item(path, "meal", "Fish", "50")
+  pasta = add_item(path, "meal", "Pasta", "40")
+  wine = add_item(path, "bottle", "Rioja", "35.50")
+  Party { path, ann, bo, cy, beef, fish, pasta, wine }
 }

@@ -13,10 +13,12 @@ import ./access { Role }
 import ./accounts
 import ./database
 import ./events
+import ./menu
 
 fn add_routes(edit router: http.Router<Text>) {
   accounts.add_routes(edit router)
   events.add_routes(edit router)
+  menu.add_routes(edit router)
   router.health("/healthz", () => true)
 }
 
@@ -35,9 +37,9 @@ fn main() {
   // Check the settings first, since a migration can't be undone.
   http_config.validate(host)
 
-  // Transactions behave as if they ran one at a time, across all copies of the server. So what a
-  // handler has checked is still true when it commits.
-  var opened = db.open_from_settings(db.all_serializable())
+  // Every change to an event first locks its row (see access.stet), so the staff who record one
+  // evening wait their turn instead of conflicting and starting again.
+  var opened = db.open_from_settings(db.all_read_committed())
   opened.migrate<database.Migrations>()
 
   // Up to four cores serve requests. They share what's created above, and the database's

@@ -3,6 +3,9 @@
 
 pub type Money = Decimal(2)
 
+// What one meal, bottle or extra costs.
+pub type Price = Money where 0 <= it <= 100_000
+
 // A minimum spend or a deposit.
 pub type Amount = Money where 0 <= it <= 100_000_000
 

@@ -1,0 +1,31 @@
+import keys
+import tasks
+import server/scenarios
+import ./helpers { book_party, refusal, staff, test_keys, with_server }
+
+with scenarios
+with Keys, keys.KeyChecks = test_keys()
+
+const soup: Str = `{"kind":"meal","name":"Soup","price":8}`
+
+test "staff price the menu, and the hosts read it" {
+  with_server(() => {
+    party = book_party()
+    path = "{party.path}/menu"
+    expect party.cy.client.get(path).json_at("items.0")
+      == `{"id":1,"kind":"meal","name":"Beef","price":60.00}`
+    expect party.ann.client.post(path, soup).status() == 403
+    expect staff().post(path, soup.replace("8", "-8")).status() == 400
+    expect staff().post("/events/99/menu", soup).status() == 404
+  })
+}
+
+test "requests that race for a menu's last place don't overfill it" {
+  with_server(() => {
+    path = "{book_party().path}/menu"
+    for _ in 4..199 { expect staff().post(path, soup).status() == 201 }
+    statuses = tasks.map_index(3, _ => staff().post(path, soup).status())
+    expect statuses.sorted() == [201, 409, 409]
+    expect refusal(staff().post(path, soup)) == "409 too_many"
+  })
+}
