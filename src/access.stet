@@ -89,6 +89,24 @@ MenuItems is tables.OfParent {
   fixed = ["kind", "name", "price"]
 }
 
+pub type Orders {}
+
+Orders is tables.OfParent {
+  Parent = Events
+  name = "signed_order"
+  mentions = ["signed_by"]
+  parent_column = "event_id"
+}
+
+pub type OrderLines {}
+
+OrderLines is tables.OfParent {
+  Parent = Events
+  name = "order_line"
+  mentions = ["version", "item_id"]
+  parent_column = "event_id"
+}
+
 fn account_id(user: SignedIn<Text>) -> Int {
   user.id.to_int() else panic("sign_in only gives numbers as ids")
 }
@@ -123,6 +141,10 @@ pub fn Scope.hosts(self) -> sql.Rows<Hosts> { Hosts.under(@parent()).readable() 
 
 pub fn Scope.menu(self) -> sql.Rows<MenuItems> { MenuItems.under(@parent()).readable() }
 
+pub fn Scope.orders(self) -> sql.Rows<Orders> { Orders.under(@parent()).readable() }
+
+pub fn Scope.order_lines(self) -> sql.Rows<OrderLines> { OrderLines.under(@parent()).readable() }
+
 pub data AccountName is Row { id: Int, name: Text }
 
 pub fn Scope.host_names(self) -> sql.Rows<AccountName> {
@@ -151,6 +173,10 @@ fn lock(edit tx: Tx, events: sql.Writable<Events, sql.Everyone>, id: Int) -> Sco
   Scope { event: error.found(tx.one<Event>("select * from {events} where id = {id} for update")) }
 }
 
+fn Scope.writable<T: tables.OfParent of Events>(self) -> sql.Writable<T> {
+  T.under(@parent()).writable().under_parent(@event.id)
+}
+
 // A member of staff, who keeps the event's records.
 pub check Clerk { pub readonly scope: Scope }
 
@@ -162,6 +188,33 @@ pub Clerk is verbs.Caller<Text> {
   }
 }
 
-pub fn Clerk.menu(self) -> sql.Writable<MenuItems> {
-  MenuItems.under(@scope.parent()).writable().under_parent(@scope.event.id)
+pub fn Clerk.menu(self) -> sql.Writable<MenuItems> { @scope.writable<MenuItems>() }
+
+// A host who may sign the order and approve extras. Staff and the other hosts get 403.
+pub check AuthorizedHost { pub readonly scope: Scope, pub readonly account_id: Int }
+
+pub AuthorizedHost is verbs.Caller<Text> {
+  checks = ["host", "authorized"]
+
+  fn admit(take by: MaybeStaff<Text>, given: InEvent, edit tx: Tx) -> AuthorizedHost {
+    if by.staff is not none { fail not_authorized() }
+    scope = lock(edit tx, hosted_by(by.caller), given.event)
+
+    // This is read under the lock, so it's still true at the commit.
+    id = account_id(by.caller)
+    is_authorized =
+      tx.one<Bool>("select is_authorized from {scope.hosts()} where account_id = {id}")
+    if is_authorized != true { fail not_authorized() }
+    AuthorizedHost { scope, account_id: id }
+  }
+}
+
+fn not_authorized() -> error.Error {
+  error.forbidden("only an authorized host may do that", code: "not_authorized")
+}
+
+pub fn AuthorizedHost.orders(self) -> sql.Writable<Orders> { @scope.writable<Orders>() }
+
+pub fn AuthorizedHost.order_lines(self) -> sql.Writable<OrderLines> {
+  @scope.writable<OrderLines>()
 }

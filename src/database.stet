@@ -53,5 +53,26 @@ pub Migrations is db.Schema {
           unique (event_id, id))
         """,
     ),
+    db.step(
+      "create_signed_order",
+      """
+        create table signed_order (
+          event_id bigint not null references event,
+          version integer not null,
+          signed_by bigint not null,
+          signed_at timestamptz not null,
+          primary key (event_id, version),
+          foreign key (event_id, signed_by) references host);
+        create table order_line (
+          event_id bigint not null references event,
+          version integer not null,
+          item_id bigint not null,
+          quantity integer not null check (quantity >= 0),
+          primary key (event_id, version, item_id),
+          foreign key (event_id, version) references signed_order,
+          foreign key (event_id, item_id) references menu_item (event_id, id));
+        create index order_line_by_item on order_line (event_id, item_id)
+        """,
+    ),
   ]
 }

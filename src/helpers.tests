@@ -83,3 +83,10 @@ pub fn book_party(minimum_spend: Str = "0") -> Party {
   wine = add_item(path, "bottle", "Rioja", "35.50")
   Party { path, ann, bo, cy, beef, fish, pasta, wine }
 }
+
+// Each line is an item's id and a quantity.
+pub fn Party.sign(self, signer: Person, replaces_version: Int, lines: [(Int, Int)]) -> Reply {
+  objects = lines.map(((item, quantity)) => "\{\"item_id\":{item},\"quantity\":{quantity}}")
+  body = "\{\"replaces_version\":{replaces_version},\"lines\":[{objects.join(",")}]}"
+  signer.client.post("{@path}/orders", body)
+}

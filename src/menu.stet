@@ -13,6 +13,7 @@ import ./units { Name, Price }
 pub fn add_routes(edit router: http.Router<Text>) {
   router.change("POST /events/:event/menu", add_item)
   router.query("GET /events/:event/menu", show)
+  router.change("DELETE /events/:event/menu/:id", remove_item)
 }
 
 const max_items = 200
@@ -35,6 +36,11 @@ fn add_item(clerk: Clerk, edit tx: Tx, new: NewItem) -> Created<Added> {
     insert into {clerk.menu()} (kind, name, price) values ({new.kind}, {new.name}, {new.price})
     returning id
     """)))
+}
+
+// A foreign key refuses this with 409 if anything refers to the item.
+fn remove_item(clerk: Clerk, edit tx: Tx, id: Int) {
+  tx.must_change("delete from {clerk.menu()} where id = {id}")
 }
 
 data Menu is Json { items: List<Item> }

@@ -9,6 +9,9 @@ pub type Price = Money where 0 <= it <= 100_000
 // A minimum spend or a deposit.
 pub type Amount = Money where 0 <= it <= 100_000_000
 
+// How many of an item are ordered.
+pub type Count = Int where 0 <= it <= 10_000
+
 pub type Name = Text where 1 <= it.char_count() <= 100 and not it.is_blank()
 
 // A host's share of a cost, relative to the other hosts'.

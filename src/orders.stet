@@ -1,0 +1,98 @@
+// The hosts sign an order, and keep changing it. Each change is a new version, and the latest is
+// the one that's billed.
+import error
+import format
+import json { Json }
+import sql { Row }
+import server/db { Tx }
+import server/http { Created }
+import server/verbs { Verbs }
+import ./access { AuthorizedHost, Scope, Viewer }
+import ./common { check_room }
+import ./guarantee { Revision, may_revise }
+import ./menu { Item }
+import ./units { Count }
+
+pub fn add_routes(edit router: http.Router<Text>) {
+  router.change("POST /events/:event/orders", sign)
+  router.query("GET /events/:event/orders/latest", show_latest)
+  router.query("GET /events/:event/orders/:version", show)
+}
+
+const max_versions = 10_000
+
+pub data Line is Json, Row { item_id: Int, quantity: Count }
+
+// Before the hosts have signed anything, the order is version 0, which has no lines.
+pub data Order { version: Int, lines: List<Line> }
+
+pub fn Order.quantity_of(self, item: Item) -> Count {
+  @lines.first_where(line => line.item_id == item.id)?.quantity else 0
+}
+
+fn read_version(edit tx: Tx, scope: Scope, version: Int) -> Order {
+  lines =
+    tx.all<Line>("select * from {scope.order_lines()} where version = {version} order by item_id")
+  Order { version, lines }
+}
+
+pub fn latest(edit tx: Tx, scope: Scope) -> Order {
+  version = tx.one<Int>("select version from {scope.orders()} order by version desc limit 1")
+  read_version(edit tx, scope, version else 0)
+}
+
+// A host says which version they're replacing, so they can't undo a change that they haven't seen.
+data NewOrder is Json { replaces_version: Int, lines: List<Line> }
+data Signature is Json, Row { version: Int, signed_by: Int, signed_at: Moment }
+data StoredLine is Row { version: Int, line: Line }
+
+fn sign(host: AuthorizedHost, edit tx: Tx, new: NewOrder) -> Created<Signature> {
+  items = menu.items(edit tx, host.scope)
+  on_menu = items.count(item => new.lines.any(line => line.item_id == item.id))
+  error.check(
+    on_menu == new.lines.size,
+    "each line has to be a different item on this event's menu",
+    code: "bad_item",
+  )
+
+  signed = latest(edit tx, host.scope)
+  if new.replaces_version != signed.version {
+    fail error.conflict("the latest order is version {signed.version}", code: "stale_order")
+  }
+
+  check_room(edit tx, host.scope.orders(), max_versions)
+  wanted = Order { version: signed.version + 1, lines: new.lines }
+  dishes = items
+    .filter(item => item.kind == :meal)
+    .map(item => Revision { signed: signed.quantity_of(item), wanted: wanted.quantity_of(item) })
+
+  now = Clock.now()
+  if not may_revise(dishes, now, host.scope.event.cutoff_at) {
+    fail error.conflict("after the cutoff, no dish's count can go down", code: "guaranteed")
+  }
+
+  signature = Signature { version: wanted.version, signed_by: host.account_id, signed_at: now }
+  tx.insert(host.orders(), signature)
+  _ = tx.insert_all(
+    host.order_lines(),
+    wanted.lines.map(line => StoredLine { version: wanted.version, line }),
+  )
+  Created(signature)
+}
+
+data SignedOrder is Json { signature: format.Flat<Signature>, guests: Int, lines: List<Line> }
+
+fn show(viewer: Viewer, edit tx: Tx, version: Int) -> SignedOrder {
+  signature = error.found(
+    tx.one<Signature>("select * from {viewer.scope.orders()} where version = {version}")
+  )
+  order = read_version(edit tx, viewer.scope, version)
+  dishes = menu.items(edit tx, viewer.scope).filter(item => item.kind == :meal)
+  guests = dishes.sum(dish => order.quantity_of(dish))
+  SignedOrder { signature: format.Flat(signature), guests, lines: order.lines }
+}
+
+fn show_latest(viewer: Viewer, edit tx: Tx) -> SignedOrder {
+  version = latest(edit tx, viewer.scope).version
+  show(viewer, edit tx, version)
+}

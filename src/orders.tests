@@ -1,0 +1,72 @@
+import keys
+import tasks
+import server/scenarios { wait }
+import ./helpers { Person, add_person, book_party, refusal, staff, test_keys, with_server }
+
+with scenarios
+with Keys, keys.KeyChecks = test_keys()
+
+test "the hosts change the count and the menu until the cutoff, and each version is kept" {
+  with_server(() => {
+    party = book_party()
+    expect party.cy.client.get("{party.path}/orders/latest").status() == 404
+    expect party.sign(party.ann, 0, [(party.beef, 60), (party.wine, 12)]).int_at("version") == 1
+    expect party.sign(party.bo, 1, [(party.fish, 30), (party.pasta, 10)]).int_at("version") == 2
+
+    last = party.cy.client.get("{party.path}/orders/latest")
+    expect last.int_at("guests") == 40 and last.int_at("signed_by") == party.bo.id
+    first = staff().get("{party.path}/orders/1")
+    expect first.int_at("guests") == 60 and first.int_at("lines.1.quantity") == 12
+  })
+}
+
+test "after the cutoff, meals can be added but not taken away" {
+  with_server(() => {
+    party = book_party()
+    (ann, beef, pasta) = (party.ann, party.beef, party.pasta)
+    _ = party.sign(ann, 0, [(beef, 40), (party.wine, 12)])
+    wait(1h)
+    expect refusal(party.sign(ann, 1, [(beef, 39)])) == "409 guaranteed"
+    expect refusal(party.sign(ann, 1, [])) == "409 guaranteed"
+    expect refusal(party.sign(ann, 1, [(beef, 30), (pasta, 10)])) == "409 guaranteed"
+
+    // The wine isn't guaranteed, but the meals that are added are.
+    expect party.sign(ann, 1, [(beef, 40), (pasta, 2)]).status() == 201
+    expect refusal(party.sign(ann, 2, [(beef, 40)])) == "409 guaranteed"
+  })
+}
+
+test "only an authorized host signs, and only for what's on their own menu" {
+  with_server(() => {
+    (party, other) = (book_party(), book_party())
+    lines = [(party.beef, 1)]
+    expect refusal(party.sign(party.cy, 0, lines)) == "403 not_authorized"
+    expect refusal(party.sign(add_person("waiter", "staff"), 0, lines)) == "403 not_authorized"
+    expect party.sign(other.ann, 0, lines).status() == 404
+    expect refusal(party.sign(party.ann, 0, [(other.beef, 1)])) == "400 bad_item"
+    expect refusal(party.sign(party.ann, 0, [(party.beef, 1), (party.beef, 2)])) == "400 bad_item"
+    expect party.sign(party.ann, 0, [(party.beef, -1)]).status() == 400
+  })
+}
+
+test "when two siblings change the order at once, one is told to look again" {
+  with_server(() => {
+    party = book_party()
+    signers = [party.ann, party.bo]
+    replies = tasks.map_index(2, i => party.sign(signers[i], 0, [(party.beef, 10 + i)]))
+    winner = replies.find_where(reply => reply.status() == 201) else panic("one has to win")
+    expect refusal(replies[1 - winner]) == "409 stale_order"
+    expect staff().get("{party.path}/orders/latest").int_at("guests") == 10 + winner
+  })
+}
+
+test "an item can be taken off the menu only if it was never ordered" {
+  with_server(() => {
+    (party, other) = (book_party(), book_party())
+    _ = party.sign(party.ann, 0, [(party.beef, 1)])
+    expect staff().delete("{party.path}/menu/{party.beef}").status() == 409
+    expect staff().delete("{party.path}/menu/{other.fish}").status() == 404
+    expect staff().delete("{party.path}/menu/{party.fish}").status() == 204
+    expect staff().get("{party.path}/menu").int_at("items.size") == 3
+  })
+}
