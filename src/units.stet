@@ -12,6 +12,9 @@ pub type Amount = Money where 0 <= it <= 100_000_000
 // How many of an item are ordered.
 pub type Count = Int where 0 <= it <= 10_000
 
+// How many of something are served or requested at once.
+pub type Quantity = Int where 1 <= it <= 10_000
+
 pub type Name = Text where 1 <= it.char_count() <= 100 and not it.is_blank()
 
 // A host's share of a cost, relative to the other hosts'.

@@ -1,0 +1,72 @@
+// Compares what was served with what was ordered, and decides how many of each item are billed.
+import json { Json }
+import sql { Row }
+import ./menu { Item }
+import ./units { Count, Money, Quantity }
+
+// Some plates or bottles of one item. In a swap, they take the place of as many plates of the dish
+// that `replaces_item_id` names, which have already been recorded.
+pub data Serving is Json, Row { item_id: Int, quantity: Quantity, replaces_item_id: Int? = none }
+
+pub data Tally is Json { item: Item, ordered: Count, served: Int = 0 }
+
+// How many more guests were fed, which for a swap is none.
+pub spec fn guests_fed(serving: Serving) -> Int {
+  if serving.replaces_item_id is none { serving.quantity } else { 0 }
+}
+
+// Adds the servings to their items' tallies. A dish's count ends up below 0 if more of it was
+// swapped than was served.
+pub fn count_servings(edit tallies: List<Tally>, servings: [Serving]) {
+  // A guest who swaps a dish is counted once.
+  claim tallies.sum(tally => tally.served)
+    == (old tallies).sum(tally => tally.served) + servings.sum(serving => guests_fed(serving))
+  claim tallies.sum(tally => tally.ordered) == (old tallies).sum(tally => tally.ordered)
+
+  for serving in servings {
+    tallies[position_of(tallies, serving.item_id)].served += serving.quantity
+    if serving.replaces_item_id is some(replaced) {
+      tallies[position_of(tallies, replaced)].served -= serving.quantity
+    }
+  }
+}
+
+fn position_of(tallies: [Tally], item_id: Int) -> Int {
+  tallies.find_where(tally => tally.item.id == item_id) else panic("a foreign key has its item")
+}
+
+pub data Line { tally: Tally, billed: Int, amount: Money }
+
+fn line_for(tally: Tally, billed: Int) -> Line {
+  Line { tally, billed, amount: tally.item.price * billed }
+}
+
+// Returns a line for each dish, cheapest first. What's left of the guarantee once the served meals
+// are counted is billed as dishes that were ordered and not served.
+pub fn bill_meals(dishes: [Tally]) -> List<Line> {
+  claim result.sum(line => line.billed)
+    == max(dishes.sum(dish => dish.ordered), dishes.sum(dish => dish.served))
+  claim is_permutation(result.map(line => line.tally), dishes)
+  claim every line in result { line.amount == line.tally.item.price * line.billed }
+
+  // The hall is paid for each plate, and nobody pays for one that was neither ordered nor served.
+  claim every line in result {
+    line.tally.served <= line.billed <= max(line.tally.ordered, line.tally.served)
+  }
+
+  shortfall = max(dishes.sum(dish => dish.ordered) - dishes.sum(dish => dish.served), 0)
+  var absent = shortfall, lines = List<Line>()
+  by_price = dishes.sorted_by(dish => dish.item.price)
+  for at, dish in by_price {
+    invariant lines.map(line => line.tally) == by_price[..at]
+    invariant 0 <= absent <= by_price[at..].sum(each => max(each.ordered - each.served, 0))
+    invariant lines.sum(line => line.billed) + absent
+      == by_price[..at].sum(each => each.served) + shortfall
+
+    uneaten = min(absent, max(dish.ordered - dish.served, 0))
+    absent -= uneaten
+    lines.push(line_for(dish, dish.served + uneaten))
+  }
+
+  lines
+}
