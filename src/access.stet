@@ -107,6 +107,17 @@ OrderLines is tables.OfParent {
   parent_column = "event_id"
 }
 
+pub type Extras {}
+
+// A record that's been voided is kept, but no statement sees it.
+Extras is tables.OfParent {
+  Parent = Events
+  name = "extra"
+  parent_column = "event_id"
+  shown_if = "extra.voided_at is null"
+  mentions = ["decided_by"]
+}
+
 fn account_id(user: SignedIn<Text>) -> Int {
   user.id.to_int() else panic("sign_in only gives numbers as ids")
 }
@@ -144,6 +155,8 @@ pub fn Scope.menu(self) -> sql.Rows<MenuItems> { MenuItems.under(@parent()).read
 pub fn Scope.orders(self) -> sql.Rows<Orders> { Orders.under(@parent()).readable() }
 
 pub fn Scope.order_lines(self) -> sql.Rows<OrderLines> { OrderLines.under(@parent()).readable() }
+
+pub fn Scope.extras(self) -> sql.Rows<Extras> { Extras.under(@parent()).readable() }
 
 pub data AccountName is Row { id: Int, name: Text }
 
@@ -190,6 +203,8 @@ pub Clerk is verbs.Caller<Text> {
 
 pub fn Clerk.menu(self) -> sql.Writable<MenuItems> { @scope.writable<MenuItems>() }
 
+pub fn Clerk.extras(self) -> sql.Writable<Extras> { @scope.writable<Extras>() }
+
 // A host who may sign the order and approve extras. Staff and the other hosts get 403.
 pub check AuthorizedHost { pub readonly scope: Scope, pub readonly account_id: Int }
 
@@ -218,3 +233,5 @@ pub fn AuthorizedHost.orders(self) -> sql.Writable<Orders> { @scope.writable<Ord
 pub fn AuthorizedHost.order_lines(self) -> sql.Writable<OrderLines> {
   @scope.writable<OrderLines>()
 }
+
+pub fn AuthorizedHost.extras(self) -> sql.Writable<Extras> { @scope.writable<Extras>() }

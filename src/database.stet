@@ -1,5 +1,6 @@
 // The tables, and the rules that the database itself enforces.
 import server/db
+import server/db_rules
 import server/idempotency_sql
 
 pub type Migrations {}
@@ -72,6 +73,43 @@ pub Migrations is db.Schema {
           foreign key (event_id, version) references signed_order,
           foreign key (event_id, item_id) references menu_item (event_id, id));
         create index order_line_by_item on order_line (event_id, item_id)
+        """,
+    ),
+    db.step(
+      "create_extra",
+      """
+        create table extra (
+          id bigserial primary key,
+          event_id bigint not null references event,
+          name text not null,
+          price numeric(8, 2) not null check (price >= 0),
+          quantity integer not null check (quantity > 0),
+          status text not null default 'pending'
+            check (status in ('pending', 'approved', 'declined')),
+          decided_by bigint check ((decided_by is null) = (status = 'pending')),
+          decided_at timestamptz check ((decided_at is null) = (status = 'pending')),
+          voided_at timestamptz,
+          foreign key (event_id, decided_by) references host);
+        create index extra_by_event on extra (event_id, id)
+        """,
+    ),
+    db_rules.on_insert("extra_starts_pending", "extra", "new.status = 'pending'"),
+    db_rules.on_update(
+      "extra_keeps_its_terms",
+      "extra",
+      """
+        new.event_id = old.event_id and new.name = old.name
+          and new.price = old.price and new.quantity = old.quantity
+        """,
+    ),
+    db_rules.on_update(
+      "extra_decided_by_authorized_host",
+      "extra",
+      """
+        (new.status = old.status and new.decided_by is not distinct from old.decided_by)
+          or (old.status = 'pending' and exists (
+            select 1 from host
+            where event_id = new.event_id and account_id = new.decided_by and is_authorized))
         """,
     ),
   ]

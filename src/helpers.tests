@@ -90,3 +90,9 @@ pub fn Party.sign(self, signer: Person, replaces_version: Int, lines: [(Int, Int
   body = "\{\"replaces_version\":{replaces_version},\"lines\":[{objects.join(",")}]}"
   signer.client.post("{@path}/orders", body)
 }
+
+// Returns the new extra's path.
+pub fn Party.request_extra(self, name: Str, price: Str, quantity: Int = 1) -> Text {
+  body = "\{\"name\":\"{name}\",\"price\":{price},\"quantity\":{quantity}}"
+  "{@path}/extras/{staff().post("{@path}/extras", body).int_at("id")}"
+}

@@ -15,12 +15,14 @@ import ./database
 import ./events
 import ./menu
 import ./orders
+import ./extras
 
 fn add_routes(edit router: http.Router<Text>) {
   accounts.add_routes(edit router)
   events.add_routes(edit router)
   menu.add_routes(edit router)
   orders.add_routes(edit router)
+  extras.add_routes(edit router)
   router.health("/healthz", () => true)
 }
 
