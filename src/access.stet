@@ -72,6 +72,12 @@ pub data Event is Json, Row {
   minimum_spend: Amount,
 }
 
+pub fn Event.check_started(self) {
+  if Clock.now() < @starts_at {
+    fail error.conflict("the event hasn't started", code: "not_started")
+  }
+}
+
 pub type Hosts {}
 
 Hosts is tables.OfParent {
@@ -115,7 +121,18 @@ Extras is tables.OfParent {
   name = "extra"
   parent_column = "event_id"
   shown_if = "extra.voided_at is null"
-  mentions = ["decided_by"]
+  mentions = ["decided_by", "serving_id"]
+  outlives = ["serving_id"]  // The route that voids a serving voids its extra too.
+}
+
+pub type Servings {}
+
+Servings is tables.OfParent {
+  Parent = Events
+  name = "serving"
+  parent_column = "event_id"
+  shown_if = "serving.voided_at is null"
+  mentions = ["item_id", "replaces_item_id"]
 }
 
 fn account_id(user: SignedIn<Text>) -> Int {
@@ -157,6 +174,8 @@ pub fn Scope.orders(self) -> sql.Rows<Orders> { Orders.under(@parent()).readable
 pub fn Scope.order_lines(self) -> sql.Rows<OrderLines> { OrderLines.under(@parent()).readable() }
 
 pub fn Scope.extras(self) -> sql.Rows<Extras> { Extras.under(@parent()).readable() }
+
+pub fn Scope.servings(self) -> sql.Rows<Servings> { Servings.under(@parent()).readable() }
 
 pub data AccountName is Row { id: Int, name: Text }
 
@@ -204,6 +223,8 @@ pub Clerk is verbs.Caller<Text> {
 pub fn Clerk.menu(self) -> sql.Writable<MenuItems> { @scope.writable<MenuItems>() }
 
 pub fn Clerk.extras(self) -> sql.Writable<Extras> { @scope.writable<Extras>() }
+
+pub fn Clerk.servings(self) -> sql.Writable<Servings> { @scope.writable<Servings>() }
 
 // A host who may sign the order and approve extras. Staff and the other hosts get 403.
 pub check AuthorizedHost { pub readonly scope: Scope, pub readonly account_id: Int }

@@ -112,5 +112,26 @@ pub Migrations is db.Schema {
             where event_id = new.event_id and account_id = new.decided_by and is_authorized))
         """,
     ),
+    db.step(
+      "create_serving",
+      """
+        create table serving (
+          id bigserial primary key,
+          event_id bigint not null references event,
+          item_id bigint not null,
+          quantity integer not null check (quantity > 0),
+          replaces_item_id bigint check (replaces_item_id <> item_id),
+          beyond_order integer not null check (beyond_order between 0 and quantity),
+          recorded_at timestamptz not null default now(),
+          voided_at timestamptz,
+          unique (event_id, id),
+          foreign key (event_id, item_id) references menu_item (event_id, id),
+          foreign key (event_id, replaces_item_id) references menu_item (event_id, id));
+        alter table extra
+          add serving_id bigint,
+          add unique (event_id, serving_id),
+          add foreign key (event_id, serving_id) references serving (event_id, id)
+        """,
+    ),
   ]
 }

@@ -38,11 +38,23 @@ pub data Extra is Json, Row {
 data NewExtra is Json { name: Name, price: Price, quantity: Quantity = 1 }
 
 fn request(clerk: Clerk, edit tx: Tx, new: NewExtra) -> Created<Added> {
+  Created(add(edit tx, clerk, new.name, new.price, new.quantity))
+}
+
+// Bottles beyond the order name the serving that opened them.
+pub fn add(
+  edit tx: Tx,
+  clerk: Clerk,
+  name: Str,
+  price: Price,
+  quantity: Quantity,
+  serving_id: Int? = none,
+) -> Added {
   check_room(edit tx, clerk.scope.extras(), max_extras)
-  Created(row.required(tx.execute_one<Added>("""
-    insert into {clerk.extras()} (name, price, quantity)
-    values ({new.name}, {new.price}, {new.quantity}) returning id
-    """)))
+  row.required(tx.execute_one<Added>("""
+    insert into {clerk.extras()} (name, price, quantity, serving_id)
+    values ({name}, {price}, {quantity}, {serving_id}) returning id
+    """))
 }
 
 fn list(viewer: Viewer, edit tx: Tx, paging: Paging) -> Page<Extra> {

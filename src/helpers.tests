@@ -3,12 +3,13 @@
 import json
 import keys { FakeKeys }
 import server/db { Schema }
-import server/scenarios { Reply, TestClient, as_user }
+import server/scenarios { Reply, TestClient, as_user, wait }
 import server/test_db
 import ./database
 import ./main
 import ./hosts { Host }
-import ./units { Weight }
+import ./units { Quantity, Weight }
+import ./tallies { Serving }
 
 const admin_token: Str = "the admin's token for tests"
 
@@ -95,4 +96,22 @@ pub fn Party.sign(self, signer: Person, replaces_version: Int, lines: [(Int, Int
 pub fn Party.request_extra(self, name: Str, price: Str, quantity: Int = 1) -> Text {
   body = "\{\"name\":\"{name}\",\"price\":{price},\"quantity\":{quantity}}"
   "{@path}/extras/{staff().post("{@path}/extras", body).int_at("id")}"
+}
+
+pub fn Party.serve(self, item_id: Int, quantity: Quantity, instead_of: Int? = none) -> Reply {
+  serving = Serving { item_id, quantity, replaces_item_id: instead_of }
+  staff().post("{@path}/servings", json.encode(serving))
+}
+
+pub fn Party.void_serving(self, recorded: Reply) -> Reply {
+  staff().delete("{@path}/servings/{recorded.int_at("id")}")
+}
+
+// The hosts have ordered 20 beef, 10 fish and 6 bottles, which cost 1,913.00, and dinner has begun.
+pub fn party_at_dinner(minimum_spend: Str = "0") -> Party {
+  party = book_party(minimum_spend)
+  lines = [(party.beef, 20), (party.fish, 10), (party.wine, 6)]
+  expect party.sign(party.ann, 0, lines).status() == 201
+  wait(2h)
+  party
 }

@@ -16,6 +16,7 @@ import ./events
 import ./menu
 import ./orders
 import ./extras
+import ./servings
 
 fn add_routes(edit router: http.Router<Text>) {
   accounts.add_routes(edit router)
@@ -23,6 +24,7 @@ fn add_routes(edit router: http.Router<Text>) {
   menu.add_routes(edit router)
   orders.add_routes(edit router)
   extras.add_routes(edit router)
+  servings.add_routes(edit router)
   router.health("/healthz", () => true)
 }
 

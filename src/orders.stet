@@ -55,6 +55,11 @@ fn sign(host: AuthorizedHost, edit tx: Tx, new: NewOrder) -> Created<Signature> 
     code: "bad_item",
   )
 
+  // Bottles are compared with the order as they're opened, so it can't change after that.
+  if tx.one<Int>("select id from {host.scope.servings()} limit 1") is not none {
+    fail error.conflict("staff have begun to serve", code: "order_closed")
+  }
+
   signed = latest(edit tx, host.scope)
   if new.replaces_version != signed.version {
     fail error.conflict("the latest order is version {signed.version}", code: "stale_order")

@@ -70,3 +70,25 @@ pub fn bill_meals(dishes: [Tally]) -> List<Line> {
 
   lines
 }
+
+// Returns how many of some newly opened bottles the order doesn't cover. Those become an extra.
+pub fn bottles_beyond_order(before: Tally, opened: Quantity) -> Int {
+  claim 0 <= result <= opened
+
+  // Each bottle is billed under the order or becomes an extra, and never both.
+  claim min(before.served + opened, before.ordered) + result
+    == min(before.served, before.ordered) + opened
+
+  max(opened - max(before.ordered - before.served, 0), 0)
+}
+
+// Only the bottles that were both ordered and opened are billed here.
+pub fn bill_bottles(bottles: [Tally]) -> List<Line> {
+  claim result.map(line => line.tally) == bottles
+  claim every line in result {
+    line.billed == min(line.tally.ordered, line.tally.served)
+      and line.amount == line.tally.item.price * line.billed
+  }
+
+  bottles.map(tally => line_for(tally, min(tally.ordered, tally.served)))
+}

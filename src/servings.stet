@@ -1,0 +1,115 @@
+// Staff record the meals that are served and the bottles that are opened.
+import error
+import format
+import json { Json }
+import sql { Row }
+import server/db { Page, Tx }
+import server/http { Created }
+import server/row
+import server/verbs { Verbs }
+import ./access { Clerk, Scope, Viewer }
+import ./common { Paging, check_room }
+import ./extras
+import ./menu { Kind }
+import ./orders
+import ./tallies { Serving, Tally, bottles_beyond_order, count_servings }
+import ./units { Quantity }
+
+pub fn add_routes(edit router: http.Router<Text>) {
+  router.change("POST /events/:event/servings", record)
+  router.query("GET /events/:event/servings", list)
+  router.change("DELETE /events/:event/servings/:id", void)
+}
+
+const max_servings = 5_000
+
+// Returns a tally for each of the menu's items of one kind.
+pub fn read_tallies(edit tx: Tx, scope: Scope, kind: Kind) -> List<Tally> {
+  order = orders.latest(edit tx, scope)
+  items = menu.items(edit tx, scope).filter(item => item.kind == kind)
+  servings = tx.all<Serving>("""
+    select item_id, quantity, replaces_item_id from {scope.servings()}
+    where item_id = any({items.map(item => item.id)})
+    """)
+
+  var all = items.map(item => Tally { item, ordered: order.quantity_of(item) })
+  count_servings(edit all, servings)
+  all
+}
+
+fn read_tally(edit tx: Tx, scope: Scope, item_id: Int) -> Tally {
+  kind = tx.one<Kind>("select kind from {scope.menu()} where id = {item_id}")
+    else fail error.bad_request("that item isn't on this event's menu", code: "bad_item")
+  read_tallies(edit tx, scope, kind).first_where(tally => tally.item.id == item_id)
+    else panic("it was on the menu, and the event is locked")
+}
+
+// `extra_id` names the extra that was made for any bottles beyond the order.
+data Recorded is Json { id: Int, extra_id: Int? = none }
+
+fn record(clerk: Clerk, edit tx: Tx, serving: Serving) -> Created<Recorded> {
+  clerk.scope.event.check_started()
+  check_room(edit tx, clerk.scope.servings(), max_servings)
+  tally = read_tally(edit tx, clerk.scope, serving.item_id)
+  if serving.replaces_item_id is some(replaced_id) {
+    check_swap(tally, read_tally(edit tx, clerk.scope, replaced_id), serving.quantity)
+  }
+
+  beyond_order = match tally.item.kind {
+    :meal => 0
+    :bottle => bottles_beyond_order(tally, serving.quantity)
+  }
+
+  id = row.required(tx.execute_one<Int>("""
+    insert into {clerk.servings()} (item_id, quantity, replaces_item_id, beyond_order)
+    values ({serving.item_id}, {serving.quantity}, {serving.replaces_item_id}, {beyond_order})
+    returning id
+    """))
+
+  quantity = Quantity.of(beyond_order) else return Created(Recorded { id })
+  extra = extras.add(edit tx, clerk, tally.item.name, tally.item.price, quantity, serving_id: id)
+  Created(Recorded { id, extra_id: extra.id })
+}
+
+fn check_swap(given: Tally, replaced: Tally, quantity: Quantity) {
+  error.check(
+    given.item.kind == :meal and replaced.item.kind == :meal and given.item.id != replaced.item.id,
+    "a swap is of one dish for another",
+    code: "bad_swap",
+  )
+
+  if replaced.served < quantity {
+    fail error.conflict("only {replaced.served} of that dish were served", code: "not_served")
+  }
+}
+
+data Listed is Json, Row {
+  id: Int,
+  serving: format.Flat<Serving>,
+  beyond_order: Int,
+  recorded_at: Moment,
+}
+
+fn list(viewer: Viewer, edit tx: Tx, paging: Paging) -> Page<Listed> {
+  tx.page<Listed>(viewer.scope.servings(), "id", paging.page())
+}
+
+// Takes back a mistake, along with the extra that it made. That's refused if a later record was
+// built on this one: a swap of its plates, or bottles that are only beyond the order because of it.
+fn void(clerk: Clerk, edit tx: Tx, id: Int) {
+  item_id = error.found(
+    tx.execute_one<Int>(
+      "update {clerk.servings()} set voided_at = now() where id = {id} returning item_id"
+    )
+  )
+  tx.execute("update {clerk.extras()} set voided_at = now() where serving_id = {id}")
+
+  tally = read_tally(edit tx, clerk.scope, item_id)
+  beyond_order = row.required(tx.one<Int>("""
+    select coalesce(sum(beyond_order), 0) from {clerk.scope.servings()} where item_id = {item_id}
+    """))
+
+  if tally.served < 0 or beyond_order > max(tally.served - tally.ordered, 0) {
+    fail error.conflict("first void the later records that depend on this one", code: "depended_on")
+  }
+}

@@ -1,0 +1,82 @@
+import keys
+import tasks
+import server/scenarios { wait }
+import ./helpers { Party, book_party, party_at_dinner, refusal, staff, test_keys, with_server }
+
+with scenarios
+with Keys, keys.KeyChecks = test_keys()
+
+fn extra_quantities(party: Party) -> List<Int> {
+  listed = staff().get("{party.path}/extras")
+  List.filled_by(listed.int_at("items.size"), i => listed.int_at("items.{i}.quantity"))
+}
+
+test "staff record servings once the event starts, and the first one closes the order" {
+  with_server(() => {
+    (party, other) = (book_party(), book_party())
+    expect refusal(party.serve(party.beef, 1)) == "409 not_started"
+    wait(2h)
+    expect party.sign(party.ann, 0, [(party.beef, 5)]).status() == 201
+    expect party.ann.client.post("{party.path}/servings", `{"item_id":1,"quantity":1}`).status()
+      == 403
+    expect refusal(party.serve(other.beef, 1)) == "400 bad_item"
+
+    expect party.serve(party.beef, 7).body == `{"id":1}`
+    expect party.cy.client.get("{party.path}/servings").int_at("items.0.quantity") == 7
+    expect refusal(party.sign(party.ann, 1, [(party.beef, 7)])) == "409 order_closed"
+  })
+}
+
+test "a swap replaces plates that were served, and they can't be voided from under it" {
+  with_server(() => {
+    party = party_at_dinner()
+    beef = party.serve(party.beef, 3)
+    _ = party.serve(party.wine, 1)
+    expect refusal(party.serve(party.fish, 4, party.beef)) == "409 not_served"
+    expect refusal(party.serve(party.beef, 1, party.beef)) == "400 bad_swap"
+    expect refusal(party.serve(party.wine, 1, party.beef)) == "400 bad_swap"
+    expect refusal(party.serve(party.beef, 1, party.wine)) == "400 bad_swap"
+
+    swap = party.serve(party.fish, 3, party.beef)
+    expect refusal(party.serve(party.pasta, 1, party.beef)) == "409 not_served"
+    expect refusal(party.void_serving(beef)) == "409 depended_on"
+    expect party.void_serving(swap).status() == 204
+    expect party.void_serving(beef).status() == 204
+    expect party.void_serving(beef).status() == 404
+  })
+}
+
+test "bottles beyond the order become an extra, which is voided with them" {
+  with_server(() => {
+    party = party_at_dinner()
+    first = party.serve(party.wine, 4)
+    expect extra_quantities(party) == []
+    second = party.serve(party.wine, 5)
+    extra = staff().get("{party.path}/extras")
+    expect extra.int_at("items.0.id") == second.int_at("extra_id")
+    expect extra.text_at("items.0.status") == "pending"
+      and extra.json_at("items.0.price") == "35.50"
+    third = party.serve(party.wine, 2)
+    expect extra_quantities(party) == [3, 2]
+
+    // Without the first four, the others would be within the order.
+    expect refusal(party.void_serving(first)) == "409 depended_on"
+    expect party.void_serving(third).status() == 204
+    expect extra_quantities(party) == [3]
+    expect party.void_serving(second).status() == 204
+    expect party.void_serving(first).status() == 204
+    expect extra_quantities(party) == []
+  })
+}
+
+test "waiters who record at once don't share the last bottle or swap the same plate" {
+  with_server(() => {
+    party = party_at_dinner()
+    expect tasks.map_index(5, _ => party.serve(party.wine, 2).status()).all(status => status == 201)
+    expect extra_quantities(party) == [2, 2]
+
+    _ = party.serve(party.beef, 1)
+    statuses = tasks.map_index(3, _ => party.serve(party.fish, 1, party.beef).status())
+    expect statuses.sorted() == [201, 409, 409]
+  })
+}
