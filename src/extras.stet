@@ -8,7 +8,7 @@ import server/row
 import server/verbs { Verbs }
 import ./access { AuthorizedHost, Clerk, Viewer }
 import ./common { Added, Paging, check_room }
-import ./units { Name, Price, Quantity }
+import ./units { Money, Name, Price, Quantity }
 
 pub fn add_routes(edit router: http.Router<Text>) {
   router.change("POST /events/:event/extras", request)
@@ -34,6 +34,8 @@ pub data Extra is Json, Row {
   decided_by: Int?,
   decided_at: Moment?,
 }
+
+pub fn Extra.amount(self) -> Money { @price * @quantity }
 
 data NewExtra is Json { name: Name, price: Price, quantity: Quantity = 1 }
 
