@@ -115,3 +115,5 @@ pub fn party_at_dinner(minimum_spend: Str = "0") -> Party {
   wait(2h)
   party
 }
+
+pub fn Party.statement(self) -> Reply { @cy.client.get("{@path}/statement") }

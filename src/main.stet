@@ -17,6 +17,7 @@ import ./menu
 import ./orders
 import ./extras
 import ./servings
+import ./statements
 
 fn add_routes(edit router: http.Router<Text>) {
   accounts.add_routes(edit router)
@@ -25,6 +26,7 @@ fn add_routes(edit router: http.Router<Text>) {
   orders.add_routes(edit router)
   extras.add_routes(edit router)
   servings.add_routes(edit router)
+  statements.add_routes(edit router)
   router.health("/healthz", () => true)
 }
 

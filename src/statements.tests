@@ -1,0 +1,75 @@
+import keys
+import server/scenarios { wait }
+import ./helpers { Party, book_party, party_at_dinner, staff, test_keys, with_server }
+
+with scenarios
+with Keys, keys.KeyChecks = test_keys()
+
+fn total(party: Party) -> Text { party.statement().json_at("charges.total") }
+
+fn shares(party: Party) -> List<Text> {
+  statement = party.statement()
+  List.filled_by(3, i => statement.json_at("shares.{i}.charges.total"))
+}
+
+test "before the evening, the statement follows the latest order" {
+  with_server(() => {
+    party = book_party("1000")
+    expect party.statement().text_at("stage") == "planning" and total(party) == "1000.00"
+    expect shares(party) == ["333.34", "333.33", "333.33"]
+
+    _ = party.sign(party.ann, 0, [(party.beef, 50), (party.wine, 6)])
+    _ = party.sign(party.bo, 1, [(party.fish, 30), (party.wine, 6)])
+    wait(1h)
+    expect party.statement().text_at("stage") == "guaranteed" and total(party) == "1500.00"
+  })
+}
+
+test "fewer come than were guaranteed, some swap, and the minimum isn't reached" {
+  with_server(() => {
+    party = party_at_dinner("2000")
+    _ = party.serve(party.beef, 18)
+    _ = party.serve(party.fish, 8)
+    _ = party.serve(party.pasta, 2, party.beef)
+    _ = party.serve(party.wine, 5)
+
+    // The 4 absent guests are billed for the 2 fish that were left, and then 2 beef.
+    statement = party.statement()
+    expect statement.json_at("meal_counts") == `{"ordered":30,"served":26,"billed":30}`
+    expect List.filled_by(3, i => statement.int_at("meals.{i}.billed")) == [2, 10, 18]
+    expect statement.json_at("bottles.0")
+      == `{"item_id":4,"name":"Rioja","price":35.50,"ordered":6,"served":5,"billed":5,"amount":177.50}`
+    expect statement.json_at("charges")
+      == `{"meals":1660.00,"bottles":177.50,"extras":0.00,"top_up":162.50,"total":2000.00}`
+    expect shares(party) == ["785.01", "607.50", "607.49"]
+  })
+}
+
+test "more come than were guaranteed, and a mistake is voided" {
+  with_server(() => {
+    party = party_at_dinner()
+    _ = party.serve(party.beef, 23)
+    _ = party.serve(party.fish, 9)
+    mistake = party.serve(party.fish, 90)
+    expect party.void_serving(mistake).status() == 204
+    expect party.statement().int_at("meal_counts.billed") == 32 and total(party) == "1830.00"
+  })
+}
+
+test "extras and bottles beyond the order are charged only while they're approved" {
+  with_server(() => {
+    party = party_at_dinner()
+    wine = "{party.path}/extras/{party.serve(party.wine, 8).int_at("extra_id")}"
+    (cake, band) = (party.request_extra("Cake", "120"), party.request_extra("Band", "900"))
+    expect party.statement().int_at("pending_extras.size") == 3 and total(party) == "1913.00"
+
+    _ = party.ann.client.post("{band}/decline", "")
+    _ = party.bo.client.post("{wine}/approve", "")
+    expect party.statement().int_at("pending_extras.size") == 1 and total(party) == "1984.00"
+    _ = party.bo.client.post("{cake}/approve", "")
+    expect party.statement().int_at("approved_extras.size") == 2 and total(party) == "2104.00"
+
+    _ = staff().delete(wine)
+    expect total(party) == "2033.00"
+  })
+}
