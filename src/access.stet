@@ -135,6 +135,16 @@ Servings is tables.OfParent {
   mentions = ["item_id", "replaces_item_id"]
 }
 
+pub type Deposits {}
+
+Deposits is tables.OfParent {
+  Parent = Events
+  name = "deposit"
+  parent_column = "event_id"
+  shown_if = "deposit.voided_at is null"
+  mentions = ["account_id"]
+}
+
 fn account_id(user: SignedIn<Text>) -> Int {
   user.id.to_int() else panic("sign_in only gives numbers as ids")
 }
@@ -186,15 +196,26 @@ pub fn Scope.host_names(self) -> sql.Rows<AccountName> {
 pub data InEvent { event: Int }
 
 // Staff, or one of the event's hosts. Anyone else gets 404, as if the event didn't exist.
-pub check Viewer { pub readonly scope: Scope }
+pub check Viewer { pub readonly scope: Scope, account_id: Int, is_staff: Bool }
 
 pub Viewer is verbs.Caller<Text> {
   checks = ["staff or host"]
   may_write = false
 
   fn admit(take by: MaybeStaff<Text>, given: InEvent, edit tx: Tx) -> Viewer {
-    Viewer { scope: Scope { event: error.found(tx.find<Event>(visible_events(by), given.event)) } }
+    event = error.found(tx.find<Event>(visible_events(by), given.event))
+    Viewer {
+      scope: Scope { event },
+      account_id: account_id(by.caller),
+      is_staff: by.staff is not none,
+    }
   }
+}
+
+// Staff see every host's deposits, and a host only their own.
+pub fn Viewer.deposits_of(self, payer: Int) -> sql.Rows<Deposits> {
+  if not @is_staff and payer != @account_id { fail error.forbidden("that's another host's") }
+  Deposits.under(@scope.parent()).readable().where("account_id = {payer}")
 }
 
 // ## Changing an event
@@ -225,6 +246,8 @@ pub fn Clerk.menu(self) -> sql.Writable<MenuItems> { @scope.writable<MenuItems>(
 pub fn Clerk.extras(self) -> sql.Writable<Extras> { @scope.writable<Extras>() }
 
 pub fn Clerk.servings(self) -> sql.Writable<Servings> { @scope.writable<Servings>() }
+
+pub fn Clerk.deposits(self) -> sql.Writable<Deposits> { @scope.writable<Deposits>() }
 
 // A host who may sign the order and approve extras. Staff and the other hosts get 403.
 pub check AuthorizedHost { pub readonly scope: Scope, pub readonly account_id: Int }

@@ -133,5 +133,19 @@ pub Migrations is db.Schema {
           add foreign key (event_id, serving_id) references serving (event_id, id)
         """,
     ),
+    db.step(
+      "create_deposit",
+      """
+        create table deposit (
+          id bigserial primary key,
+          event_id bigint not null references event,
+          account_id bigint not null,
+          amount numeric(11, 2) not null check (amount > 0),
+          recorded_at timestamptz not null default now(),
+          voided_at timestamptz,
+          foreign key (event_id, account_id) references host);
+        create index deposit_by_host on deposit (event_id, account_id)
+        """,
+    ),
   ]
 }

@@ -117,3 +117,9 @@ pub fn party_at_dinner(minimum_spend: Str = "0") -> Party {
 }
 
 pub fn Party.statement(self) -> Reply { @cy.client.get("{@path}/statement") }
+
+pub fn Party.deposit(self, payer: Person, amount: Str, clerk: TestClient = staff()) -> Reply {
+  clerk.post("{@path}/deposits", "\{\"account_id\":{payer.id},\"amount\":{amount}}")
+}
+
+pub fn Party.bill(self, payer: Person) -> Reply { payer.client.get("{@path}/bills/{payer.id}") }

@@ -18,6 +18,8 @@ import ./orders
 import ./extras
 import ./servings
 import ./statements
+import ./deposits
+import ./bills
 
 fn add_routes(edit router: http.Router<Text>) {
   accounts.add_routes(edit router)
@@ -27,6 +29,8 @@ fn add_routes(edit router: http.Router<Text>) {
   extras.add_routes(edit router)
   servings.add_routes(edit router)
   statements.add_routes(edit router)
+  deposits.add_routes(edit router)
+  bills.add_routes(edit router)
   router.health("/healthz", () => true)
 }
 

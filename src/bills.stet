@@ -1,0 +1,66 @@
+// Each host's own bill.
+import error
+import json { Json }
+import server/db { Tx }
+import server/http
+import server/verbs { Verbs }
+import ./access { Viewer }
+import ./charges { Charges }
+import ./deposits { Deposit }
+import ./extras { Extra }
+import ./statements { Stage, Statement }
+import ./units { Money }
+
+pub fn add_routes(edit router: http.Router<Text>) {
+  router.query("GET /events/:event/bills/:account_id", show)
+}
+
+// `balance_due` is below 0 if the hall owes the host a refund. `pending_extras` are the whole
+// event's, and aren't in any of the amounts.
+data Bill is Json {
+  account_id: Int,
+  stage: Stage,
+  event_total: Money,
+  share: Charges,
+  deposits: List<Deposit>,
+  balance_due: Money,
+  pending_extras: List<Extra>,
+}
+
+// Returns none if the account isn't one of the hosts'.
+fn bill_for(account_id: Int, statement: Statement, deposits: [Deposit]) -> Bill? {
+  claim (result is not none) == statement.shares.any(share => share.account_id == account_id)
+  claim if result is some(bill) {
+    statement.shares.any(share => share.account_id == account_id and share.charges == bill.share)
+      and bill.pending_extras == statement.pending_extras
+  }
+
+  // A host is credited with all of their own deposits, and is shown nobody else's.
+  claim if result is some(bill) {
+    bill.share.total - bill.balance_due
+        == deposits.sum(deposit => if deposit.account_id == account_id {
+          deposit.amount
+        } else {
+          0
+        })
+      and every deposit in bill.deposits { deposit.account_id == account_id }
+  }
+
+  share = try statement.shares.first_where(each => each.account_id == account_id)
+  own = deposits.filter(deposit => deposit.account_id == account_id)
+  paid = own.sum(deposit => deposit.amount)
+  Bill {
+    account_id,
+    stage: statement.stage,
+    event_total: statement.charges.total,
+    share: share.charges,
+    deposits: own,
+    balance_due: share.charges.total - paid,
+    pending_extras: statement.pending_extras,
+  }
+}
+
+fn show(viewer: Viewer, edit tx: Tx, account_id: Int) -> Bill {
+  paid = tx.all<Deposit>("select * from {viewer.deposits_of(account_id)} order by id")
+  error.found(bill_for(account_id, statements.work_out(edit tx, viewer.scope), paid))
+}

@@ -1,0 +1,39 @@
+// Staff record what each host has paid in advance.
+import error
+import json { Json }
+import sql { Row }
+import server/db { Tx }
+import server/http { Created }
+import server/row
+import server/verbs { Verbs }
+import ./access { Clerk }
+import ./common { Added, check_room }
+import ./units { Amount }
+
+pub fn add_routes(edit router: http.Router<Text>) {
+  router.change("POST /events/:event/deposits", record)
+  router.change("DELETE /events/:event/deposits/:id", void)
+}
+
+const max_deposits = 1_000
+
+pub data Deposit is Json, Row { id: Int, account_id: Int, amount: Amount, recorded_at: Moment }
+
+type Payment = Amount where it > 0
+data NewDeposit is Json { account_id: Int, amount: Payment }
+
+fn record(clerk: Clerk, edit tx: Tx, new: NewDeposit) -> Created<Added> {
+  payer =
+    tx.one<Int>("select account_id from {clerk.scope.hosts()} where account_id = {new.account_id}")
+  error.check(payer is not none, "that isn't one of this event's hosts", code: "bad_host")
+  check_room(edit tx, clerk.deposits().read_only(), max_deposits)
+  Created(row.required(tx.execute_one<Added>("""
+    insert into {clerk.deposits()} (account_id, amount) values ({new.account_id}, {new.amount})
+    returning id
+    """)))
+}
+
+// This is for a deposit that was a mistake, or that was handed back.
+fn void(clerk: Clerk, edit tx: Tx, id: Int) {
+  tx.must_change("update {clerk.deposits()} set voided_at = now() where id = {id}")
+}
