@@ -241,6 +241,10 @@ pub Clerk is verbs.Caller<Text> {
   }
 }
 
+pub fn Clerk.accounts(self) -> sql.Rows<Accounts> { Accounts.rows().read_only() }
+
+pub fn Clerk.hosts(self) -> sql.Writable<Hosts> { @scope.writable<Hosts>() }
+
 pub fn Clerk.menu(self) -> sql.Writable<MenuItems> { @scope.writable<MenuItems>() }
 
 pub fn Clerk.extras(self) -> sql.Writable<Extras> { @scope.writable<Extras>() }

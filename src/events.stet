@@ -7,7 +7,7 @@ import server/db { Page, Tx }
 import server/http { Created, MaybeStaff, Staff }
 import server/row
 import server/verbs { Verbs }
-import ./access { Event, Viewer }
+import ./access { Accounts, Clerk, Event, Viewer }
 import ./hosts { Host, every_part_has_a_payer, max_hosts }
 import ./units { Amount, Name }
 import ./common { Added, Paging }
@@ -16,6 +16,7 @@ pub fn add_routes(edit router: http.Router<Text>) {
   router.change("POST /events", book)
   router.read("GET /events", list)
   router.query("GET /events/:event", show)
+  router.change("PUT /events/:event/hosts", replace_hosts)
 }
 
 data Booking is Json {
@@ -32,7 +33,7 @@ fn book(staff: Staff<Text>, edit tx: Tx, booking: Booking) -> Created<Added> {
     "the cutoff can't be after the event starts",
     code: "cutoff_after_start",
   )
-  check_hosts(edit tx, staff, booking.hosts)
+  check_hosts(edit tx, access.accounts_for_staff(staff).read_only(), booking.hosts)
 
   event = row.required(tx.execute_one<Added>("""
     insert into {access.events_for_staff(staff)} (name, starts_at, cutoff_at, minimum_spend)
@@ -43,7 +44,7 @@ fn book(staff: Staff<Text>, edit tx: Tx, booking: Booking) -> Created<Added> {
   Created(event)
 }
 
-fn check_hosts(edit tx: Tx, staff: Staff<Text>, all: [Host]) {
+fn check_hosts(edit tx: Tx, accounts: sql.Rows<Accounts>, all: [Host]) {
   error.check(all.size <= max_hosts, "an event has at most {max_hosts} hosts", code: "too_many")
   error.check(
     all.any(host => host.is_authorized),
@@ -59,8 +60,7 @@ fn check_hosts(edit tx: Tx, staff: Staff<Text>, all: [Host]) {
   // Staff can't be hosts, or they could approve the extras that they record.
   ids = all.map(host => host.account_id)
   customers = row.required(tx.one<Int>("""
-    select count(*) from {access.accounts_for_staff(staff)}
-    where id = any({ids}) and role = 'customer'
+    select count(*) from {accounts} where id = any({ids}) and role = 'customer'
     """))
   error.check(
     customers == all.size,
@@ -83,4 +83,22 @@ fn show(viewer: Viewer, edit tx: Tx) -> EventWithHosts {
     order by host.account_id
     """)
   EventWithHosts { event: format.Flat(viewer.scope.event), hosts: named }
+}
+
+data NewHosts is Json { hosts: List<Host> }
+
+// Changes who pays what, and who's authorized. What a host has already signed or approved stands,
+// and a foreign key refuses with 409 to drop one who has done that or paid a deposit.
+fn replace_hosts(clerk: Clerk, edit tx: Tx, new: NewHosts) {
+  check_hosts(edit tx, clerk.accounts(), new.hosts)
+  ids = new.hosts.map(host => host.account_id)
+  tx.execute("delete from {clerk.hosts()} where account_id <> all({ids})")
+
+  kept = tx.all<Host>("select * from {clerk.scope.hosts()}")
+  for host in new.hosts {
+    match kept.first_where(each => each.account_id == host.account_id) {
+      some(before) => tx.save(clerk.hosts(), before, host)
+      none => tx.insert(clerk.hosts(), host)
+    }
+  }
 }

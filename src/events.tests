@@ -47,3 +47,30 @@ test "a booking is refused unless its terms make sense" {
     expect staff().get("/events").int_at("items.size") == 0
   })
 }
+
+test "staff change the shares and who's authorized, and earlier approvals stand" {
+  with_server(() => {
+    (party, dee) = (book_party(), add_person("dee"))
+    (cake, band) = (party.request_extra("Cake", "120"), party.request_extra("Band", "900"))
+    expect party.ann.client.post("{cake}/approve", "").status() == 204
+
+    (ann, bo) = (host(party.ann, false, [1, 1, 0]), host(party.bo, true, [1, 0, 1]))
+    expect party.replace_hosts([ann, bo, host(dee, true, [0, 0, 2])]).status() == 204
+    expect refusal(party.ann.client.post("{band}/approve", "")) == "403 not_authorized"
+    expect party.cy.client.get(party.path).status() == 404
+    expect party.bill(party.ann).json_at("share.total") == "0.00"
+    expect party.bill(dee).json_at("share.total") == "80.00"
+  })
+}
+
+test "a change of hosts can't leave a part unpaid, or lose a deposit" {
+  with_server(() => {
+    party = book_party()
+    _ = party.deposit(party.cy, "10")
+    before = staff().get(party.path).body
+    expect refusal(party.replace_hosts([host(party.cy, true, [1, 0, 1])])) == "400 part_unpaid"
+    expect party.replace_hosts([host(party.ann, true, [1, 1, 1])]).status() == 409
+    expect party.ann.client.put("{party.path}/hosts", `{"hosts":[]}`).status() == 403
+    expect staff().get(party.path).body == before
+  })
+}

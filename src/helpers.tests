@@ -123,3 +123,7 @@ pub fn Party.deposit(self, payer: Person, amount: Str, clerk: TestClient = staff
 }
 
 pub fn Party.bill(self, payer: Person) -> Reply { payer.client.get("{@path}/bills/{payer.id}") }
+
+pub fn Party.replace_hosts(self, all: [Host]) -> Reply {
+  staff().put("{@path}/hosts", "\{\"hosts\":{json.encode(all)}}")
+}

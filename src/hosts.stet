@@ -7,13 +7,15 @@ pub const max_hosts = 50
 
 // Each part of the cost has its own weights, so one host can pay for the wine alone while all of
 // them share the meals. Only an authorized host signs the order and approves extras.
-pub data Host is Json, Row {
+pub data Host is Json {
   account_id: Int,
   is_authorized: Bool,
   meals_weight: Weight,
   bottles_weight: Weight,
   extras_weight: Weight,
 }
+
+pub Host is Row { keyed_by = ["account_id"] }
 
 pub fn every_part_has_a_payer(hosts: [Host]) -> Bool {
   hosts.any(host => host.meals_weight > 0)
