@@ -70,6 +70,7 @@ pub data Event is Json, Row {
   starts_at: Moment,
   cutoff_at: Moment,
   minimum_spend: Amount,
+  settled_at: Moment?,
 }
 
 pub fn Event.check_started(self) {
@@ -226,7 +227,14 @@ fn lock(edit tx: Tx, events: sql.Writable<Events, sql.Everyone>, id: Int) -> Sco
   Scope { event: error.found(tx.one<Event>("select * from {events} where id = {id} for update")) }
 }
 
+fn Scope.check_unsettled(self) {
+  if @event.settled_at is not none { fail error.conflict("the event is settled", code: "settled") }
+}
+
+// Every change to an event's records comes through here, so none can follow the settlement. That
+// isn't tested in `admit`, so that a retry of an earlier change still gets its first reply.
 fn Scope.writable<T: tables.OfParent of Events>(self) -> sql.Writable<T> {
+  @check_unsettled()
   T.under(@parent()).writable().under_parent(@event.id)
 }
 
@@ -252,6 +260,11 @@ pub fn Clerk.extras(self) -> sql.Writable<Extras> { @scope.writable<Extras>() }
 pub fn Clerk.servings(self) -> sql.Writable<Servings> { @scope.writable<Servings>() }
 
 pub fn Clerk.deposits(self) -> sql.Writable<Deposits> { @scope.writable<Deposits>() }
+
+pub fn Clerk.mark_settled(self) -> sql.Statement {
+  @scope.check_unsettled()
+  "update {Events.rows()} set settled_at = now() where id = {@scope.event.id}"
+}
 
 // A host who may sign the order and approve extras. Staff and the other hosts get 403.
 pub check AuthorizedHost { pub readonly scope: Scope, pub readonly account_id: Int }

@@ -147,5 +147,7 @@ pub Migrations is db.Schema {
         create index deposit_by_host on deposit (event_id, account_id)
         """,
     ),
+    db.step("add_settled_at", "alter table event add settled_at timestamptz"),
+    db_rules.on_update("settlement_is_final", "event", "old.settled_at is null"),
   ]
 }

@@ -20,6 +20,7 @@ import ./servings
 import ./statements
 import ./deposits
 import ./bills
+import ./settlement
 
 fn add_routes(edit router: http.Router<Text>) {
   accounts.add_routes(edit router)
@@ -31,6 +32,7 @@ fn add_routes(edit router: http.Router<Text>) {
   statements.add_routes(edit router)
   deposits.add_routes(edit router)
   bills.add_routes(edit router)
+  settlement.add_routes(edit router)
   router.health("/healthz", () => true)
 }
 

@@ -17,10 +17,11 @@ pub fn add_routes(edit router: http.Router<Text>) {
   router.query("GET /events/:event/statement", show)
 }
 
-pub type Stage = planning | guaranteed
+pub type Stage = planning | guaranteed | settled
 pub Stage is Json
 
 fn stage_of(event: Event) -> Stage {
+  if event.settled_at is not none { return :settled }
   if is_guaranteed(Clock.now(), event.cutoff_at) { :guaranteed } else { :planning }
 }
 
