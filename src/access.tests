@@ -1,0 +1,73 @@
+import keys
+import server/access_test { Customer }
+import server/request_search
+import server/scenarios
+import server/test_db
+import ./helpers { Party, add_item, add_person, booking, host, staff, test_keys, with_server }
+
+with scenarios
+with Keys, keys.KeyChecks = test_keys()
+
+// Books an event that has already started. The first host is authorized, and the second isn't.
+fn set_up_family(name: Str) -> Customer {
+  (ann, cy) = (add_person("{name} ann"), add_person("{name} cy"))
+  all = [host(ann, true, [1, 1, 1]), host(cy, false, [1, 0, 1])]
+  body = booking(all, "100", name).replace("2027-03-01", "2027-02-28")
+  id = staff().post("/events", body).int_at("id")
+  path = "/events/{id}"
+  beef = add_item(path, "meal", "{name} beef", "60")
+  fish = add_item(path, "meal", "{name} fish", "50")
+  pasta = add_item(path, "meal", "{name} pasta", "40")
+  wine = add_item(path, "bottle", "{name} wine", "35.50")
+  party = Party { path, ann, bo: ann, cy, beef, fish, pasta, wine }
+
+  _ = party.replace_hosts(all)
+  _ = party.sign(ann, 0, [(beef, 2), (wine, 1)])
+  _ = party.serve(beef, 2)
+  _ = party.serve(fish, 1, beef)
+  _ = party.serve(wine, 2)
+  _ = ann.client.post("{party.request_extra("{name} cake", "120")}/approve", "")
+  _ = ann.client.post("{party.request_extra("{name} band", "900")}/decline", "")
+  _ = party.request_extra("{name} flowers", "80")
+  _ = party.deposit(ann, "12345.67")
+  _ = party.bill(ann)
+
+  Customer {
+    people: [ann.client, cy.client],
+    staff: [staff()],
+    never_changes: [
+      ([cy.client], "select * from extra"),
+      ([cy.client], "select * from signed_order"),
+      ([ann.client, cy.client], "select * from event"),
+      ([ann.client, cy.client], "select * from host"),
+      ([ann.client, cy.client], "select * from menu_item"),
+      ([ann.client, cy.client], "select * from serving"),
+      ([ann.client, cy.client], "select * from deposit"),
+    ],
+    never_sees: [([cy.client], "select amount from deposit")],
+    staff_only: [
+      "/accounts/*",
+      "POST /events",
+      "PUT /events/:event/hosts",
+      "POST DELETE /events/:event/menu/*",
+      "POST DELETE /events/:event/servings/*",
+      "POST /events/:event/extras",
+      "DELETE /events/:event/extras/:id",
+      "/events/:event/deposits/*",
+      "/events/:event/settle",
+    ],
+  }
+}
+
+// These two find each route by themselves, including any that are added later.
+test "each route keeps families apart, and hosts out of the staff's records" {
+  set_time_limit(5m)
+  access_test.run(with_server, set_up_family, read_rows: test_db.rows)
+}
+
+test "no sequence of requests panics or breaks one of the database's rules" (
+  seed: request_search.Seed,
+) {
+  set_time_limit(5m)
+  request_search.run(with_server, seed, set_up_family)
+}
