@@ -1,7 +1,8 @@
 import keys
 import tasks
-import server/scenarios { wait }
+import server/scenarios { Reply, wait }
 import ./helpers { Party, book_party, party_at_dinner, refusal, staff, test_keys, with_server }
+import ./units { Money }
 
 with scenarios
 with Keys, keys.KeyChecks = test_keys()
@@ -78,5 +79,44 @@ test "waiters who record at once don't share the last bottle or swap the same pl
     _ = party.serve(party.beef, 1)
     statuses = tasks.map_index(3, _ => party.serve(party.fish, 1, party.beef).status())
     expect statuses.sorted() == [201, 409, 409]
+  })
+}
+
+type Few = Int where 1 <= it <= 5
+type Step = open(Few) | void(Few) | approve(Few)
+
+test "whatever is opened and voided, each bottle is billed once, or awaits approval" (
+  steps: [Step; 10],
+) {
+  set_time_limit(120s)
+  with_server(() => {
+    party = party_at_dinner()
+    var records = List<(Reply, Int)>()
+    var approved = Map<Int, Int>()  // The bottles that were approved, by their serving's id.
+    for step in steps {
+      match step {
+        :open(bottles) => records.push((party.serve(party.wine, bottles), bottles))
+        :void(nth) => if records.get(nth - 1) is some((reply, _)) {
+          id = reply.int_at("id")
+          if party.void_serving(reply).status() == 204 {
+            _ = approved.swap_remove(id)
+            _ = records.remove(nth - 1)
+          } else {
+            expect nth < records.size  // The latest record can always be voided.
+          }
+        }
+        :approve(nth) => if records.get(nth - 1) is some((reply, bottles))
+            and reply.contains("extra_id") {
+          _ = party.ann.client.post("{party.path}/extras/{reply.int_at("extra_id")}/approve", "")
+          approved[reply.int_at("id")] = min(bottles, records[..nth].sum(each => each.1) - 6)
+        }
+      }
+    }
+
+    opened = records.sum(each => each.1)
+    price: Money = 35.50
+    expect extra_quantities(party).sum() == max(opened - 6, 0)
+    expect party.statement().json_at("charges.total")
+      == (price * (min(opened, 6) + approved.values().sum()) + 1700).text()
   })
 }
