@@ -10,7 +10,7 @@ import server/verbs { Verbs }
 import ./access { Clerk, Scope, Viewer }
 import ./common { Paging, check_room }
 import ./extras
-import ./menu { Kind }
+import ./menu { Item, Kind }
 import ./orders
 import ./tallies { Serving, Tally, bottles_beyond_order, count_servings }
 import ./units { Quantity }
@@ -37,9 +37,13 @@ pub fn read_tallies(edit tx: Tx, scope: Scope, kind: Kind) -> List<Tally> {
   all
 }
 
-fn read_tally(edit tx: Tx, scope: Scope, item_id: Int) -> Tally {
-  kind = tx.one<Kind>("select kind from {scope.menu()} where id = {item_id}")
+fn read_item(edit tx: Tx, scope: Scope, id: Int) -> Item {
+  tx.find<Item>(scope.menu(), id)
     else fail error.bad_request("that item isn't on this event's menu", code: "bad_item")
+}
+
+fn read_tally(edit tx: Tx, scope: Scope, item_id: Int) -> Tally {
+  kind = read_item(edit tx, scope, item_id).kind
   read_tallies(edit tx, scope, kind).first_where(tally => tally.item.id == item_id)
     else panic("it was on the menu, and the event is locked")
 }
@@ -50,14 +54,14 @@ data Recorded is Json { id: Int, extra_id: Int? = none }
 fn record(clerk: Clerk, edit tx: Tx, serving: Serving) -> Created<Recorded> {
   clerk.scope.event.check_started()
   check_room(edit tx, clerk.scope.servings(), max_servings)
-  tally = read_tally(edit tx, clerk.scope, serving.item_id)
+  item = read_item(edit tx, clerk.scope, serving.item_id)
   if serving.replaces_item_id is some(replaced_id) {
-    check_swap(tally, read_tally(edit tx, clerk.scope, replaced_id), serving.quantity)
+    check_swap(item, read_tally(edit tx, clerk.scope, replaced_id), serving.quantity)
   }
 
-  beyond_order = match tally.item.kind {
+  beyond_order = match item.kind {
     :meal => 0
-    :bottle => bottles_beyond_order(tally, serving.quantity)
+    :bottle => bottles_beyond_order(read_tally(edit tx, clerk.scope, item.id), serving.quantity)
   }
 
   id = row.required(tx.execute_one<Int>("""
@@ -67,13 +71,13 @@ fn record(clerk: Clerk, edit tx: Tx, serving: Serving) -> Created<Recorded> {
     """))
 
   quantity = Quantity.of(beyond_order) else return Created(Recorded { id })
-  extra = extras.add(edit tx, clerk, tally.item.name, tally.item.price, quantity, serving_id: id)
+  extra = extras.add(edit tx, clerk, item.name, item.price, quantity, serving_id: id)
   Created(Recorded { id, extra_id: extra.id })
 }
 
-fn check_swap(given: Tally, replaced: Tally, quantity: Quantity) {
+fn check_swap(given: Item, replaced: Tally, quantity: Quantity) {
   error.check(
-    given.item.kind == :meal and replaced.item.kind == :meal and given.item.id != replaced.item.id,
+    given.kind == :meal and replaced.item.kind == :meal and given.id != replaced.item.id,
     "a swap is of one dish for another",
     code: "bad_swap",
   )
