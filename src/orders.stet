@@ -19,7 +19,7 @@ pub fn add_routes(edit router: http.Router<Text>) {
   router.query("GET /events/:event/orders/:version", show)
 }
 
-const max_versions = 10_000
+const max_versions = 1_000
 
 pub data Line is Json, Row { item_id: Int, quantity: Count }
 

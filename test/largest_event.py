@@ -1,0 +1,111 @@
+#!/usr/bin/env python3
+"""Fills one event to every quota through two copies of the server at once, and checks its bills."""
+import http.client
+import json
+import os
+import subprocess
+import time
+from concurrent.futures import ThreadPoolExecutor
+from decimal import Decimal
+
+ADMIN = "the-admin-token-for-this-script"
+PORTS = [int(os.environ["PORT"]) + offset for offset in range(2)]
+HOSTS, ITEMS, VERSIONS, SERVINGS, EXTRAS, DEPOSITS = 50, 200, 1000, 5000, 2000, 1000
+PRICE, QUANTITY, DEPOSIT = Decimal("99999.99"), 10_000, 100_000_000
+
+
+def call(method, path, body=None, token=ADMIN, status=200, copy=0):
+    connection = http.client.HTTPConnection("127.0.0.1", PORTS[copy % 2], timeout=60)
+    headers = {"authorization": f"Bearer {token}", "content-type": "application/json"}
+    connection.request(method, path, body and json.dumps(body, default=float), headers)
+    reply = connection.getresponse()
+    text = reply.read()
+    connection.close()
+    assert reply.status == status, (method, path, reply.status, text)
+    return json.loads(text, parse_float=Decimal) if text else None
+
+
+def post(path, body=None, status=201, **options):
+    return call("POST", path, body, status=status, **options)
+
+
+def at_once(count, work):
+    with ThreadPoolExecutor(8) as pool:
+        return list(pool.map(work, range(count)))
+
+
+def fill(path, quota, body_of):
+    ids = at_once(quota, lambda n: post(path, body_of(n), copy=n)["id"])
+    assert post(path, body_of(0), status=409)["code"] == "too_many"
+    return ids
+
+
+def wait_until_ready(copy):
+    for _ in range(600):
+        try:
+            return call("GET", "/events", copy=copy)
+        except OSError:
+            time.sleep(0.1)
+    raise SystemExit("the server didn't start")
+
+
+def check_largest_event():
+    name = "\N{BOTTLE WITH POPPING CORK}" * 100
+    ids = [post("/accounts", {"name": name, "role": "customer"})["id"] for _ in range(HOSTS)]
+    tokens = [post(f"/accounts/{id}/token")["token"] for id in ids]
+    hosts = [
+        {"account_id": id, "is_authorized": True, "meals_weight": 10_000 - n,
+         "bottles_weight": 1, "extras_weight": n}
+        for n, id in enumerate(ids)
+    ]
+    past = "2020-01-01T18:00:00Z"
+    booking = {"name": name, "starts_at": past, "cutoff_at": past, "minimum_spend": 100_000_000}
+    event = f"/events/{post('/events', {**booking, 'hosts': hosts})['id']}"
+    call("PUT", f"{event}/hosts", {"hosts": hosts[::-1]}, status=204)
+
+    dishes = fill(f"{event}/menu", ITEMS, lambda n: {"kind": "meal", "name": name, "price": PRICE})
+    lines = [{"item_id": id, "quantity": QUANTITY} for id in dishes]
+    for version in range(VERSIONS + 1):
+        order = {"replaces_version": version, "lines": lines}
+        post(f"{event}/orders", order, token=tokens[0], status=201 if version < VERSIONS else 409)
+
+    servings = fill(f"{event}/servings", SERVINGS, lambda n: lines[n % ITEMS])
+
+    # The last serving gives way to a swap, which feeds nobody new.
+    call("DELETE", f"{event}/servings/{servings[-1]}", status=204)
+    post(f"{event}/servings", {**lines[0], "replaces_item_id": dishes[1]})
+    for_meals = PRICE * QUANTITY * (SERVINGS - 1)
+
+    extra = {"name": name, "price": PRICE, "quantity": QUANTITY}
+    extras = fill(f"{event}/extras", EXTRAS, lambda n: extra)
+    fill(f"{event}/deposits", DEPOSITS, lambda n: {"account_id": ids[n % HOSTS], "amount": DEPOSIT})
+
+    def bill(n):
+        return call("GET", f"{event}/bills/{ids[n]}", token=tokens[n], copy=n)
+
+    assert len(bill(0)["pending_extras"]) == EXTRAS
+    assert bill(0)["event_total"] == for_meals
+    at_once(EXTRAS, lambda n: post(
+        f"{event}/extras/{extras[n]}/approve", token=tokens[n % HOSTS], status=204, copy=n))
+    post(f"{event}/settle", status=204)
+
+    total = for_meals + PRICE * QUANTITY * EXTRAS
+    bills = at_once(HOSTS, bill)
+    assert call("GET", f"{event}/statement")["charges"]["total"] == total
+    assert sum(each["share"]["total"] for each in bills) == total
+    assert sum(each["balance_due"] for each in bills) == total - DEPOSITS * DEPOSIT
+
+
+servers = [
+    subprocess.Popen(
+        [os.environ["PROGRAM"]], env={**os.environ, "PORT": str(port), "ADMIN_TOKEN": ADMIN})
+    for port in PORTS
+]
+try:
+    for copy in range(2):
+        wait_until_ready(copy)
+    check_largest_event()
+finally:
+    for server in servers:
+        server.terminate()
+        server.wait()
