@@ -26,3 +26,30 @@ The brief doesn't settle these. Each has the answer that the service gives today
 5. Our shares add up to the total, to the cent, and my deposits come off my bill alone.
 6. A settled bill never changes.
 7. No other family sees or changes our event, and no other host sees my deposits.
+
+## Other rules
+- The order in force at the cutoff is the guarantee, from that very moment. With no signed order, the
+  guarantee is 0 and every bottle is an extra.
+- One authorized host's signature is enough. A new order has to name the version that it replaces.
+- An event may be booked with dates in the past. Its cutoff can't be after its start.
+- Servings and the settlement are refused until the event starts. The order can't change while any
+  serving is on record. Extras and deposits may be recorded at any time before the settlement.
+- A swap names a dish whose plates are already on record. If the first dish never reached the
+  table, staff just record the one that did. Meals beyond the guarantee need no approval.
+- A menu item's price never changes. To correct one, staff add another item.
+- The first decision on an extra stands, even if that host later loses their authority. Staff can
+  still void the extra. Voiding the extra for bottles beyond the order gives them away.
+- A serving can't be voided while a later swap, or later bottles beyond the order, depend on it.
+  Voiding it also voids its extra. Voided records stay in the database, but aren't shown.
+- Statements and bills can be read at any stage, and pending extras are in none of their amounts.
+  The settlement is refused while an extra is pending. Nothing can be changed after it.
+- A balance below 0 is a refund that the hall owes. Paying balances and refunds isn't recorded.
+- Each part's odd cents go to the hosts whose shares were rounded down most, and then to the oldest
+  account. Hosts see each other's shares.
+- An event needs an authorized host, and a host who pays for each part. Staff can't be hosts. They do
+  issue the hosts' tokens, so they're trusted not to use them.
+- New weights apply to the whole event. A host can't be dropped once they've signed an order, decided
+  on an extra or had a deposit recorded, but can be given weights of 0.
+- An event has at most 50 hosts, 200 menu items, 1,000 versions of its order, 5,000 servings, 2,000
+  extras and 1,000 deposits. A price is at most 100,000, a quantity or a weight 10,000, a deposit or
+  a minimum spend 100,000,000, and a name 100 characters.

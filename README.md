@@ -1,3 +1,106 @@
 # Banquet guarantees and extras
 
-An HTTP service on Postgres that settles a family's celebration at a banquet hall.
+An HTTP service on Postgres that settles a family's celebration at a banquet hall. Staff book the
+event and price its menu. The relatives who host it sign an order, whose meals become a guarantee at
+the cutoff. Staff record what's served and requested that evening, and each host gets a bill with
+their share, their deposits and the extras that still await approval.
+
+[NOTES.md](NOTES.md) has the rules, and the decisions that the brief left open.
+
+## Running it
+
+Build it with `stet release`. It needs Postgres 14 or later, and creates its own tables. Several
+copies can share one database.
+
+    export DATABASE_URL=postgres://user:password@localhost/banquets
+    export ADMIN_TOKEN=$(openssl rand -hex 16)    # signs in the first member of staff
+    out/main &                                    # listens on HOST:PORT, or 127.0.0.1:8080
+
+This settles a dinner that has already taken place, on an empty database:
+
+```sh
+as() { token=$1 path=$2; shift 2; curl -s "127.0.0.1:8080$path" -H "Authorization: Bearer $token" "$@"; echo; }
+
+as $ADMIN_TOKEN /accounts --json '{"name": "Ann", "role": "customer"}'
+as $ADMIN_TOKEN /accounts --json '{"name": "Bo", "role": "customer"}'
+ANN=$(as $ADMIN_TOKEN /accounts/2/token -X POST | cut -d'"' -f4)
+
+# Ann and Bo share the meals and extras, and Ann pays for the wine.
+as $ADMIN_TOKEN /events --json '{"name": "Golden anniversary", "minimum_spend": 2500,
+  "cutoff_at": "2026-06-06T17:00:00-04:00", "starts_at": "2026-06-13T18:00:00-04:00", "hosts": [
+  {"account_id": 2, "is_authorized": true, "meals_weight": 1, "bottles_weight": 1, "extras_weight": 1},
+  {"account_id": 3, "is_authorized": false, "meals_weight": 1, "bottles_weight": 0, "extras_weight": 1}]}'
+as $ADMIN_TOKEN /events/1/menu --json '{"kind": "meal", "name": "Beef", "price": 60}'
+as $ADMIN_TOKEN /events/1/menu --json '{"kind": "meal", "name": "Fish", "price": 50}'
+as $ADMIN_TOKEN /events/1/menu --json '{"kind": "bottle", "name": "Rioja", "price": 35.50}'
+as $ANN /events/1/orders --json '{"replaces_version": 0,
+  "lines": [{"item_id": 1, "quantity": 30}, {"item_id": 3, "quantity": 6}]}'
+as $ADMIN_TOKEN /events/1/deposits --json '{"account_id": 2, "amount": 500}'
+
+# 27 guests come, and 2 of them swap for fish. 8 bottles are opened, and someone asks for a cake.
+as $ADMIN_TOKEN /events/1/servings --json '{"item_id": 1, "quantity": 27}'
+as $ADMIN_TOKEN /events/1/servings --json '{"item_id": 2, "quantity": 2, "replaces_item_id": 1}'
+as $ADMIN_TOKEN /events/1/servings --json '{"item_id": 3, "quantity": 8}'
+as $ADMIN_TOKEN /events/1/extras --json '{"name": "Cake", "price": 120}'
+as $ANN /events/1/extras/2/approve -X POST
+
+# Ann's share of 2500.00 is 1356.50, so she owes 856.50. Two bottles await approval.
+as $ANN /events/1/bills/2
+
+as $ANN /events/1/extras/1/approve -X POST
+as $ADMIN_TOKEN /events/1/settle -X POST
+as $ANN /events/1/statement
+```
+
+## Routes
+
+A path that starts with `…` is under `/events/:event`. Anyone who isn't staff or one of that event's
+hosts is refused there.
+
+| Route | Who | What it does |
+|-|-|-|
+| `POST /accounts` | Staff | Adds an account, whose `role` is `customer` or `staff` |
+| `POST /accounts/:id/token` | Staff | Makes a bearer token, and ends the account's last one |
+| `POST /events` | Staff | Books an event |
+| `GET /events`, `GET …` | Staff, hosts | Lists the caller's events, or shows one with its hosts |
+| `PUT …/hosts` | Staff | Replaces the `hosts`, with their weights and authority |
+| `POST …/menu`, `DELETE …/menu/:id` | Staff | Adds a dish or a bottle, or removes one that was never used |
+| `POST …/orders` | Authorized hosts | Signs a new version of the whole order |
+| `GET …/orders/latest`, `GET …/orders/:version` | Staff, hosts | Shows a version, and who signed it |
+| `POST …/servings`, `DELETE …/servings/:id` | Staff | Records or voids meals, a swap or bottles |
+| `POST …/extras`, `DELETE …/extras/:id` | Staff | Records or voids an extra, whose `quantity` is 1 by default |
+| `POST …/extras/:id/approve`, `POST …/extras/:id/decline` | Authorized hosts | Decides on an extra |
+| `POST …/deposits`, `DELETE …/deposits/:id` | Staff | Records or voids a deposit |
+| `GET …/menu`, `GET …/servings`, `GET …/extras` | Staff, hosts | Lists them |
+| `GET …/statement` | Staff, hosts | Compares the evening with the order, and shows every share |
+| `GET …/bills/:account_id` | Staff, that host | Shows one host's bill |
+| `POST …/settle` | Staff | Makes the bills final |
+| `GET /healthz` | Anyone | Says whether the server is ready |
+
+Money has at most two decimal places, and times are RFC 3339. Events, servings and extras come in
+pages: pass a reply's `next` as `?after=`. A refusal is `{"error": "why"}`, usually with a `code`.
+Send an `Idempotency-Key` header with a write, and a retry within a day won't record it twice.
+
+## What's proved and what's tested
+
+These are proved for every input to the functions that do the arithmetic:
+
+- The number of meals billed is the greater of the number ordered and the number served, and a swap
+  adds nothing to the number served. Each dish is billed for at least its plates, and never for more
+  than were ordered or served. Which dish a record counts toward, and that absent guests get the
+  cheapest, are only tested.
+- From the cutoff on, a revision is allowed exactly when no dish's count falls.
+- Each bottle that's opened is billed under the order or set aside as an extra, and never both.
+  That this still holds after a void is only tested.
+- The extras that are charged are exactly those marked approved. The total is the greater of the
+  minimum spend and the sum of the meals, the bottles and those extras.
+- The hosts' shares add up exactly to the total, and each part of a share is less than a cent from
+  what the host's weight calls for.
+- A bill's balance is the host's share less their own deposits, and it lists nobody else's.
+
+The database checks on every write that an extra is decided once, by a host who is then authorized,
+and that its price and quantity never change.
+
+The rest is only tested: reading the records and passing them to those functions, who may call each
+route, that a settled bill never changes, and requests that race or are retried. The tests run the
+server on Postgres, and `test/largest_event.py` fills an event to every quota through two copies.
