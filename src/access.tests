@@ -69,5 +69,5 @@ test "no sequence of requests panics or breaks one of the database's rules" (
   seed: request_search.Seed,
 ) {
   set_time_limit(5m)
-  request_search.run(with_server, seed, set_up_family)
+  request_search.run(with_server, seed, set_up_family, requests: 200)
 }
