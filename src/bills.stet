@@ -35,6 +35,12 @@ fn bill_for(account_id: Int, statement: Statement, deposits: [Deposit]) -> Bill?
       and bill.pending_extras == statement.pending_extras
   }
 
+  claim if result is some(bill) {
+    bill.account_id == account_id
+      and bill.stage == statement.stage
+      and bill.event_total == statement.charges.total
+  }
+
   // A host is credited with all of their own deposits, and is shown nobody else's.
   claim if result is some(bill) {
     bill.share.total - bill.balance_due
@@ -44,6 +50,12 @@ fn bill_for(account_id: Int, statement: Statement, deposits: [Deposit]) -> Bill?
           0
         })
       and every deposit in bill.deposits { deposit.account_id == account_id }
+  }
+
+  // Each of their own is listed once, and the list accounts for all that comes off their share.
+  claim if result is some(bill) {
+    bill.deposits == deposits.filter(deposit => deposit.account_id == account_id)
+      and bill.balance_due == bill.share.total - bill.deposits.sum(deposit => deposit.amount)
   }
 
   share = try statement.shares.first_where(each => each.account_id == account_id)

@@ -65,6 +65,12 @@ pub fn share_out(event: Charges, hosts: [Host]) -> List<Charges> {
   claim result.size == hosts.size
   claim result.sum(share => share.total) == event.total
 
+  // No cent moves from one part to another.
+  claim result.sum(share => share.meals) == event.meals
+  claim result.sum(share => share.bottles) == event.bottles
+  claim result.sum(share => share.extras) == event.extras
+  claim result.sum(share => share.top_up) == event.top_up
+
   spec all_meals = hosts.sum(host => host.meals_weight)
   spec all_bottles = hosts.sum(host => host.bottles_weight)
   spec all_extras = hosts.sum(host => host.extras_weight)
