@@ -15,6 +15,23 @@ pub spec fn guests_fed(serving: Serving) -> Int {
   if serving.replaces_item_id is none { serving.quantity } else { 0 }
 }
 
+// What the servings leave on the tables of one item: those that were brought, less those that were
+// swapped for something else.
+pub spec fn net_served(item_id: Int, servings: [Serving]) -> Int {
+  servings.sum(serving => if serving.item_id == item_id { serving.quantity } else { 0 })
+    - servings.sum(serving => if serving.replaces_item_id == item_id {
+      serving.quantity
+    } else {
+      0
+    })
+}
+
+pub spec fn has_distinct_items(tallies: [Tally]) -> Bool {
+  every j in 0..tallies.size {
+    every i in 0..j { tallies[i].item.id != tallies[j].item.id }
+  }
+}
+
 // Adds the servings to their items' tallies. A dish's count ends up below 0 if more of it was
 // swapped than was served.
 pub fn count_servings(edit tallies: List<Tally>, servings: [Serving]) {
@@ -23,7 +40,30 @@ pub fn count_servings(edit tallies: List<Tally>, servings: [Serving]) {
     == (old tallies).sum(tally => tally.served) + servings.sum(serving => guests_fed(serving))
   claim tallies.sum(tally => tally.ordered) == (old tallies).sum(tally => tally.ordered)
 
-  for serving in servings {
+  // Each plate counts toward its own dish, and nothing else about a tally changes.
+  claim tallies.size == old tallies.size
+  claim every i, was in old tallies {
+    tallies[i].item == was.item and tallies[i].ordered == was.ordered
+  }
+
+  claim if has_distinct_items(old tallies) {
+    every i, was in old tallies {
+      tallies[i].served == was.served + net_served(was.item.id, servings)
+    }
+  }
+
+  for at, serving in servings {
+    invariant tallies.size == old tallies.size
+    invariant every i, was in old tallies {
+      tallies[i].item == was.item and tallies[i].ordered == was.ordered
+    }
+
+    invariant if has_distinct_items(old tallies) {
+      every i, was in old tallies {
+        tallies[i].served == was.served + net_served(was.item.id, servings[..at])
+      }
+    }
+
     tallies[position_of(tallies, serving.item_id)].served += serving.quantity
     if serving.replaces_item_id is some(replaced) {
       tallies[position_of(tallies, replaced)].served -= serving.quantity
@@ -54,6 +94,26 @@ pub fn bill_meals(dishes: [Tally]) -> List<Line> {
     line.tally.served <= line.billed <= max(line.tally.ordered, line.tally.served)
   }
 
+  // No absent guest is billed for a dish while a cheaper one was left over. With the claims above,
+  // that allows only one price for the meals.
+  claim every line in result {
+    every other in result {
+      if line.billed > line.tally.served and other.tally.item.price < line.tally.item.price {
+        other.billed >= other.tally.ordered
+      }
+    }
+  }
+
+  // A family that had nothing but what it ordered pays for that order, however few came.
+  claim if every dish in dishes { dish.served <= dish.ordered } {
+    every line in result { line.billed == line.tally.ordered }
+  }
+
+  // A family that met its guarantee pays for no plate that it didn't get.
+  claim if dishes.sum(dish => dish.served) >= dishes.sum(dish => dish.ordered) {
+    every line in result { line.billed == line.tally.served }
+  }
+
   shortfall = max(dishes.sum(dish => dish.ordered) - dishes.sum(dish => dish.served), 0)
   var absent = shortfall, lines = List<Line>()
   by_price = dishes.sorted_by(dish => dish.item.price)
@@ -62,6 +122,11 @@ pub fn bill_meals(dishes: [Tally]) -> List<Line> {
     invariant 0 <= absent <= by_price[at..].sum(each => max(each.ordered - each.served, 0))
     invariant lines.sum(line => line.billed) + absent
       == by_price[..at].sum(each => each.served) + shortfall
+    invariant absent == 0 or every line in lines { line.billed >= line.tally.ordered }
+    invariant if every each in dishes { each.served <= each.ordered } {
+      absent == by_price[at..].sum(each => each.ordered - each.served)
+        and every line in lines { line.billed == line.tally.ordered }
+    }
 
     uneaten = min(absent, max(dish.ordered - dish.served, 0))
     absent -= uneaten
