@@ -24,7 +24,7 @@ pub fn add_routes(edit router: http.Router<Text>) {
 const max_servings = 5_000
 
 // Returns a tally for each of the menu's items of one kind.
-pub fn read_tallies(edit tx: Tx, scope: Scope, kind: Kind) -> List<Tally> {
+fn read_tallies(edit tx: Tx, scope: Scope, kind: Kind) -> List<Tally> {
   order = orders.latest(edit tx, scope)
   items = menu.items(edit tx, scope).filter(item => item.kind == kind)
   servings = tx.all<Serving>("""

@@ -87,6 +87,8 @@ pub fn bill_meals(dishes: [Tally]) -> List<Line> {
   claim result.sum(line => line.billed)
     == max(dishes.sum(dish => dish.ordered), dishes.sum(dish => dish.served))
   claim is_permutation(result.map(line => line.tally), dishes)
+  claim result.sum(line => line.tally.ordered) == dishes.sum(dish => dish.ordered)
+  claim result.sum(line => line.tally.served) == dishes.sum(dish => dish.served)
   claim every line in result { line.amount == line.tally.item.price * line.billed }
 
   // The hall is paid for each plate, and nobody pays for one that was neither ordered nor served.
