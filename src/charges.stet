@@ -50,6 +50,17 @@ spec fn is_fair(share: Money, whole: Money, weight: Int, all_weights: Int) -> Bo
   -all_weights < share.units * all_weights - whole.units * weight < all_weights
 }
 
+// Whether each part of `share` is what the host's weights call for.
+pub spec fn is_fair_share(share: Charges, event: Charges, host: Host, hosts: [Host]) -> Bool {
+  all_meals = hosts.sum(each => each.meals_weight)
+  all_bottles = hosts.sum(each => each.bottles_weight)
+  all_extras = hosts.sum(each => each.extras_weight)
+  is_fair(share.meals, event.meals, host.meals_weight, all_meals)
+    and is_fair(share.top_up, event.top_up, host.meals_weight, all_meals)
+    and is_fair(share.bottles, event.bottles, host.bottles_weight, all_bottles)
+    and is_fair(share.extras, event.extras, host.extras_weight, all_extras)
+}
+
 // Any cents left over go to those whose shares were rounded down most, and then to the earliest.
 fn split(whole: Money, weights: [Int]) -> List<Money> {
   require every weight in weights { weight >= 0 }, any weight in weights { weight > 0 }
@@ -71,15 +82,7 @@ pub fn share_out(event: Charges, hosts: [Host]) -> List<Charges> {
   claim result.sum(share => share.extras) == event.extras
   claim result.sum(share => share.top_up) == event.top_up
 
-  spec all_meals = hosts.sum(host => host.meals_weight)
-  spec all_bottles = hosts.sum(host => host.bottles_weight)
-  spec all_extras = hosts.sum(host => host.extras_weight)
-  claim every i, host in hosts {
-    is_fair(result[i].meals, event.meals, host.meals_weight, all_meals)
-      and is_fair(result[i].top_up, event.top_up, host.meals_weight, all_meals)
-      and is_fair(result[i].bottles, event.bottles, host.bottles_weight, all_bottles)
-      and is_fair(result[i].extras, event.extras, host.extras_weight, all_extras)
-  }
+  claim every i, host in hosts { is_fair_share(result[i], event, host, hosts) }
 
   meals_weights = hosts.map(host => Int(host.meals_weight))
   meals = split(event.meals, meals_weights)

@@ -27,6 +27,12 @@ pub data Line is Json, Row { item_id: Int, quantity: Count }
 pub data Order { version: Int, lines: List<Line> }
 
 pub fn Order.quantity_of(self, item: Item) -> Count {
+  claim if @lines.any(line => line.item_id == item.id) {
+    @lines.any(line => line.item_id == item.id and line.quantity == result)
+  } else {
+    result == 0
+  }
+
   @lines.first_where(line => line.item_id == item.id)?.quantity else 0
 }
 

@@ -5,13 +5,12 @@ import server/db { Tx }
 import server/http
 import server/verbs { Verbs }
 import ./access { Event, Scope, Viewer }
-import ./charges { Charges }
+import ./charges { Charges, is_fair_share }
 import ./extras { Extra }
 import ./guarantee { is_guaranteed }
-import ./hosts { Host }
-import ./menu { Item }
-import ./orders { Order }
-import ./tallies { Line, Serving, Tally, bill_bottles, bill_meals, count_servings }
+import ./menu { Kind }
+import ./records { Records, read_all }
+import ./tallies { Line, Tally, bill_bottles, bill_meals, net_served }
 import ./units { Amount, Money, Price }
 
 pub fn add_routes(edit router: http.Router<Text>) {
@@ -91,21 +90,80 @@ pub type Statement {
 
 pub Statement is Json
 
-// All that a statement is worked out from. Every host may read all of it.
-data Records {
-  event: Event,
-  hosts: List<Host>,
-  menu: List<Item>,
-  order: Order,
-  servings: List<Serving>,
-  extras: List<Extra>,
+// Whether each line is about a menu item of this kind, and has its price and its counts, and
+// whether each such item that was ordered or served has a line.
+spec fn agree_with(records: Records, lines: [ItemLine], kind: Kind) -> Bool {
+  opaque
+  are_true = every line in lines {
+    any item in records.menu {
+      item.kind == kind
+        and (line.item_id, line.price) == (item.id, item.price)
+        and line.name == item.name
+        and line.ordered == records.order.quantity_of(item)
+        and line.served == net_served(item.id, records.servings)
+    }
+  }
+
+  are_complete = every item in records.menu {
+    if item.kind == kind
+        and (records.order.quantity_of(item) > 0 or net_served(item.id, records.servings) != 0) {
+      any line in lines { line.item_id == item.id }
+    }
+  }
+
+  are_true and are_complete
+}
+
+proof fn lines_agree(records: Records, all: [Tally], lines: [Line], kind: Kind) {
+  require records.add_up_to(all)
+  require is_permutation(
+    lines.map(line => line.tally),
+    all.filter(tally => tally.item.kind == kind),
+  )
+  claim agree_with(records, item_lines(lines), kind)
+
+  prove every line in lines { all.has(line.tally) and line.tally.item.kind == kind }
+  prove every tally in all {
+    if tally.item.kind == kind { lines.any(line => line.tally == tally) }
+  }
 }
 
 fn draw_up(records: Records, now: Moment) -> Statement {
-  var all = records.menu.map(item => Tally { item, ordered: records.order.quantity_of(item) })
-  count_servings(edit all, records.servings)
+  claim result.minimum_spend == records.event.minimum_spend
+  claim result.approved_extras == records.extras.filter(extra => extra.status == :approved)
+  claim result.pending_extras == records.extras.filter(extra => extra.status == :pending)
+
+  // The lines follow the menu, the signed order and the servings that are on record.
+  claim if records.are_valid() { agree_with(records, result.meals, :meal) }
+  claim if records.are_valid() { agree_with(records, result.bottles, :bottle) }
+
+  // No item is counted twice, and nor is a guest who swaps a dish.
+  claim result.meal_counts.ordered == records.guarantee()
+  claim if records.are_valid() { result.meal_counts.served == records.guests() }
+
+  claim if records.are_valid() { result.charges.bottles == records.cost_of_bottles() }
+
+  // No absent guest is billed for a dish while a cheaper one was left over.
+  claim every line in result.meals {
+    every other in result.meals {
+      if line.billed > line.served and other.price < line.price { other.billed >= other.ordered }
+    }
+  }
+
+  // Each host gets one share, by their own weights.
+  claim result.shares.size == records.hosts.size
+  claim every i, host in records.hosts {
+    result.shares[i].account_id == host.account_id
+      and is_fair_share(result.shares[i].charges, result.charges, host, records.hosts)
+  }
+
+  all = records.tallies()
   meals = bill_meals(all.filter(tally => tally.item.kind == :meal))
   bottles = bill_bottles(all.filter(tally => tally.item.kind == :bottle))
+  proof if records.are_valid() {
+    lines_agree(records, all, meals, :meal)
+    lines_agree(records, all, bottles, :bottle)
+  }
 
   whole = charges.for_event(meals, bottles, records.extras, records.event.minimum_spend)
   shares = charges.share_out(whole, records.hosts)
@@ -130,16 +188,7 @@ fn draw_up(records: Records, now: Moment) -> Statement {
 }
 
 pub fn work_out(edit tx: Tx, scope: Scope) -> Statement {
-  records = Records {
-    event: scope.event,
-    hosts: tx.all<Host>("select * from {scope.hosts()} order by account_id"),
-    menu: menu.items(edit tx, scope),
-    order: orders.latest(edit tx, scope),
-    servings: tx.all<Serving>("select item_id, quantity, replaces_item_id from {scope.servings()}"),
-    extras: tx.all<Extra>("select * from {scope.extras()} order by id"),
-  }
-
-  draw_up(records, Clock.now())
+  draw_up(read_all(edit tx, scope), Clock.now())
 }
 
 fn show(viewer: Viewer, edit tx: Tx) -> Statement { work_out(edit tx, viewer.scope) }

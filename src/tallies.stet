@@ -149,6 +149,10 @@ pub fn bottles_beyond_order(before: Tally, opened: Quantity) -> Int {
   max(opened - max(before.ordered - before.served, 0), 0)
 }
 
+pub spec fn cost_within_order(bottle: Item, ordered: Int, opened: Int) -> Money {
+  bottle.price * min(ordered, opened)
+}
+
 // Only the bottles that were both ordered and opened are billed here.
 pub fn bill_bottles(bottles: [Tally]) -> List<Line> {
   claim result.map(line => line.tally) == bottles
@@ -156,6 +160,9 @@ pub fn bill_bottles(bottles: [Tally]) -> List<Line> {
     line.billed == min(line.tally.ordered, line.tally.served)
       and line.amount == line.tally.item.price * line.billed
   }
+
+  claim result.sum(line => line.amount)
+    == bottles.sum(tally => cost_within_order(tally.item, tally.ordered, tally.served))
 
   bottles.map(tally => line_for(tally, min(tally.ordered, tally.served)))
 }
