@@ -22,6 +22,24 @@ import ./deposits
 import ./bills
 import ./settlement
 
+// An order is saved as the version after the one that its transaction has just read. If the clock
+// has reached the cutoff, it has at least as many of each dish on the menu.
+claim before orders.save(_, host, order, signed_at) inside db.change {
+  last Clock.now returned now
+    and now == signed_at
+    and last orders.latest(_, scope) returned signed
+    and scope.event.id == host.scope.event.id
+    and order.version == signed.version + 1
+    and last menu.items(_, menu_scope) returned items
+    and menu_scope.event.id == host.scope.event.id
+    and (now < host.scope.event.cutoff_at or every item in items {
+      if item.kind == :meal { order.quantity_of(item) >= signed.quantity_of(item) }
+    })
+}
+
+claim never uses access.AuthorizedHost.orders except [orders.save]
+claim never uses access.AuthorizedHost.order_lines except [orders.save]
+
 fn add_routes(edit router: http.Router<Text>) {
   accounts.add_routes(edit router)
   events.add_routes(edit router)

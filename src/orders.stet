@@ -82,13 +82,18 @@ fn sign(host: AuthorizedHost, edit tx: Tx, new: NewOrder) -> Created<Signature> 
     fail error.conflict("after the cutoff, no dish's count can go down", code: "guaranteed")
   }
 
-  signature = Signature { version: wanted.version, signed_by: host.account_id, signed_at: now }
+  Created(save(edit tx, host, wanted, now))
+}
+
+// The rules in main.stet say which orders may be saved.
+fn save(edit tx: Tx, host: AuthorizedHost, order: Order, signed_at: Moment) -> Signature {
+  signature = Signature { version: order.version, signed_by: host.account_id, signed_at }
   tx.insert(host.orders(), signature)
   _ = tx.insert_all(
     host.order_lines(),
-    wanted.lines.map(line => StoredLine { version: wanted.version, line }),
+    order.lines.map(line => StoredLine { version: order.version, line }),
   )
-  Created(signature)
+  signature
 }
 
 data SignedOrder is Json { signature: format.Flat<Signature>, guests: Int, lines: List<Line> }
