@@ -149,5 +149,45 @@ pub Migrations is db.Schema {
     ),
     db.step("add_settled_at", "alter table event add settled_at timestamptz"),
     db_rules.on_update("settlement_is_final", "event", "old.settled_at is null"),
+
+    // An order is only ever replaced by its next version, and the cutoff limits what that may be.
+    db_rules.on_update("order_never_changes", "signed_order", "false"),
+    db_rules.on_delete("order_is_kept", "signed_order", "false"),
+    db_rules.on_update("order_line_never_changes", "order_line", "false"),
+    db_rules.on_delete("order_line_is_kept", "order_line", "false"),
+    db_rules.on_insert(
+      "order_follows_the_last",
+      "signed_order",
+      """
+        new.version = 1 or exists (
+          select 1 from signed_order earlier
+          where earlier.event_id = new.event_id and earlier.version = new.version - 1)
+        """,
+    ),
+    db_rules.on_insert(
+      "order_signed_by_authorized_host",
+      "signed_order",
+      """
+        exists (
+          select 1 from host
+          where event_id = new.event_id and account_id = new.signed_by and is_authorized)
+        """,
+    ),
+    db_rules.on_insert(
+      "guarantee_never_falls",
+      "signed_order",
+      """
+        exists (select 1 from event where id = new.event_id and new.signed_at < cutoff_at)
+          or not exists (
+            select 1 from order_line was
+            join menu_item item on item.event_id = was.event_id and item.id = was.item_id
+            where was.event_id = new.event_id and was.version = new.version - 1
+              and item.kind = 'meal'
+              and was.quantity > coalesce((
+                select quantity from order_line
+                where event_id = new.event_id and version = new.version and item_id = was.item_id
+              ), 0))
+        """,
+    ),
   ]
 }

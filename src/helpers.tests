@@ -2,6 +2,7 @@
 // network, and on a clock that starts on 2027-03-01 just after 09:00 UTC.
 import json
 import keys { FakeKeys }
+import sql
 import server/db { Schema }
 import server/scenarios { Reply, TestClient, as_user, wait }
 import server/test_db
@@ -126,4 +127,16 @@ pub fn Party.bill(self, payer: Person) -> Reply { payer.client.get("{@path}/bill
 
 pub fn Party.replace_hosts(self, all: [Host]) -> Reply {
   staff().put("{@path}/hosts", "\{\"hosts\":{json.encode(all)}}")
+}
+
+// Sends statements straight to the scene's database, in one transaction, as a route with a bug
+// might. Returns the name of the rule that refuses them, or "" if they're saved.
+pub fn broken_rule(statements: [sql.Statement]) -> Text {
+  with db.Pool = db.new_pool(), db.Db = test_db.of_scene() {
+    db.transaction(tx => for statement in statements { tx.execute(statement) }) catch e {
+      return "{e}".trim_prefix("it broke the rule ")
+    }
+  }
+
+  ""
 }

@@ -1,7 +1,9 @@
 import keys
 import tasks
 import server/scenarios { wait }
-import ./helpers { Person, add_person, book_party, refusal, staff, test_keys, with_server }
+import ./helpers {
+  Person, add_person, book_party, broken_rule, refusal, staff, test_keys, with_server,
+}
 
 with scenarios
 with Keys, keys.KeyChecks = test_keys()
@@ -68,5 +70,38 @@ test "an item can be taken off the menu only if it was never ordered" {
     expect staff().delete("{party.path}/menu/{other.fish}").status() == 404
     expect staff().delete("{party.path}/menu/{party.fish}").status() == 204
     expect staff().get("{party.path}/menu").int_at("items.size") == 3
+  })
+}
+
+// Signs an order for some beef, as of this moment, without going through the server.
+fn sign_in_sql(signer: Person, version: Int, beef: Int) -> Text {
+  broken_rule([
+    "insert into signed_order values (1, {version}, {signer.id}, now())",
+    "insert into order_line values (1, {version}, 1, {beef})",
+  ])
+}
+
+test "the database itself refuses to lower a guarantee, or to rewrite an order" {
+  with_server(() => {
+    party = book_party()
+    _ = party.sign(party.ann, 0, [])
+    expect broken_rule(["delete from signed_order"]) == "order_is_kept"
+    expect sign_in_sql(party.cy, 2, 50) == "order_signed_by_authorized_host"
+    expect sign_in_sql(party.ann, 3, 50) == "order_follows_the_last"
+    expect sign_in_sql(party.ann, 2, 40) == ""
+
+    wait(1h)
+    expect sign_in_sql(party.ann, 3, 39) == "guarantee_never_falls"
+    expect broken_rule(["insert into signed_order values (1, 3, {party.ann.id}, now())"])
+      == "guarantee_never_falls"
+    expect broken_rule([
+      "insert into signed_order select 1, 3, {party.ann.id}, cutoff_at from event",
+    ]) == "guarantee_never_falls"
+    expect sign_in_sql(party.ann, 3, 40) == ""
+
+    expect broken_rule(["update order_line set quantity = 1"]) == "order_line_never_changes"
+    expect broken_rule(["delete from order_line"]) == "order_line_is_kept"
+    expect broken_rule(["update signed_order set signed_by = {party.bo.id}"])
+      == "order_never_changes"
   })
 }
