@@ -3,6 +3,13 @@ import server/db
 import server/db_rules
 import server/idempotency_sql
 
+// These are part of steps that have run, so never edit them.
+const is_unsettled: Literal =
+  "exists (select 1 from event where id = new.event_id and settled_at is null)"
+
+const was_unsettled: Literal =
+  "exists (select 1 from event where id = old.event_id and settled_at is null)"
+
 pub type Migrations {}
 
 // At startup the server runs any of these that it hasn't run before. To change a table, add a step
@@ -187,6 +194,60 @@ pub Migrations is db.Schema {
                 select quantity from order_line
                 where event_id = new.event_id and version = new.version and item_id = was.item_id
               ), 0))
+        """,
+    ),
+
+    // A record can be voided, once. It's never rewritten or removed.
+    db_rules.on_update("menu_item_never_changes", "menu_item", "false"),
+    db_rules.on_update(
+      "serving_is_only_voided",
+      "serving",
+      """
+        old.voided_at is null and new.id = old.id and new.event_id = old.event_id
+          and new.item_id = old.item_id and new.quantity = old.quantity
+          and new.replaces_item_id is not distinct from old.replaces_item_id
+          and new.beyond_order = old.beyond_order and new.recorded_at = old.recorded_at
+        """,
+    ),
+    db_rules.on_update(
+      "deposit_is_only_voided",
+      "deposit",
+      """
+        old.voided_at is null and new.id = old.id and new.event_id = old.event_id
+          and new.account_id = old.account_id and new.amount = old.amount
+          and new.recorded_at = old.recorded_at
+        """,
+    ),
+    db_rules.on_update(
+      "extra_stays_voided",
+      "extra",
+      "old.voided_at is null and new.serving_id is not distinct from old.serving_id",
+    ),
+    db_rules.on_update("host_stays_with_its_event", "host", "new.event_id = old.event_id"),
+    db_rules.on_delete("serving_is_kept", "serving", "false"),
+    db_rules.on_delete("extra_is_kept", "extra", "false"),
+    db_rules.on_delete("deposit_is_kept", "deposit", "false"),
+
+    // Each write that the rules above allow is refused once the event is settled.
+    db_rules.on_insert("settled_adds_no_host", "host", is_unsettled),
+    db_rules.on_update("settled_changes_no_host", "host", is_unsettled),
+    db_rules.on_delete("settled_drops_no_host", "host", was_unsettled),
+    db_rules.on_insert("settled_adds_no_menu_item", "menu_item", is_unsettled),
+    db_rules.on_delete("settled_drops_no_menu_item", "menu_item", was_unsettled),
+    db_rules.on_insert("settled_adds_no_order", "signed_order", is_unsettled),
+    db_rules.on_insert("settled_adds_no_order_line", "order_line", is_unsettled),
+    db_rules.on_insert("settled_adds_no_serving", "serving", is_unsettled),
+    db_rules.on_update("settled_changes_no_serving", "serving", is_unsettled),
+    db_rules.on_insert("settled_adds_no_extra", "extra", is_unsettled),
+    db_rules.on_update("settled_changes_no_extra", "extra", is_unsettled),
+    db_rules.on_insert("settled_adds_no_deposit", "deposit", is_unsettled),
+    db_rules.on_update("settled_changes_no_deposit", "deposit", is_unsettled),
+    db_rules.on_update(
+      "settled_leaves_no_extra_pending",
+      "event",
+      """
+        new.settled_at is null or not exists (
+          select 1 from extra where event_id = new.id and status = 'pending' and voided_at is null)
         """,
     ),
   ]

@@ -1,8 +1,11 @@
 import keys
+import sql
 import tasks
 import server/scenarios { Reply, kill, start, wait }
+import server/test_db
 import ./helpers {
-  Party, book_party, host, party_at_dinner, refusal, staff, test_keys, with_server,
+  Party, add_person, book_party, broken_rule, host, party_at_dinner, refusal, staff, test_keys,
+  with_server,
 }
 
 with scenarios
@@ -72,5 +75,99 @@ test "a record that races with the settlement is either on the final bill or ref
       (statuses[settler], statuses[(settler + 1) % 3], statuses[(settler + 2) % 3])
     expect (settled, wine) == (204, 409) or (settled, wine) == (409, 201)
     expect party.statement().int_at("meal_counts.billed") == if beef == 201 { 40 } else { 30 }
+  })
+}
+
+// The event has a row in every table. Ann has paid a deposit, and Cy has left no trace.
+fn party_with_records() -> Party {
+  party = party_at_dinner()
+  _ = party.serve(party.beef, 25)
+  _ = party.ann.client.post("{party.request_extra("Cake", "120")}/approve", "")
+  _ = party.deposit(party.ann, "100")
+  party
+}
+
+test "the database itself refuses every write to a settled event's records" {
+  with_server(() => {
+    (party, dee) = (party_with_records(), add_person("dee"))
+    writes: List<(sql.Statement, Str)> = [
+      ("insert into host values (1, {dee.id}, false, 1, 1, 1)", "adds_no_host"),
+      ("update host set meals_weight = 2", "changes_no_host"),
+      ("delete from host where account_id = {party.cy.id}", "drops_no_host"),
+      (
+        "insert into menu_item (event_id, kind, name, price) values (1, 'meal', 'Soup', 8)",
+        "adds_no_menu_item",
+      ),
+      ("delete from menu_item where name = 'Pasta'", "drops_no_menu_item"),
+      ("insert into order_line values (1, 1, {party.pasta}, 5)", "adds_no_order_line"),
+      (
+        "insert into serving (event_id, item_id, quantity, beyond_order) values (1, 1, 9, 0)",
+        "adds_no_serving",
+      ),
+      ("update serving set voided_at = now()", "changes_no_serving"),
+      (
+        "insert into extra (event_id, name, price, quantity) values (1, 'Band', 900, 1)",
+        "adds_no_extra",
+      ),
+      ("update extra set voided_at = now()", "changes_no_extra"),
+      (
+        "insert into deposit (event_id, account_id, amount) values (1, {party.bo.id}, 5)",
+        "adds_no_deposit",
+      ),
+      ("update deposit set voided_at = now()", "changes_no_deposit"),
+    ]
+
+    expect try_to_settle(party).status() == 204
+    before = party.bill(party.ann).body
+    for (write, rule) in writes { expect broken_rule([write]) == "settled_{rule}" }
+    expect broken_rule(["update event set settled_at = null"]) == "settlement_is_final"
+    expect party.bill(party.ann).body == before
+
+    // Nor can a row be moved out, to an event that's still open.
+    _ = book_party()
+    expect broken_rule(["update host set event_id = 2 where account_id = {party.cy.id}"])
+      == "host_stays_with_its_event"
+
+    // A new table of an event's records needs rules like these, and a write in the list above.
+    tables = test_db.rows("""
+      select string_agg(table_name, ' ' order by table_name) from information_schema.columns
+      where column_name = 'event_id'
+      """)
+    expect tables == [["deposit extra host menu_item order_line serving signed_order"]]
+  })
+}
+
+test "the database itself refuses to settle with an extra pending, or to sign afterward" {
+  with_server(() => {
+    party = book_party()
+    cake = party.request_extra("Cake", "120")
+    expect broken_rule(["update event set settled_at = now()"]) == "settled_leaves_no_extra_pending"
+    _ = staff().delete(cake)
+    expect broken_rule(["update event set settled_at = now()"]) == ""
+    expect broken_rule(["insert into signed_order values (1, 1, {party.ann.id}, now())"])
+      == "settled_adds_no_order"
+  })
+}
+
+test "the database itself refuses to rewrite or remove a record, or to undo its void" {
+  with_server(() => {
+    _ = party_with_records()
+    expect broken_rule(["update menu_item set price = 1"]) == "menu_item_never_changes"
+    expect broken_rule(["update serving set quantity = 1"]) == "serving_is_only_voided"
+    expect broken_rule(["update deposit set amount = 1"]) == "deposit_is_only_voided"
+    expect broken_rule(["update deposit set account_id = account_id + 1"])
+      == "deposit_is_only_voided"
+    expect broken_rule(["delete from serving"]) == "serving_is_kept"
+    expect broken_rule(["delete from extra"]) == "extra_is_kept"
+    expect broken_rule(["delete from deposit"]) == "deposit_is_kept"
+
+    expect broken_rule([
+      "update serving set voided_at = now()",
+      "update extra set voided_at = now()",
+      "update deposit set voided_at = now()",
+    ]) == ""
+    expect broken_rule(["update serving set voided_at = null"]) == "serving_is_only_voided"
+    expect broken_rule(["update extra set voided_at = null"]) == "extra_stays_voided"
+    expect broken_rule(["update deposit set voided_at = null"]) == "deposit_is_only_voided"
   })
 }
