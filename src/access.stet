@@ -234,6 +234,8 @@ fn Scope.check_unsettled(self) {
 // Every change to an event's records comes through here, so none can follow the settlement. That
 // isn't tested in `admit`, so that a retry of an earlier change still gets its first reply.
 fn Scope.writable<T: tables.OfParent of Events>(self) -> sql.Writable<T> {
+  claim if @event.settled_at is not none { fails }
+
   @check_unsettled()
   T.under(@parent()).writable().under_parent(@event.id)
 }

@@ -22,6 +22,12 @@ import ./deposits
 import ./bills
 import ./settlement
 
+// A route can only write to the records of an event that its own transaction has locked. So what
+// `writable` tests, that the event isn't settled, is still true at the commit.
+claim before access.Scope.writable(scope) inside db.change {
+  any access.lock returned locked { locked.event == scope.event }
+}
+
 // An order is saved as the version after the one that its transaction has just read. If the clock
 // has reached the cutoff, it has at least as many of each dish on the menu.
 claim before orders.save(_, host, order, signed_at) inside db.change {

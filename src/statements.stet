@@ -21,6 +21,8 @@ pub type Stage = planning | guaranteed | settled
 pub Stage is Json
 
 fn stage_of(event: Event, now: Moment) -> Stage {
+  claim (result == :settled) == (event.settled_at is not none)
+
   if event.settled_at is not none { return :settled }
   if is_guaranteed(now, event.cutoff_at) { :guaranteed } else { :planning }
 }
@@ -128,7 +130,9 @@ proof fn lines_agree(records: Records, all: [Tally], lines: [Line], kind: Kind) 
   }
 }
 
-fn draw_up(records: Records, now: Moment) -> Statement {
+// This reads no clock, so a statement only changes when its records or its stage do.
+fn draw_up(records: Records, stage: Stage) -> Statement uses nothing {
+  claim result.stage == stage
   claim result.minimum_spend == records.event.minimum_spend
   claim result.approved_extras == records.extras.filter(extra => extra.status == :approved)
   claim result.pending_extras == records.extras.filter(extra => extra.status == :pending)
@@ -168,7 +172,7 @@ fn draw_up(records: Records, now: Moment) -> Statement {
   whole = charges.for_event(meals, bottles, records.extras, records.event.minimum_spend)
   shares = charges.share_out(whole, records.hosts)
   Statement {
-    stage: stage_of(records.event, now),
+    stage,
     meal_counts: MealCounts {
       ordered: meals.sum(line => line.tally.ordered),
       served: meals.sum(line => line.tally.served),
@@ -188,7 +192,7 @@ fn draw_up(records: Records, now: Moment) -> Statement {
 }
 
 pub fn work_out(edit tx: Tx, scope: Scope) -> Statement {
-  draw_up(read_all(edit tx, scope), Clock.now())
+  draw_up(read_all(edit tx, scope), stage_of(scope.event, Clock.now()))
 }
 
 fn show(viewer: Viewer, edit tx: Tx) -> Statement { work_out(edit tx, viewer.scope) }

@@ -1,0 +1,57 @@
+import keys
+import sql
+import server/scenarios
+import server/test_db
+import ./helpers { staff, test_keys }
+import ./main
+
+with scenarios
+with Keys, keys.KeyChecks = test_keys()
+
+const steps_of_first_release = 14
+
+// A settled event, as the first release stored it. It has a revised order, a swap, absent guests,
+// bottles beyond the order, voided records of each kind, a top-up and odd cents.
+const settled_event: Sql = """
+  insert into account (name, role) values ('Ann', 'customer'), ('Bo', 'customer');
+  insert into event (name, starts_at, cutoff_at, minimum_spend)
+    values ('Anniversary', '2026-06-13T18:00Z', '2026-06-06T18:00Z', 2000.01);
+  insert into host values (1, 2, true, 2, 1, 1), (1, 3, false, 1, 0, 1);
+  insert into menu_item (event_id, kind, name, price) values
+    (1, 'meal', 'Beef', 60), (1, 'meal', 'Fish', 50), (1, 'meal', 'Pasta', 40),
+    (1, 'bottle', 'Rioja', 35.50);
+  insert into signed_order values (1, 1, 2, '2026-05-01T12:00Z'), (1, 2, 2, '2026-06-01T12:00Z');
+  insert into order_line values (1, 1, 1, 50), (1, 2, 1, 20), (1, 2, 2, 10), (1, 2, 4, 6);
+  insert into serving (event_id, item_id, quantity, replaces_item_id, beyond_order, voided_at) values
+    (1, 1, 18, null, 0, null), (1, 2, 8, null, 0, null), (1, 3, 2, 1, 0, null),
+    (1, 4, 8, null, 2, null), (1, 2, 90, null, 0, now());
+  insert into extra (event_id, name, price, quantity, serving_id) values
+    (1, 'Rioja', 35.50, 2, 4), (1, 'Cake', 20.01, 1, null), (1, 'Band', 900, 1, null),
+    (1, 'Flowers', 80, 1, null);
+  update extra set status = case name when 'Band' then 'declined' else 'approved' end,
+    decided_by = 2, decided_at = '2026-06-13T20:00Z';
+  update extra set voided_at = now() where name = 'Flowers';
+  insert into deposit (event_id, account_id, amount, recorded_at, voided_at) values
+    (1, 2, 500, '2026-05-01T12:00Z', null), (1, 3, 700, '2026-05-02T12:00Z', null),
+    (1, 2, 99, '2026-05-03T12:00Z', now()), (1, 2, 25.25, '2026-05-04T12:00Z', null)
+  """
+
+// A bill isn't stored, so a change to the billing rules would change those that are settled. If
+// this test fails, keep the old rules for settled events, and leave these amounts as they are.
+test "a bill that the first release settled is still the same" {
+  steps = Migrations.steps[..steps_of_first_release]
+  inserts: [Sql; 2] = [settled_event, "update event set settled_at = '2026-06-14T09:00Z'"]
+  test_db.run(main.main, steps, inserts: inserts, () => {
+    expect staff().get("/events/1/statement").json_at("charges")
+      == `{"meals":1660.00,"bottles":213.00,"extras":91.01,"top_up":36.00,"total":2000.01}`
+    expect staff().get("/events/1/bills/2").body
+      == [
+        `{"account_id":2,"stage":"settled","event_total":2000.01,`,
+        `"share":{"meals":1106.67,"bottles":213.00,"extras":45.51,"top_up":24.00,"total":1389.18},`,
+        `"deposits":[{"id":1,"account_id":2,"amount":500.00,"recorded_at":"2026-05-01T12:00:00.000Z"},`,
+        `{"id":4,"account_id":2,"amount":25.25,"recorded_at":"2026-05-04T12:00:00.000Z"}],`,
+        `"balance_due":863.93,"pending_extras":[]}`,
+      ].join("")
+    expect staff().get("/events/1/bills/3").json_at("balance_due") == "-89.17"
+  })
+}
