@@ -215,6 +215,8 @@ pub Viewer is verbs.Caller<Text> {
 
 // Staff see every host's deposits, and a host only their own.
 pub fn Viewer.deposits_of(self, payer: Int) -> sql.Rows<Deposits> {
+  claim fails == not (@is_staff or payer == @account_id)
+
   if not @is_staff and payer != @account_id { fail error.forbidden("that's another host's") }
   Deposits.under(@scope.parent()).readable().where("account_id = {payer}")
 }

@@ -72,7 +72,22 @@ fn bill_for(account_id: Int, statement: Statement, deposits: [Deposit]) -> Bill?
   }
 }
 
+// Nothing on a host's bill depends on what the other hosts have paid.
+pub proof fn other_deposits_change_nothing(
+  account_id: Int,
+  statement: Statement,
+  these: [Deposit],
+  those: [Deposit],
+) {
+  require these.filter(deposit => deposit.account_id == account_id)
+    == those.filter(deposit => deposit.account_id == account_id)
+  claim if bill_for(account_id, statement, these) returns one
+      and bill_for(account_id, statement, those) returns other {
+    one == other
+  }
+}
+
 fn show(viewer: Viewer, edit tx: Tx, account_id: Int) -> Bill {
-  paid = tx.all<Deposit>("select * from {viewer.deposits_of(account_id)} order by id")
+  paid = deposits.paid_by(edit tx, viewer, account_id)
   error.found(bill_for(account_id, statements.work_out(edit tx, viewer.scope), paid))
 }

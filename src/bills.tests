@@ -17,6 +17,7 @@ test "each sibling's bill has their own deposits, and the extras that await appr
     ann = party.bill(party.ann)
     expect ann.json_at("event_total") == "1771.00" and ann.json_at("share.total") == "637.67"
     expect ann.int_at("deposits.size") == 2 and ann.json_at("balance_due") == "287.42"
+    expect ann.json_at("deposits.0.amount") == "300.00"
     expect ann.text_at("pending_extras.0.name") == "Cake"
     expect party.bill(party.bo).json_at("balance_due") == "-33.33"
     expect party.bill(party.cy).json_at("balance_due") == "566.66"
@@ -43,6 +44,7 @@ test "only staff record or void a deposit, which has to be a host's" {
 
     id = party.deposit(party.ann, "10").int_at("id")
     expect party.bill(party.ann).json_at("balance_due") == "90.00"
+    expect party.bill(party.ann).int_at("deposits.0.id") == id
     expect staff().delete("{other.path}/deposits/{id}").status() == 404
     expect staff().delete("{party.path}/deposits/{id}").status() == 204
     expect party.bill(party.ann).json_at("balance_due") == "100.00"

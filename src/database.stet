@@ -250,5 +250,13 @@ pub Migrations is db.Schema {
           select 1 from extra where event_id = new.id and status = 'pending' and voided_at is null)
         """,
     ),
+
+    // The API knows a deposit by this, or by its id if it's older than this column.
+    db.step("add_deposit_public_id", "alter table deposit add public_id bigint unique"),
+    db_rules.on_update(
+      "deposit_keeps_its_public_id",
+      "deposit",
+      "new.public_id is not distinct from old.public_id",
+    ),
   ]
 }

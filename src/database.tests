@@ -10,9 +10,9 @@ with Keys, keys.KeyChecks = test_keys()
 
 const steps_of_first_release = 14
 
-// A settled event, as the first release stored it. It has a revised order, a swap, absent guests,
+// An event, as the first release stored it. It has a revised order, a swap, absent guests,
 // bottles beyond the order, voided records of each kind, a top-up and odd cents.
-const settled_event: Sql = """
+const dinner: Sql = """
   insert into account (name, role) values ('Ann', 'customer'), ('Bo', 'customer');
   insert into event (name, starts_at, cutoff_at, minimum_spend)
     values ('Anniversary', '2026-06-13T18:00Z', '2026-06-06T18:00Z', 2000.01);
@@ -40,7 +40,7 @@ const settled_event: Sql = """
 // this test fails, keep the old rules for settled events, and leave these amounts as they are.
 test "a bill that the first release settled is still the same" {
   steps = Migrations.steps[..steps_of_first_release]
-  inserts: [Sql; 2] = [settled_event, "update event set settled_at = '2026-06-14T09:00Z'"]
+  inserts: [Sql; 2] = [dinner, "update event set settled_at = '2026-06-14T09:00Z'"]
   test_db.run(main.main, steps, inserts: inserts, () => {
     expect staff().get("/events/1/statement").json_at("charges")
       == `{"meals":1660.00,"bottles":213.00,"extras":91.01,"top_up":36.00,"total":2000.01}`
@@ -53,5 +53,12 @@ test "a bill that the first release settled is still the same" {
         `"balance_due":863.93,"pending_extras":[]}`,
       ].join("")
     expect staff().get("/events/1/bills/3").json_at("balance_due") == "-89.17"
+  })
+}
+
+test "a deposit from the first release is still voided by its id" {
+  test_db.run(main.main, Migrations.steps[..steps_of_first_release], inserts: [dinner], () => {
+    expect staff().delete("/events/1/deposits/1").status() == 204
+    expect staff().get("/events/1/bills/2").json_at("balance_due") == "1363.93"
   })
 }

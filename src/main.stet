@@ -46,6 +46,9 @@ claim before orders.save(_, host, order, signed_at) inside db.change {
 claim never uses access.AuthorizedHost.orders except [orders.save]
 claim never uses access.AuthorizedHost.order_lines except [orders.save]
 
+// This is a host's only way to the deposits, and only a bill takes it.
+claim never uses access.Viewer.deposits_of except [bills.show]
+
 fn add_routes(edit router: http.Router<Text>) {
   accounts.add_routes(edit router)
   events.add_routes(edit router)

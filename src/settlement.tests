@@ -157,6 +157,7 @@ test "the database itself refuses to rewrite or remove a record, or to undo its 
     expect broken_rule(["update deposit set amount = 1"]) == "deposit_is_only_voided"
     expect broken_rule(["update deposit set account_id = account_id + 1"])
       == "deposit_is_only_voided"
+    expect broken_rule(["update deposit set public_id = 1"]) == "deposit_keeps_its_public_id"
     expect broken_rule(["delete from serving"]) == "serving_is_kept"
     expect broken_rule(["delete from extra"]) == "extra_is_kept"
     expect broken_rule(["delete from deposit"]) == "deposit_is_kept"
