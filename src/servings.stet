@@ -12,7 +12,7 @@ import ./common { Paging, check_room }
 import ./extras
 import ./menu { Item, Kind }
 import ./orders
-import ./tallies { Serving, Tally, bottles_beyond_order, count_servings }
+import ./tallies { Serving, Tally, bottles_beyond_order, count_servings, swaps_have_plates }
 import ./units { Quantity }
 
 pub fn add_routes(edit router: http.Router<Text>) {
@@ -108,12 +108,21 @@ fn void(clerk: Clerk, edit tx: Tx, id: Int) {
   )
   tx.execute("update {clerk.extras()} set voided_at = now() where serving_id = {id}")
 
-  tally = read_tally(edit tx, clerk.scope, item_id)
-  beyond_order = row.required(tx.one<Int>("""
-    select coalesce(sum(beyond_order), 0) from {clerk.scope.servings()} where item_id = {item_id}
-    """))
+  is_allowed = match read_item(edit tx, clerk.scope, item_id).kind {
+    :meal => swaps_have_plates(item_id, tx.all<Serving>("""
+      select item_id, quantity, replaces_item_id from {clerk.scope.servings()}
+      where item_id = {item_id} or replaces_item_id = {item_id} order by id
+      """))
+    :bottle => {
+      tally = read_tally(edit tx, clerk.scope, item_id)
+      beyond_order = row.required(tx.one<Int>("""
+        select coalesce(sum(beyond_order), 0) from {clerk.scope.servings()} where item_id = {item_id}
+        """))
+      beyond_order <= max(tally.served - tally.ordered, 0)
+    }
+  }
 
-  if tally.served < 0 or beyond_order > max(tally.served - tally.ordered, 0) {
+  if not is_allowed {
     fail error.conflict("first void the later records that depend on this one", code: "depended_on")
   }
 }

@@ -47,6 +47,29 @@ test "a swap replaces plates that were served, and they can't be voided from und
   })
 }
 
+test "a guest who swaps back still depends on their first plate" {
+  with_server(() => {
+    party = party_at_dinner()
+    beef = party.serve(party.beef, 1)
+    swap = party.serve(party.fish, 1, party.beef)
+    back = party.serve(party.beef, 1, party.fish)
+    expect refusal(party.void_serving(beef)) == "409 depended_on"
+    expect refusal(party.void_serving(swap)) == "409 depended_on"
+    for record in [back, swap, beef] { expect party.void_serving(record).status() == 204 }
+  })
+}
+
+test "staff can correct the plates under a swap, by recording the right number first" {
+  with_server(() => {
+    party = party_at_dinner()
+    mistake = party.serve(party.beef, 90)
+    _ = party.serve(party.fish, 2, party.beef)
+    _ = party.serve(party.beef, 9)
+    expect party.void_serving(mistake).status() == 204
+    expect party.statement().int_at("meal_counts.served") == 9
+  })
+}
+
 test "bottles beyond the order become an extra, which is voided with them" {
   with_server(() => {
     party = party_at_dinner()

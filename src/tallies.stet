@@ -75,6 +75,42 @@ fn position_of(tallies: [Tally], item_id: Int) -> Int {
   tallies.find_where(tally => tally.item.id == item_id) else panic("a foreign key has its item")
 }
 
+// Whether each swap of this dish, in the order they were recorded, has plates to replace. Those
+// can't come from a later swap, or two swaps could each stand on the other and neither be voided.
+// They can come from a later serving, so staff can record a correction and then void the mistake.
+pub fn swaps_have_plates(dish_id: Int, servings: [Serving]) -> Bool {
+  // No dish is left with fewer than 0 plates, which would take money off the bill.
+  claim if result { net_served(dish_id, servings) >= 0 }
+
+  // A dish that no guest swapped away is never refused.
+  claim result or servings.any(serving => serving.replaces_item_id == dish_id)
+
+  var plates = servings.sum(
+    serving => if serving.item_id == dish_id and serving.replaces_item_id is none {
+      Int(serving.quantity)
+    } else {
+      0
+    }
+  )
+  for at, serving in servings {
+    invariant plates >= 0
+    invariant plates
+      == net_served(dish_id, servings[..at])
+        + servings[at..].sum(each => if each.item_id == dish_id and each.replaces_item_id is none {
+          Int(each.quantity)
+        } else {
+          0
+        })
+
+    replaced = serving.replaces_item_id else continue
+    if serving.item_id == dish_id { plates += serving.quantity }
+    if replaced == dish_id { plates -= serving.quantity }
+    if plates < 0 { return false }
+  }
+
+  true
+}
+
 pub data Line { tally: Tally, billed: Int, amount: Money }
 
 fn line_for(tally: Tally, billed: Int) -> Line {
