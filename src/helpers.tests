@@ -130,7 +130,7 @@ pub fn Party.replace_hosts(self, all: [Host]) -> Reply {
 }
 
 // Sends statements straight to the scene's database, in one transaction, as a route with a bug
-// might. Returns the name of the rule that refuses them, or "" if they're saved.
+// might. Returns the name of the rule that refuses them, or else the error, or "" if they're saved.
 pub fn broken_rule(statements: [sql.Statement]) -> Text {
   with db.Pool = db.new_pool(), db.Db = test_db.of_scene() {
     db.transaction(tx => for statement in statements { tx.execute(statement) }) catch e {

@@ -4,8 +4,8 @@ import tasks
 import server/scenarios { Reply, kill, start, wait }
 import server/test_db
 import ./helpers {
-  Party, add_person, book_party, broken_rule, host, party_at_dinner, refusal, staff, test_keys,
-  with_server,
+  Party, add_item, add_person, book_party, broken_rule, host, party_at_dinner, refusal, staff,
+  test_keys, with_server,
 }
 
 with scenarios
@@ -87,65 +87,59 @@ fn party_with_records() -> Party {
   party
 }
 
-test "the database itself refuses every write to a settled event's records" {
+test "the database itself refuses every write to an event's records, once it's settled" {
   with_server(() => {
     (party, dee) = (party_with_records(), add_person("dee"))
-    writes: List<(sql.Statement, Str)> = [
-      ("insert into host values (1, {dee.id}, false, 1, 1, 1)", "adds_no_host"),
-      ("update host set meals_weight = 2", "changes_no_host"),
-      ("delete from host where account_id = {party.cy.id}", "drops_no_host"),
-      (
-        "insert into menu_item (event_id, kind, name, price) values (1, 'meal', 'Soup', 8)",
-        "adds_no_menu_item",
-      ),
-      ("delete from menu_item where name = 'Pasta'", "drops_no_menu_item"),
-      ("insert into order_line values (1, 1, {party.pasta}, 5)", "adds_no_order_line"),
-      (
-        "insert into serving (event_id, item_id, quantity, beyond_order) values (1, 1, 9, 0)",
-        "adds_no_serving",
-      ),
-      ("update serving set voided_at = now()", "changes_no_serving"),
-      (
-        "insert into extra (event_id, name, price, quantity) values (1, 'Band', 900, 1)",
-        "adds_no_extra",
-      ),
-      ("update extra set voided_at = now()", "changes_no_extra"),
-      (
-        "insert into deposit (event_id, account_id, amount) values (1, {party.bo.id}, 5)",
-        "adds_no_deposit",
-      ),
-      ("update deposit set voided_at = now()", "changes_no_deposit"),
+    soup = add_item(party.path, "meal", "Soup", "8")
+    _ = book_party()
+    writes: List<sql.Statement> = [
+      "insert into host values (1, {dee.id}, false, 1, 1, 1)",
+      "update host set meals_weight = 2 where event_id = 1",
+      "update host set event_id = 2 where account_id = {party.cy.id}",
+      "update host set event_id = 1 where event_id = 2 and is_authorized",
+      "delete from host where account_id = {party.bo.id}",
+      "insert into menu_item (event_id, kind, name, price) values (1, 'meal', 'Stew', 8)",
+      "delete from menu_item where id = {party.pasta}",
+      "insert into signed_order values (1, 2, {party.ann.id}, '2027-01-01')",
+      "insert into order_line values (1, 1, {soup}, 5)",
+      "insert into serving (event_id, item_id, quantity, beyond_order) values (1, 1, 9, 0)",
+      "update serving set voided_at = now()",
+      "insert into extra (event_id, name, price, quantity) values (1, 'Band', 900, 1)",
+      "update extra set voided_at = now()",
+      "insert into deposit (event_id, account_id, amount) values (1, {party.ann.id}, 5)",
+      "update deposit set voided_at = now()",
     ]
+
+    // The same writes are saved if it isn't settled, so nothing else is wrong with them.
+    if each(true, false) {
+      for write in writes { expect broken_rule([write]) == "" }
+      return
+    }
 
     expect try_to_settle(party).status() == 204
     before = party.bill(party.ann).body
-    for (write, rule) in writes { expect broken_rule([write]) == "settled_{rule}" }
+    for write in writes { expect broken_rule([write]) == "it failed" }
     expect broken_rule(["update event set settled_at = null"]) == "settlement_is_final"
     expect party.bill(party.ann).body == before
-
-    // Nor can a row be moved out, to an event that's still open.
-    _ = book_party()
-    expect broken_rule(["update host set event_id = 2 where account_id = {party.cy.id}"])
-      == "host_stays_with_its_event"
-
-    // A new table of an event's records needs rules like these, and a write in the list above.
-    tables = test_db.rows("""
-      select string_agg(table_name, ' ' order by table_name) from information_schema.columns
-      where column_name = 'event_id'
-      """)
-    expect tables == [["deposit extra host menu_item order_line serving signed_order"]]
   })
 }
 
-test "the database itself refuses to settle with an extra pending, or to sign afterward" {
+test "every table of an event's records is frozen, including any that's added later" {
   with_server(() => {
-    party = book_party()
-    cake = party.request_extra("Cake", "120")
+    expect test_db.rows("""
+      select table_name::text from information_schema.columns where column_name = 'event_id'
+      except select tgrelid::regclass::text from pg_trigger where tgname = 'settled_is_frozen'
+      """)
+      .is_empty()
+  })
+}
+
+test "the database itself refuses to settle while an extra is pending" {
+  with_server(() => {
+    cake = book_party().request_extra("Cake", "120")
     expect broken_rule(["update event set settled_at = now()"]) == "settled_leaves_no_extra_pending"
     _ = staff().delete(cake)
     expect broken_rule(["update event set settled_at = now()"]) == ""
-    expect broken_rule(["insert into signed_order values (1, 1, {party.ann.id}, now())"])
-      == "settled_adds_no_order"
   })
 }
 
