@@ -46,6 +46,14 @@ claim before orders.save(_, host, order, signed_at) inside db.change {
 claim never uses access.AuthorizedHost.orders except [orders.save]
 claim never uses access.AuthorizedHost.order_lines except [orders.save]
 
+// The claims on these two say that each bottle stays billed once. That also needs the order to stay
+// as it was when the bottles were compared with it.
+claim never uses access.Clerk.servings except [servings.record, servings.void]
+
+claim before orders.save(_, host, _, _) inside db.change {
+  last orders.has_begun_serving(_, scope) returned false and scope.event.id == host.scope.event.id
+}
+
 // This is a host's only way to the deposits, and only a bill takes it.
 claim never uses access.Viewer.deposits_of except [bills.show]
 

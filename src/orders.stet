@@ -62,7 +62,7 @@ fn sign(host: AuthorizedHost, edit tx: Tx, new: NewOrder) -> Created<Signature> 
   )
 
   // Bottles are compared with the order as they're opened, so it can't change after that.
-  if tx.one<Int>("select id from {host.scope.servings()} limit 1") is not none {
+  if has_begun_serving(edit tx, host.scope) {
     fail error.conflict("staff have begun to serve", code: "order_closed")
   }
 
@@ -83,6 +83,10 @@ fn sign(host: AuthorizedHost, edit tx: Tx, new: NewOrder) -> Created<Signature> 
   }
 
   Created(save(edit tx, host, wanted, now))
+}
+
+fn has_begun_serving(edit tx: Tx, scope: Scope) -> Bool {
+  tx.one<Int>("select id from {scope.servings()} limit 1") is not none
 }
 
 // The rules in main.stet say which orders may be saved.

@@ -12,7 +12,10 @@ import ./common { Paging, check_room }
 import ./extras
 import ./menu { Item, Kind }
 import ./orders
-import ./tallies { Serving, Tally, bottles_beyond_order, count_servings, swaps_have_plates }
+import ./tallies {
+  Serving, Tally, bottles_beyond_order, count_servings, is_each_billed_once, may_void_bottles,
+  net_served, swaps_have_plates,
+}
 import ./units { Quantity }
 
 pub fn add_routes(edit router: http.Router<Text>) {
@@ -52,6 +55,33 @@ fn read_tally(edit tx: Tx, scope: Scope, item_id: Int) -> Tally {
 data Recorded is Json { id: Int, extra_id: Int? = none }
 
 fn record(clerk: Clerk, edit tx: Tx, serving: Serving) -> Created<Recorded> {
+  // If each bottle was billed once by the tally that's just been read, it still is.
+  claim before save(_, _, saved, beyond) {
+    saved == serving and any read_item(_, _, id) returned item {
+      id == serving.item_id and match item.kind {
+        :meal => beyond == 0
+        :bottle => last read_tally(item_id: serving.item_id) returned was and every set_aside: Int {
+          if is_each_billed_once(was.ordered, was.served, set_aside) {
+            is_each_billed_once(was.ordered, was.served + serving.quantity, set_aside + beyond)
+          }
+        }
+      }
+    }
+  }
+
+  // Those that are set aside become one extra at the menu's price, and no others do.
+  claim save.calls.size <= 1 and extras.add.calls.size <= 1
+  claim if succeeds {
+    last save(_, _, _, beyond) returned _ and (beyond == 0 or extras.add returned _)
+  }
+
+  claim before extras.add(_, _, _, price, quantity, serving_id) {
+    last save(_, _, _, beyond) returned saved_id
+      and quantity == beyond
+      and serving_id == saved_id
+      and any read_item(_, _, id) returned item { id == serving.item_id and price == item.price }
+  }
+
   clerk.scope.event.check_started()
   check_room(edit tx, clerk.scope.servings(), max_servings)
   item = read_item(edit tx, clerk.scope, serving.item_id)
@@ -61,18 +91,22 @@ fn record(clerk: Clerk, edit tx: Tx, serving: Serving) -> Created<Recorded> {
 
   beyond_order = match item.kind {
     :meal => 0
-    :bottle => bottles_beyond_order(read_tally(edit tx, clerk.scope, item.id), serving.quantity)
+    :bottle =>
+      bottles_beyond_order(read_tally(edit tx, clerk.scope, serving.item_id), serving.quantity)
   }
 
-  id = row.required(tx.execute_one<Int>("""
+  id = save(edit tx, clerk, serving, beyond_order)
+  quantity = Quantity.of(beyond_order) else return Created(Recorded { id })
+  extra = extras.add(edit tx, clerk, item.name, item.price, quantity, serving_id: id)
+  Created(Recorded { id, extra_id: extra.id })
+}
+
+fn save(edit tx: Tx, clerk: Clerk, serving: Serving, beyond_order: Int) -> Int {
+  row.required(tx.execute_one<Int>("""
     insert into {clerk.servings()} (item_id, quantity, replaces_item_id, beyond_order)
     values ({serving.item_id}, {serving.quantity}, {serving.replaces_item_id}, {beyond_order})
     returning id
     """))
-
-  quantity = Quantity.of(beyond_order) else return Created(Recorded { id })
-  extra = extras.add(edit tx, clerk, item.name, item.price, quantity, serving_id: id)
-  Created(Recorded { id, extra_id: extra.id })
 }
 
 fn check_swap(given: Item, replaced: Tally, quantity: Quantity) {
@@ -101,28 +135,54 @@ fn list(viewer: Viewer, edit tx: Tx, paging: Paging) -> Page<Listed> {
 // Takes back a mistake, along with the extra that it made. That's refused if a later record was
 // built on this one: a swap of its plates, or bottles that are only beyond the order because of it.
 fn void(clerk: Clerk, edit tx: Tx, id: Int) {
+  // By what's read after the void, the dish isn't below 0, or each bottle is still billed once.
+  claim mark_voided.calls.size <= 1
+  claim after mark_voided(_, _, _) returned item_id {
+    fails or any read_item(_, _, read_id) returned item {
+      read_id == item_id and match item.kind {
+        :meal =>
+          last read_history(dish_id: item_id) returned left and net_served(item_id, left) >= 0
+        :bottle => last read_tally(item_id: item_id) returned left
+          and last read_set_aside(bottle_id: item_id) returned set_aside
+          and is_each_billed_once(left.ordered, left.served, set_aside)
+      }
+    }
+  }
+
+  item_id = mark_voided(edit tx, clerk, id)
+  is_allowed = match read_item(edit tx, clerk.scope, item_id).kind {
+    :meal => swaps_have_plates(item_id, read_history(edit tx, clerk.scope, item_id))
+    :bottle => may_void_bottles(
+      read_tally(edit tx, clerk.scope, item_id),
+      read_set_aside(edit tx, clerk.scope, item_id),
+    )
+  }
+
+  if not is_allowed {
+    fail error.conflict("first void the later records that depend on this one", code: "depended_on")
+  }
+}
+
+// Returns the id of the item that was served.
+fn mark_voided(edit tx: Tx, clerk: Clerk, id: Int) -> Int {
   item_id = error.found(
     tx.execute_one<Int>(
       "update {clerk.servings()} set voided_at = now() where id = {id} returning item_id"
     )
   )
   tx.execute("update {clerk.extras()} set voided_at = now() where serving_id = {id}")
+  item_id
+}
 
-  is_allowed = match read_item(edit tx, clerk.scope, item_id).kind {
-    :meal => swaps_have_plates(item_id, tx.all<Serving>("""
-      select item_id, quantity, replaces_item_id from {clerk.scope.servings()}
-      where item_id = {item_id} or replaces_item_id = {item_id} order by id
-      """))
-    :bottle => {
-      tally = read_tally(edit tx, clerk.scope, item_id)
-      beyond_order = row.required(tx.one<Int>("""
-        select coalesce(sum(beyond_order), 0) from {clerk.scope.servings()} where item_id = {item_id}
-        """))
-      beyond_order <= max(tally.served - tally.ordered, 0)
-    }
-  }
+fn read_history(edit tx: Tx, scope: Scope, dish_id: Int) -> List<Serving> {
+  tx.all<Serving>("""
+    select item_id, quantity, replaces_item_id from {scope.servings()}
+    where item_id = {dish_id} or replaces_item_id = {dish_id} order by id
+    """)
+}
 
-  if not is_allowed {
-    fail error.conflict("first void the later records that depend on this one", code: "depended_on")
-  }
+fn read_set_aside(edit tx: Tx, scope: Scope, bottle_id: Int) -> Int {
+  row.required(tx.one<Int>("""
+    select coalesce(sum(beyond_order), 0) from {scope.servings()} where item_id = {bottle_id}
+    """))
 }

@@ -174,6 +174,12 @@ pub fn bill_meals(dishes: [Tally]) -> List<Line> {
   lines
 }
 
+// Whether the bottles that were opened are exactly those that `bill_bottles` bills under the order,
+// and those that were set aside as extras.
+pub spec fn is_each_billed_once(ordered: Int, opened: Int, set_aside: Int) -> Bool {
+  min(ordered, opened) + set_aside == opened
+}
+
 // Returns how many of some newly opened bottles the order doesn't cover. Those become an extra.
 pub fn bottles_beyond_order(before: Tally, opened: Quantity) -> Int {
   claim 0 <= result <= opened
@@ -182,7 +188,20 @@ pub fn bottles_beyond_order(before: Tally, opened: Quantity) -> Int {
   claim min(before.served + opened, before.ordered) + result
     == min(before.served, before.ordered) + opened
 
+  claim every set_aside: Int {
+    if is_each_billed_once(before.ordered, before.served, set_aside) {
+      is_each_billed_once(before.ordered, before.served + opened, set_aside + result)
+    }
+  }
+
   max(opened - max(before.ordered - before.served, 0), 0)
+}
+
+// Whether a record of bottles may be voided, given what the other records opened and set aside.
+pub fn may_void_bottles(after: Tally, set_aside: Int) -> Bool {
+  claim result == is_each_billed_once(after.ordered, after.served, set_aside)
+
+  set_aside == max(after.served - after.ordered, 0)
 }
 
 pub spec fn cost_within_order(bottle: Item, ordered: Int, opened: Int) -> Money {
