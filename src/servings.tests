@@ -1,7 +1,9 @@
 import keys
 import tasks
 import server/scenarios { Reply, wait }
-import ./helpers { Party, book_party, party_at_dinner, refusal, staff, test_keys, with_server }
+import ./helpers {
+  Party, add_item, book_party, party_at_dinner, refusal, staff, test_keys, with_server,
+}
 import ./units { Money }
 
 with scenarios
@@ -90,6 +92,19 @@ test "bottles beyond the order become an extra, which is voided with them" {
     expect party.void_serving(second).status() == 204
     expect party.void_serving(first).status() == 204
     expect extra_quantities(party) == []
+  })
+}
+
+test "each kind of bottle is compared with its own line of the order" {
+  with_server(() => {
+    party = party_at_dinner()
+    port_wine = add_item(party.path, "bottle", "Port", "80")
+    _ = party.serve(port_wine, 2)
+    rioja = party.serve(party.wine, 6)
+    expect extra_quantities(party) == [2]
+    expect party.statement().json_at("pending_extras.0.price") == "80.00"
+    expect party.statement().json_at("charges.bottles") == "213.00"
+    expect party.void_serving(rioja).status() == 204
   })
 }
 

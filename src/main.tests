@@ -1,0 +1,246 @@
+// Plays generated evenings on the real server, beside a plain model of the rules in NOTES.md. The
+// proofs stop at the SQL, so this is what checks that the right rows are written and read.
+import keys
+import server/scenarios { Reply, wait }
+import ./helpers { Party, Person, party_at_dinner, book_party, staff, test_keys, with_server }
+import ./units { Money }
+
+with scenarios
+with Keys, keys.KeyChecks = test_keys()
+
+// Items are numbered as on the party's menu: beef, fish, pasta and then wine.
+const prices: [Money; 4] = [60, 50, 40, 35.50]
+const wine = 3
+const extra_price: Money = 10.01
+const minimum_spend: Money = 400
+
+type Item = Int where 0 <= it <= 3
+type Dish = Int where 0 <= it <= 2
+type Few = Int where 1 <= it <= 3
+type Ordered = Int where 0 <= it <= 3
+type Sibling = Int where 0 <= it <= 2  // Ann, Bo, and Cy, who isn't authorized.
+type Pick = Int where 0 <= it <= 5     // Chooses one of the records, counting back from the latest.
+
+type Step =
+  | sign(Sibling, [Ordered; 4])
+  | serve(Item, Few)
+  | open(Few)
+  | swap(from: Dish, to: Dish)
+  | void_serving(Pick)
+  | request_extra(Few)
+  | decide(Sibling, Pick, approves: Bool)
+  | void_extra(Pick)
+  | deposit(Sibling, Few)
+  | void_deposit(Pick)
+
+data Served { id: Int, item: Int, quantity: Int, replaces: Int?, beyond_order: Int }
+data Requested { id: Int, cost: Money, serving_id: Int?, is_approved: Bool? = none }
+data Paid { id: Int, payer: Int, amount: Money }
+
+type Phase = planning | guaranteed | dinner | settled
+
+data Model {
+  phase: Phase = :planning,
+  version: Int = 0,
+  order: List<Int> = [0, 0, 0, 0],
+  servings: List<Served> = [],
+  extras: List<Requested> = [],
+  deposits: List<Paid> = [],
+}
+
+// Has an entry for each plate or bottle on the tables. It's none if a swap has no plate to replace.
+fn on_tables(servings: [Served]) -> List<Int>? {
+  var all = List<Int>()
+  for each in servings {
+    if each.replaces is none { all.grow_by(each.quantity, each.item) }
+  }
+
+  for each in servings {
+    if each.replaces is some(dish) { all[try all.find(dish)] = each.item }
+  }
+
+  all
+}
+
+// Whether the servings could have been recorded just as they are.
+fn Model.allows(self, servings: [Served]) -> Bool {
+  var left = @order[wine]
+  for each in servings.filter(each => each.item == wine) {
+    if each.beyond_order != max(each.quantity - left, 0) { return false }
+    left = max(left - each.quantity, 0)
+  }
+
+  on_tables(servings) is not none
+}
+
+fn Model.on_tables(self) -> List<Int> { on_tables(@servings) else panic("it was allowed") }
+
+// Returns what the meals, the bottles and the extras cost.
+fn Model.costs(self) -> [Money; 3] {
+  var meals = @on_tables().filter(item => item != wine)
+  for cheapest in [2, 1, 0] {
+    while meals.size < @order[..wine].sum()
+        and meals.count(each => each == cheapest) < @order[cheapest] {
+      meals.push(cheapest)
+    }
+  }
+
+  bottles = min(@on_tables().count(item => item == wine), @order[wine])
+  approved = @extras.filter(extra => extra.is_approved == true)
+  [meals.sum(dish => prices[dish]), prices[wine] * bottles, approved.sum(extra => extra.cost)]
+}
+
+fn Party.sibling(self, at: Int) -> Person { [@ann, @bo, @cy][at] }
+
+fn Party.item_id(self, at: Int) -> Int { [@beef, @fish, @pasta, @wine][at] }
+
+// Expects the change to be accepted just if it's allowed and the event isn't settled.
+fn Model.accepts(self, reply: Reply, is_allowed: Bool = true) -> Bool {
+  is_accepted = is_allowed and @phase != :settled
+  expect if is_accepted { reply.status() is 201 | 204 } else { reply.status() is 400 | 403 | 409 }
+  is_accepted
+}
+
+fn Model.serve(edit self, party: Party, item: Int, quantity: Few, replaces: Int? = none) {
+  reply = party.serve(party.item_id(item), quantity, replaces.map(dish => party.item_id(dish)))
+  has_plate = if replaces is some(dish) { dish != item and @on_tables().has(dish) } else { true }
+  if not @accepts(reply, @phase == :dinner and has_plate) { return }
+
+  left = max(@order[wine] - @on_tables().count(each => each == wine), 0)
+  beyond_order = if item == wine { max(quantity - left, 0) } else { 0 }
+  id = reply.int_at("id")
+  @servings.push(Served { id, item, quantity, replaces, beyond_order })
+  if beyond_order > 0 {
+    cost = prices[wine] * beyond_order
+    @extras.push(Requested { id: reply.int_at("extra_id"), cost, serving_id: id })
+  }
+}
+
+fn position(size: Int, pick: Pick) -> Int? {
+  if size > 0 { size - 1 - pick % size } else { none }
+}
+
+fn Model.play(edit self, party: Party, step: Step) {
+  match step {
+    :sign(signer, counts) => {
+      lines = List.filled_by(4, item => (party.item_id(item), Int(counts[item])))
+      reply = party.sign(party.sibling(signer), @version, lines.filter(line => line.1 > 0))
+      keeps_guarantee = @phase == :planning or every dish in 0..3 { counts[dish] >= @order[dish] }
+      if @accepts(reply, signer != 2 and keeps_guarantee and @servings.is_empty()) {
+        @version += 1
+        @order = lines.map(line => line.1)
+      }
+    }
+    :serve(item, quantity) => @serve(party, item, quantity)
+    :open(quantity) => @serve(party, wine, quantity)
+    :swap(from, to) => @serve(party, to, 1, from)
+    :void_serving(pick) => {
+      at = position(@servings.size, pick) else return
+      id = @servings[at].id
+      rest = @servings.filter(each => each.id != id)
+      if @accepts(staff().delete("{party.path}/servings/{id}"), @allows(rest)) {
+        @servings = rest
+        @extras.retain(extra => extra.serving_id != id)
+      }
+    }
+    :request_extra(quantity) => {
+      body = "\{\"name\":\"Cake\",\"price\":{extra_price},\"quantity\":{quantity}}"
+      reply = staff().post("{party.path}/extras", body)
+      if @accepts(reply) {
+        @extras.push(Requested {
+          id: reply.int_at("id"),
+          cost: extra_price * quantity,
+          serving_id: none,
+        })
+      }
+    }
+    :decide(decider, pick, approves) => {
+      at = position(@extras.size, pick) else return
+      verb = if approves { "approve" } else { "decline" }
+      reply = party.sibling(decider).client.post("{party.path}/extras/{@extras[at].id}/{verb}", "")
+      if @accepts(reply, decider != 2 and @extras[at].is_approved is none) {
+        @extras[at].is_approved = approves
+      }
+    }
+    :void_extra(pick) => {
+      at = position(@extras.size, pick) else return
+      if @accepts(staff().delete("{party.path}/extras/{@extras[at].id}")) { _ = @extras.remove(at) }
+    }
+    :deposit(payer, hundreds) => {
+      reply = party.deposit(party.sibling(payer), "{hundreds}00")
+      if @accepts(reply) {
+        amount: Money = 100
+        @deposits.push(Paid { id: reply.int_at("id"), payer, amount: amount * hundreds })
+      }
+    }
+    :void_deposit(pick) => {
+      at = position(@deposits.size, pick) else return
+      reply = staff().delete("{party.path}/deposits/{@deposits[at].id}")
+      if @accepts(reply) { _ = @deposits.remove(at) }
+    }
+  }
+}
+
+fn money_at(reply: Reply, path: Str) -> Money {
+  Money.read(reply.json_at(path)) else panic("it should be an amount")
+}
+
+fn Model.check_bills(self, party: Party) {
+  bills = List.filled_by(3, at => party.bill(party.sibling(at)))
+  for at, part in ["meals", "bottles", "extras"] {
+    expect bills.sum(bill => money_at(bill, "share.{part}")) == @costs()[at]
+  }
+
+  total = max(@costs().sum(), minimum_spend)
+  expect bills.sum(bill => money_at(bill, "share.total")) == total
+  expect money_at(bills[0], "share.bottles") == @costs()[1]  // Ann pays for the wine.
+  for payer, bill in bills {
+    own = @deposits.filter(each => each.payer == payer)
+    expect money_at(bill, "event_total") == total
+    expect money_at(bill, "balance_due")
+      == money_at(bill, "share.total") - own.sum(each => each.amount)
+    expect List.filled_by(bill.int_at("deposits.size"), i => bill.int_at("deposits.{i}.id"))
+      == own.map(each => each.id)
+    expect bill.int_at("pending_extras.size") == @extras.count(extra => extra.is_approved is none)
+  }
+}
+
+fn Model.play_phase(edit self, party: Party, phase: Phase, steps: [Step]) {
+  @phase = phase
+  for step in steps { @play(party, step) }
+  @check_bills(party)
+}
+
+test "the server agrees with a plain model, from the first order until after the settlement" (
+  first_order: [Ordered; 4],
+  planning: [Step; 3],
+  guaranteed: [Step; 5],
+  dinner: [[Step; 10]; 3],
+  afterward: [Step; 5],
+) {
+  set_time_limit(5m)
+  with_server(() => {
+    party = book_party("{minimum_spend}")
+    var model = Model {}
+    model.play(party, :sign(0, first_order))
+    model.play_phase(party, :planning, planning)
+    wait(1h)
+    model.play_phase(party, :guaranteed, guaranteed)
+    wait(1h)
+
+    // None of another family's records may reach these bills.
+    other = party_at_dinner()
+    _ = other.serve(other.wine, 7)
+    _ = other.deposit(other.ann, "1")
+    for steps in dinner { model.play_phase(party, :dinner, steps) }
+
+    for edit extra in model.extras {
+      if extra.is_approved is not none { continue }
+      _ = party.ann.client.post("{party.path}/extras/{extra.id}/approve", "")
+      extra.is_approved = true
+    }
+
+    expect staff().post("{party.path}/settle", "").status() == 204
+    model.play_phase(party, :settled, afterward)
+  })
+}
