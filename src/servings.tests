@@ -120,6 +120,26 @@ test "waiters who record at once don't share the last bottle or swap the same pl
   })
 }
 
+test "an order that races with the first bottles is either what they're compared with or refused" {
+  with_server(() => {
+    party = party_at_dinner()
+    signer = each(0..2)
+    statuses = tasks.map_index(2, i => if i == signer {
+      party.sign(party.bo, 1, [(party.beef, 20), (party.fish, 10), (party.wine, 2)]).status()
+    } else {
+      party.serve(party.wine, 5).status()
+    })
+
+    expect statuses[1 - signer] == 201
+    outcome = (
+      statuses[signer],
+      party.statement().int_at("bottles.0.billed"),
+      extra_quantities(party).sum(),
+    )
+    expect outcome == (201, 2, 3) or outcome == (409, 5, 0)
+  })
+}
+
 type Few = Int where 1 <= it <= 5
 type Step = open(Few) | void(Few) | approve(Few)
 
