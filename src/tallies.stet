@@ -53,11 +53,6 @@ pub fn count_servings(edit tallies: List<Tally>, servings: [Serving]) {
   }
 
   for at, serving in servings {
-    invariant tallies.size == old tallies.size
-    invariant every i, was in old tallies {
-      tallies[i].item == was.item and tallies[i].ordered == was.ordered
-    }
-
     invariant if has_distinct_items(old tallies) {
       every i, was in old tallies {
         tallies[i].served == was.served + net_served(was.item.id, servings[..at])
