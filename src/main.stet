@@ -28,6 +28,9 @@ claim before access.Scope.writable(scope) inside db.change {
   any access.lock returned locked { locked.event == scope.event }
 }
 
+// This is the one way around `writable`, for the hosts of an event that's being booked.
+claim never uses access.hosts_of_new_event except [events.book]
+
 // An order is saved as the version after the one that its transaction has just read. If the clock
 // has reached the cutoff, it has at least as many of each dish on the menu.
 claim before orders.save(_, host, order, signed_at) inside db.change {
