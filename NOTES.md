@@ -15,6 +15,8 @@ The brief doesn't settle these. Each has the answer that the service gives today
   service charge. The shortfall is shared as the meals are.
 - **What if an event is canceled or moved?** That isn't handled. Its dates and its minimum spend are
   fixed when it's booked.
+- **May a family learn how busy the hall is?** Apart from deposits', ids count up across all events,
+  so their gaps show how many records other families have, though nothing that's in them.
 
 ## Rules that must always hold
 1. We pay for the meals we guaranteed or the meals served, whichever is more, and a guest who swaps
@@ -25,7 +27,8 @@ The brief doesn't settle these. Each has the answer that the service gives today
 4. The total is what we spent or the minimum spend, whichever is more.
 5. Our shares add up to the total, to the cent, and my deposits come off my bill alone.
 6. A settled bill never changes.
-7. No other family sees or changes our event, and no other host sees my deposits.
+7. No other family sees or changes our event, and no other host sees my deposits, or can tell from
+   any reply that I've paid one.
 
 ## Other rules
 - The order in force at the cutoff is the guarantee, from that very moment. With no signed order, the
@@ -40,7 +43,10 @@ The brief doesn't settle these. Each has the answer that the service gives today
 - The first decision on an extra stands, even if that host later loses their authority. Staff can
   still void the extra. Voiding the extra for bottles beyond the order gives them away.
 - A serving can't be voided while a later swap, or later bottles beyond the order, depend on it.
-  Voiding it also voids its extra. Voided records stay in the database, but aren't shown.
+  A swap can stand on plates that are recorded after it, but not on those from a later swap. Voiding
+  a serving also voids its extra. Voided records stay in the database, but aren't shown.
+- A deposit's id is a random number of 15 digits, except that those from the first release keep
+  their serial numbers. A bill lists deposits in the order that they were recorded.
 - Statements and bills can be read at any stage, and pending extras are in none of their amounts.
   The settlement is refused while an extra is pending. Nothing can be changed after it.
 - A balance below 0 is a refund that the hall owes. Paying balances and refunds isn't recorded.

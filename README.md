@@ -83,24 +83,59 @@ Send an `Idempotency-Key` header with a write, and a retry within a day won't re
 
 ## What's proved and what's tested
 
-These are proved for every input to the functions that do the arithmetic:
+A proof knows which functions are called and with what, but not what a SQL statement reads or
+writes. So each proof below starts from the rows that were read, and stops at the values that are
+saved or sent. None rules out a panic.
 
-- The number of meals billed is the greater of the number ordered and the number served, and a swap
-  adds nothing to the number served. Each dish is billed for at least its plates, and never for more
-  than were ordered or served. Which dish a record counts toward, and that absent guests get the
-  cheapest, are only tested.
-- From the cutoff on, a revision is allowed exactly when no dish's count falls.
-- Each bottle that's opened is billed under the order or set aside as an extra, and never both.
-  That this still holds after a void is only tested.
-- The extras that are charged are exactly those marked approved. The total is the greater of the
+### Proved
+
+- **Every statement adds up.** The meals billed are the greater of the number ordered and the number
+  served. Each line's amount is its price times its count, and each part is the sum of its lines.
+  The extras that are charged are exactly those marked approved. The total is the greater of the
   minimum spend and the sum of the meals, the bottles and those extras.
-- The hosts' shares add up exactly to the total, and each part of a share is less than a cent from
-  what the host's weight calls for.
-- A bill's balance is the host's share less their own deposits, and it lists nobody else's.
+- **Meals are billed at the right price.** Each plate counts toward its own dish, at the menu's
+  price, and a guest who swaps is one meal. A dish is billed for at least its plates, and never for
+  more than were ordered or served. Absent guests get the cheapest dishes that were left. Matching
+  the lines to the records assumes that menu ids are distinct, as a primary key ensures, and that
+  each swap is of one dish for another, which is only tested.
+- **The shares add up exactly,** to the total and to each of its parts. Each host gets one, and each
+  part of it is less than a cent from what their weight calls for. Who gets an odd cent is only tested.
+- **A bill** has the host's share and the event's total. It lists all of their deposits and nobody
+  else's, and its balance is the share less those. The other hosts' deposits make no difference to it.
+- **The guarantee never goes down.** Any route that saves an order saves the version after the one
+  that it has just read. If the server's clock has reached the cutoff, no dish's count is lower.
+- **Each bottle is billed once.** If every bottle was billed under the order or set aside, and never
+  both, that's still so after more are recorded. Those set aside become one extra at the menu's
+  price. A void is only accepted if it's still so by what's read afterward, and leaves no dish below
+  0, so those two are checked on every call. No order is saved once a serving has been found.
+  That a void also voids its extra is only tested.
+- **A settled event is refused.** Apart from booking, a route only gets to write an event's records
+  through `Scope.writable`, for an event that its transaction has locked and found unsettled. That's
+  for the functions in src/access.stet today, and a new one there could go around it.
+- **A host is refused another's deposits** by `Viewer.deposits_of`, which only the bill calls.
 
-The database checks on every write that an extra is decided once, by a host who is then authorized,
-and that its price and quantity never change.
+### Checked by the database, on every write
 
-The rest is only tested: reading the records and passing them to those functions, who may call each
-route, that a settled bill never changes, and requests that race or are retried. The tests run the
-server on Postgres, and `test/largest_event.py` fills an event to every quota through two copies.
+- Once an event is settled, its row can't be updated, and none of its hosts, menu items, orders,
+  servings, extras or deposits can be added, changed or removed. It can't be settled while an extra
+  is pending.
+- An order is signed by a host who is then authorized, and follows the last version. If it's signed
+  at or after the cutoff, it has no fewer of any dish. It and its lines are never updated or removed.
+- An extra is decided once, by a host who is then authorized, and keeps its price and quantity.
+- A menu item never changes. A serving or a deposit can only be voided, a void is never undone, and
+  no serving, extra or deposit is removed.
+
+### Only tested
+
+The tests run the real server on Postgres.
+
+- The SQL that reads and saves the records, the JSON that's sent, and that valid requests are
+  accepted. src/main.tests plays generated evenings beside a plain model, and compares the bills.
+- Who may call each route, and that families are kept apart (src/access.tests).
+- That nothing which another host is sent, refusals included, depends on a host's deposit.
+  src/deposits.tests plays a scene with and without one, and tries every route. It doesn't compare
+  how long replies take.
+- That a new release doesn't change a settled bill. Bills are worked out on each read, so
+  src/database.tests pins one that the first release stored.
+- Requests that race or are retried. `test/largest_event.py` fills an event to every quota through
+  two copies of the server.
