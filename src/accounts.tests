@@ -1,7 +1,7 @@
 import keys
 import tasks
-import server/scenarios { anonymous, wait }
-import ./helpers { add_person, staff, test_keys, with_server }
+import server/scenarios { anonymous, fill_in_path, served_routes, wait }
+import ./helpers { Person, add_person, book_party, staff, test_keys, with_new_token, with_server }
 
 with scenarios
 with Keys, keys.KeyChecks = test_keys()
@@ -18,17 +18,52 @@ test "only staff hand out tokens, and a new token ends the last one" {
   })
 }
 
+// Replaces the caller's token while the request's body is on its way, and returns its status.
+fn status_if_ended(caller: Person, method: Str, path: Str) -> Int {
+  statuses = tasks.map_index(2, i => if i == 0 {
+    caller.client.with_slow_body(1s).call(method, path, `{          }`).status()
+  } else {
+    wait(300ms)
+    staff().post("/accounts/{caller.id}/token", "").status()
+  })
+
+  expect statuses[1] == 201
+  statuses[0]
+}
+
 test "a dismissed waiter can't get a new token by a request that was already on its way" {
   with_server(() => {
     waiter = add_person("waiter", "staff")
-    path = "/accounts/{waiter.id}/token"
-    statuses = tasks.map_index(2, i => if i == 0 {
-      waiter.client.with_slow_body(1s).post(path, `{          }`).status()
-    } else {
-      wait(300ms)
-      staff().post(path, "").status()
+    expect status_if_ended(waiter, "POST", "/accounts/{waiter.id}/token") == 401
+  })
+}
+
+test "no route that writes accepts an ended token, including any that's added later" {
+  with_server(() => {
+    (party, stranger) = (book_party(), add_person("dee"))
+    routes = served_routes().filter(((method, _)) => method != "GET")
+    expect not routes.is_empty()
+    for (method, pattern) in routes {
+      path = fill_in_path(pattern, ["1"])[0]
+      waiter = add_person("waiter", "staff")
+      expect (method, path, status_if_ended(waiter, method, path)) == (method, path, 401)
+
+      // A route for staff refuses a customer before it waits for the body.
+      if stranger.client.call(method, path, `{}`).status() == 403 { continue }
+      ann = with_new_token("ann", party.ann.id)
+      expect (method, path, status_if_ended(ann, method, path)) == (method, path, 401)
+    }
+  })
+}
+
+test "when two waiters end each other's tokens at once, only one of them does" {
+  with_server(() => {
+    waiters = [add_person("wes", "staff"), add_person("zoe", "staff")]
+    statuses = tasks.map_index(2, i => {
+      path = "/accounts/{waiters[1 - i].id}/token"
+      waiters[i].client.with_slow_body(1s).post(path, `{          }`).status()
     })
 
-    expect statuses == [401, 201]
+    expect statuses.sorted() == [201, 401]
   })
 }

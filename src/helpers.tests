@@ -31,7 +31,10 @@ pub data Person { id: Int, client: TestClient }
 
 pub fn add_person(name: Str, role: Str = "customer") -> Person {
   body = json.object().text("name", name).text("role", role).finish()
-  id = staff().post("/accounts", body).int_at("id")
+  with_new_token(name, staff().post("/accounts", body).int_at("id"))
+}
+
+pub fn with_new_token(name: Str, id: Int) -> Person {
   Person { id, client: with_token(name, staff().post("/accounts/{id}/token", "").text_at("token")) }
 }
 
