@@ -29,6 +29,7 @@ The brief doesn't settle these. Each has the answer that the service gives today
 6. A settled bill never changes.
 7. No other family sees or changes our event, and no other host sees my deposits, or can tell from
    any reply that I've paid one.
+8. Once a token has been replaced, nothing more is changed with it.
 
 ## Other rules
 - The order in force at the cutoff is the guarantee, from that very moment. With no signed order, the
@@ -54,6 +55,8 @@ The brief doesn't settle these. Each has the answer that the service gives today
   account. Hosts see each other's shares.
 - An event needs an authorized host, and a host who pays for each part. Staff can't be hosts. They do
   issue the hosts' tokens, so they're trusted not to use them.
+- A write that's on its way when its token is replaced either finishes first or gets 401. A read
+  that has already begun may still be answered.
 - New weights apply to the whole event. A host can't be dropped once they've signed an order, decided
   on an extra or had a deposit recorded, but can be given weights of 0.
 - An event has at most 50 hosts, 200 menu items, 1,000 versions of its order, 5,000 servings, 2,000

@@ -132,6 +132,8 @@ The tests run the real server on Postgres.
 - The SQL that reads and saves the records, the JSON that's sent, and that valid requests are
   accepted. src/main.tests plays generated evenings beside a plain model, and compares the bills.
 - Who may call each route, and that families are kept apart (src/access.tests).
+- That no route which writes accepts a token that's replaced while the request is on its way
+  (src/accounts.tests).
 - That nothing which another host is sent, refusals included, depends on a host's deposit.
   src/deposits.tests plays a scene with and without one, and tries every route. It doesn't compare
   how long replies take.

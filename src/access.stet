@@ -20,24 +20,46 @@ pub Role is Json
 pub Role is Row
 
 // The first migration adds this account, which is staff.
-const admin_id: Str = "1"
+const admin_id = 1
+
+// Who signed in, and with which stored token. The admin's token isn't stored.
+pub type User { account_id: Int, token_hash: [u8; 32]? }
+
+fn User.name(self) -> Text { "{@account_id}" }
 
 data TokenOwner is Row { id: Int, role: Role }
 
 // The admin's token is a setting. Every other is stored, as its hash.
-pub fn sign_in(request: http.SignInRequest, admin_token: keys.Key) -> auth.SignIn<Text> {
+pub fn sign_in(request: http.SignInRequest, admin_token: keys.Key) -> auth.SignIn<User> {
   proof = auth.verify_key("ADMIN_TOKEN", request.bearer(), admin_token) catch e {
     return auth.key_unavailable(e)
   }
 
   if proof is not none {
-    return auth.by_proof_lookup(proof, _ => :found(copy admin_id, Int(Role.staff)))
+    admin = User { account_id: admin_id, token_hash: none }
+    return auth.by_proof_lookup_with_id(proof, _ => :found(admin, Int(Role.staff)), User.name)
   }
 
-  auth.by_hash(request.bearer(), hash => {
-    owner = Accounts.whole().find_by_token<TokenOwner>("token_hash", hash) else return :unknown
-    :found("{owner.id}", Int(owner.role))
-  })
+  auth.by_hash_with_id(request.bearer(), find_user, User.name)
+}
+
+fn find_user(take hash: [u8; 32]) -> auth.LookupResult<User> {
+  owner = Accounts.whole().find_by_token<TokenOwner>("token_hash", hash) else return :unknown
+  :found(User { account_id: owner.id, token_hash: hash }, Int(owner.role))
+}
+
+// A request is signed in before its body has come, and its token may have been ended since. So a
+// change looks again, and keeps the account locked until it commits. The lock isn't a shared one,
+// or a stream of overlapping writes could keep the token from being replaced.
+fn hold_token(edit tx: Tx, user: User) {
+  hash = user.token_hash else return
+  held = tx.one<Int>("""
+    select id from {Accounts.rows()} where id = {user.account_id} and token_hash = {hash}
+    for no key update
+    """)
+  if held is none {
+    fail error.new(401, "that token has been ended", code: "token_ended")
+  }
 }
 
 // ## Accounts
@@ -49,9 +71,19 @@ Accounts is tables.Shared {
   fixed = ["role"]
 }
 
-pub fn accounts_for_staff(_: Staff<Text>) -> sql.Writable<Accounts, sql.Everyone> {
-  Accounts.rows()
+// A member of staff, who adds accounts and books events.
+pub check Registrar {}
+
+pub Registrar is verbs.Caller<User> {
+  checks = ["staff"]
+
+  fn admit(take by: Staff<User>, _given: (), edit tx: Tx) -> Registrar {
+    hold_token(edit tx, by.id)
+    Registrar {}
+  }
 }
+
+pub fn Registrar.accounts(self) -> sql.Writable<Accounts, sql.Everyone> { Accounts.rows() }
 
 // ## Events
 // Staff see every event, and a customer those that they host. Every other table's rows belong to
@@ -146,24 +178,20 @@ Deposits is tables.OfParent {
   mentions = ["account_id"]
 }
 
-fn account_id(user: SignedIn<Text>) -> Int {
-  user.id.to_int() else panic("sign_in only gives numbers as ids")
-}
-
-fn hosted_by(user: SignedIn<Text>) -> sql.Writable<Events, sql.Everyone> {
+fn hosted_by(user: SignedIn<User>) -> sql.Writable<Events, sql.Everyone> {
   all_hosts = Hosts.under(Events.rows().as_parents()).readable()
   Events.rows().where(
-    "id in (select host.event_id from {all_hosts} where host.account_id = {account_id(user)})"
+    "id in (select host.event_id from {all_hosts} where host.account_id = {user.id.account_id})"
   )
 }
 
-pub fn visible_events(user: MaybeStaff<Text>) -> sql.Rows<Events> {
+pub fn visible_events(user: MaybeStaff<User>) -> sql.Rows<Events> {
   if user.staff is none { hosted_by(user.caller).read_only() } else { Events.rows().read_only() }
 }
 
-pub fn events_for_staff(_: Staff<Text>) -> sql.Writable<Events, sql.Everyone> { Events.rows() }
+pub fn Registrar.events(self) -> sql.Writable<Events, sql.Everyone> { Events.rows() }
 
-pub fn hosts_of_new_event(_: Staff<Text>, id: Int) -> sql.Writable<Hosts> {
+pub fn Registrar.hosts_of_new_event(self, id: Int) -> sql.Writable<Hosts> {
   Hosts.under(Events.rows().as_parents()).writable().under_parent(id)
 }
 
@@ -199,15 +227,15 @@ pub data InEvent { event: Int }
 // Staff, or one of the event's hosts. Anyone else gets 404, as if the event didn't exist.
 pub check Viewer { pub readonly scope: Scope, account_id: Int, is_staff: Bool }
 
-pub Viewer is verbs.Caller<Text> {
+pub Viewer is verbs.Caller<User> {
   checks = ["staff or host"]
   may_write = false
 
-  fn admit(take by: MaybeStaff<Text>, given: InEvent, edit tx: Tx) -> Viewer {
+  fn admit(take by: MaybeStaff<User>, given: InEvent, edit tx: Tx) -> Viewer {
     event = error.found(tx.find<Event>(visible_events(by), given.event))
     Viewer {
       scope: Scope { event },
-      account_id: account_id(by.caller),
+      account_id: by.caller.id.account_id,
       is_staff: by.staff is not none,
     }
   }
@@ -245,11 +273,12 @@ fn Scope.writable<T: tables.OfParent of Events>(self) -> sql.Writable<T> {
 // A member of staff, who keeps the event's records.
 pub check Clerk { pub readonly scope: Scope }
 
-pub Clerk is verbs.Caller<Text> {
+pub Clerk is verbs.Caller<User> {
   checks = ["staff"]
 
-  fn admit(take by: Staff<Text>, given: InEvent, edit tx: Tx) -> Clerk {
-    Clerk { scope: lock(edit tx, events_for_staff(by), given.event) }
+  fn admit(take by: Staff<User>, given: InEvent, edit tx: Tx) -> Clerk {
+    hold_token(edit tx, by.id)
+    Clerk { scope: lock(edit tx, Events.rows(), given.event) }
   }
 }
 
@@ -273,15 +302,16 @@ pub fn Clerk.mark_settled(self) -> sql.Statement {
 // A host who may sign the order and approve extras. Staff and the other hosts get 403.
 pub check AuthorizedHost { pub readonly scope: Scope, pub readonly account_id: Int }
 
-pub AuthorizedHost is verbs.Caller<Text> {
+pub AuthorizedHost is verbs.Caller<User> {
   checks = ["host", "authorized"]
 
-  fn admit(take by: MaybeStaff<Text>, given: InEvent, edit tx: Tx) -> AuthorizedHost {
+  fn admit(take by: MaybeStaff<User>, given: InEvent, edit tx: Tx) -> AuthorizedHost {
+    hold_token(edit tx, by.caller.id)
     if by.staff is not none { fail not_authorized() }
     scope = lock(edit tx, hosted_by(by.caller), given.event)
 
     // This is read under the lock, so it's still true at the commit.
-    id = account_id(by.caller)
+    id = by.caller.id.account_id
     is_authorized =
       tx.one<Bool>("select is_authorized from {scope.hosts()} where account_id = {id}")
     if is_authorized != true { fail not_authorized() }

@@ -4,14 +4,14 @@ import json { Json }
 import server/db { Tx }
 import server/http
 import server/verbs { Verbs }
-import ./access { Viewer }
+import ./access { User, Viewer }
 import ./charges { Charges }
 import ./deposits { Deposit }
 import ./extras { Extra }
 import ./statements { Stage, Statement }
 import ./units { Money }
 
-pub fn add_routes(edit router: http.Router<Text>) {
+pub fn add_routes(edit router: http.Router<User>) {
   router.query("GET /events/:event/bills/:account_id", show)
 }
 

@@ -7,11 +7,11 @@ import server/db { Tx }
 import server/http { Created }
 import server/row
 import server/verbs { Verbs }
-import ./access { Clerk, Viewer }
+import ./access { Clerk, User, Viewer }
 import ./common { Added, check_room }
 import ./units { Amount }
 
-pub fn add_routes(edit router: http.Router<Text>) {
+pub fn add_routes(edit router: http.Router<User>) {
   router.change("POST /events/:event/deposits", record)
   router.change("DELETE /events/:event/deposits/:id", void)
 }

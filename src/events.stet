@@ -4,15 +4,15 @@ import format
 import json { Json }
 import sql { Row }
 import server/db { Page, Tx }
-import server/http { Created, MaybeStaff, Staff }
+import server/http { Created, MaybeStaff }
 import server/row
 import server/verbs { Verbs }
-import ./access { Accounts, Clerk, Event, Viewer }
+import ./access { Accounts, Clerk, Event, Registrar, User, Viewer }
 import ./hosts { Host, every_part_has_a_payer, max_hosts }
 import ./units { Amount, Name }
 import ./common { Added, Paging }
 
-pub fn add_routes(edit router: http.Router<Text>) {
+pub fn add_routes(edit router: http.Router<User>) {
   router.change("POST /events", book)
   router.read("GET /events", list)
   router.query("GET /events/:event", show)
@@ -27,20 +27,20 @@ data Booking is Json {
   hosts: List<Host>,
 }
 
-fn book(staff: Staff<Text>, edit tx: Tx, booking: Booking) -> Created<Added> {
+fn book(registrar: Registrar, edit tx: Tx, booking: Booking) -> Created<Added> {
   error.check(
     booking.cutoff_at <= booking.starts_at,
     "the cutoff can't be after the event starts",
     code: "cutoff_after_start",
   )
-  check_hosts(edit tx, access.accounts_for_staff(staff).read_only(), booking.hosts)
+  check_hosts(edit tx, registrar.accounts().read_only(), booking.hosts)
 
   event = row.required(tx.execute_one<Added>("""
-    insert into {access.events_for_staff(staff)} (name, starts_at, cutoff_at, minimum_spend)
+    insert into {registrar.events()} (name, starts_at, cutoff_at, minimum_spend)
     values ({booking.name}, {booking.starts_at}, {booking.cutoff_at}, {booking.minimum_spend})
     returning id
     """))
-  _ = tx.insert_all(access.hosts_of_new_event(staff, event.id), booking.hosts)
+  _ = tx.insert_all(registrar.hosts_of_new_event(event.id), booking.hosts)
   Created(event)
 }
 
@@ -69,7 +69,7 @@ fn check_hosts(edit tx: Tx, accounts: sql.Rows<Accounts>, all: [Host]) {
   )
 }
 
-fn list(user: MaybeStaff<Text>, paging: Paging) -> Page<Event> {
+fn list(user: MaybeStaff<User>, paging: Paging) -> Page<Event> {
   db.page<Event>(access.visible_events(user), "id", paging.page())
 }
 

@@ -6,11 +6,11 @@ import server/db { Page, Tx }
 import server/http { Created }
 import server/row
 import server/verbs { Verbs }
-import ./access { AuthorizedHost, Clerk, Viewer }
+import ./access { AuthorizedHost, Clerk, User, Viewer }
 import ./common { Added, Paging, check_room }
 import ./units { Money, Name, Price, Quantity }
 
-pub fn add_routes(edit router: http.Router<Text>) {
+pub fn add_routes(edit router: http.Router<User>) {
   router.change("POST /events/:event/extras", request)
   router.query("GET /events/:event/extras", list)
   router.change("POST /events/:event/extras/:id/approve", approve)

@@ -9,7 +9,7 @@ import system
 import server/config
 import server/db { Db, Tx }
 import server/http
-import ./access { Role }
+import ./access { Role, User }
 import ./accounts
 import ./database
 import ./events
@@ -29,7 +29,7 @@ claim before access.Scope.writable(scope) inside db.change {
 }
 
 // This is the one way around `writable`, for the hosts of an event that's being booked.
-claim never uses access.hosts_of_new_event except [events.book]
+claim never uses access.Registrar.hosts_of_new_event except [events.book]
 
 // An order is saved as the version after the one that its transaction has just read. If the clock
 // has reached the cutoff, it has at least as many of each dish on the menu.
@@ -60,7 +60,7 @@ claim before orders.save(_, host, _, _) inside db.change {
 // This is a host's only way to the deposits, and only a bill takes it.
 claim never uses access.Viewer.deposits_of except [bills.show]
 
-fn add_routes(edit router: http.Router<Text>) {
+fn add_routes(edit router: http.Router<User>) {
   accounts.add_routes(edit router)
   events.add_routes(edit router)
   menu.add_routes(edit router)

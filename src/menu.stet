@@ -6,11 +6,11 @@ import server/db { Tx }
 import server/http { Created }
 import server/row
 import server/verbs { Verbs }
-import ./access { Clerk, Scope, Viewer }
+import ./access { Clerk, Scope, User, Viewer }
 import ./common { Added, check_room }
 import ./units { Name, Price }
 
-pub fn add_routes(edit router: http.Router<Text>) {
+pub fn add_routes(edit router: http.Router<User>) {
   router.change("POST /events/:event/menu", add_item)
   router.query("GET /events/:event/menu", show)
   router.change("DELETE /events/:event/menu/:id", remove_item)

@@ -7,13 +7,13 @@ import sql { Row }
 import server/db { Tx }
 import server/http { Created }
 import server/verbs { Verbs }
-import ./access { AuthorizedHost, Scope, Viewer }
+import ./access { AuthorizedHost, Scope, User, Viewer }
 import ./common { check_room }
 import ./guarantee { Revision, may_revise }
 import ./menu { Item }
 import ./units { Count }
 
-pub fn add_routes(edit router: http.Router<Text>) {
+pub fn add_routes(edit router: http.Router<User>) {
   router.change("POST /events/:event/orders", sign)
   router.query("GET /events/:event/orders/latest", show_latest)
   router.query("GET /events/:event/orders/:version", show)

@@ -7,7 +7,7 @@ import server/db { Page, Tx }
 import server/http { Created }
 import server/row
 import server/verbs { Verbs }
-import ./access { Clerk, Scope, Viewer }
+import ./access { Clerk, Scope, User, Viewer }
 import ./common { Paging, check_room }
 import ./extras
 import ./menu { Item, Kind }
@@ -18,7 +18,7 @@ import ./tallies {
 }
 import ./units { Quantity }
 
-pub fn add_routes(edit router: http.Router<Text>) {
+pub fn add_routes(edit router: http.Router<User>) {
   router.change("POST /events/:event/servings", record)
   router.query("GET /events/:event/servings", list)
   router.change("DELETE /events/:event/servings/:id", void)

@@ -3,9 +3,9 @@ import error
 import server/db { Tx }
 import server/http
 import server/verbs { Verbs }
-import ./access { Clerk }
+import ./access { Clerk, User }
 
-pub fn add_routes(edit router: http.Router<Text>) {
+pub fn add_routes(edit router: http.Router<User>) {
   router.change("POST /events/:event/settle", settle)
 }
 

@@ -4,7 +4,7 @@ import json { Json }
 import server/db { Tx }
 import server/http
 import server/verbs { Verbs }
-import ./access { Event, Scope, Viewer }
+import ./access { Event, Scope, User, Viewer }
 import ./charges { Charges, is_fair_share }
 import ./extras { Extra }
 import ./guarantee { is_guaranteed }
@@ -13,7 +13,7 @@ import ./records { Records, read_all }
 import ./tallies { Line, Tally, bill_bottles, bill_meals, net_served }
 import ./units { Amount, Money, Price }
 
-pub fn add_routes(edit router: http.Router<Text>) {
+pub fn add_routes(edit router: http.Router<User>) {
   router.query("GET /events/:event/statement", show)
 }
 
