@@ -1,7 +1,9 @@
 import keys
 import tasks
 import server/scenarios { anonymous, fill_in_path, served_routes, wait }
-import ./helpers { Person, add_person, book_party, staff, test_keys, with_new_token, with_server }
+import ./helpers {
+  Person, add_person, book_party, refusal, staff, test_keys, with_new_token, with_server,
+}
 
 with scenarios
 with Keys, keys.KeyChecks = test_keys()
@@ -65,5 +67,13 @@ test "when two waiters end each other's tokens at once, only one of them does" {
     })
 
     expect statuses.sorted() == [201, 401]
+  })
+}
+
+test "nobody is told that the admin's token has been replaced while it still works" {
+  with_server(() => {
+    waiter = add_person("waiter", "staff")
+    expect refusal(waiter.client.post("/accounts/1/token", "")) == "409 admin_token"
+    expect staff().get("/events").status() == 200
   })
 }
