@@ -3,6 +3,7 @@ import tasks
 import server/scenarios { anonymous, fill_in_path, served_routes, wait }
 import ./helpers {
   Person, add_person, book_party, refusal, staff, test_keys, with_new_token, with_server,
+  with_token,
 }
 
 with scenarios
@@ -75,5 +76,18 @@ test "nobody is told that the admin's token has been replaced while it still wor
     waiter = add_person("waiter", "staff")
     expect refusal(waiter.client.post("/accounts/1/token", "")) == "409 admin_token"
     expect staff().get("/events").status() == 200
+  })
+}
+
+test "whatever kind of account is given a new token, just one of its tokens works" {
+  with_server(() => {
+    waiter = add_person("waiter", "staff")
+    owner = each(Person { id: 1, client: staff() }, add_person("wes", "staff"), add_person("ann"))
+    reply = waiter.client.post("/accounts/{owner.id}/token", "")
+    is_replaced = reply.status() == 201
+    expect owner.client.get("/events").status() == if is_replaced { 401 } else { 200 }
+    if is_replaced {
+      expect with_token("new", reply.text_at("token")).get("/events").status() == 200
+    }
   })
 }

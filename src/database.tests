@@ -2,7 +2,7 @@ import keys
 import sql
 import server/scenarios
 import server/test_db
-import ./helpers { staff, test_keys }
+import ./helpers { staff, test_keys, with_token }
 import ./main
 
 with scenarios
@@ -60,5 +60,15 @@ test "a deposit from the first release is still voided by its id" {
   test_db.run(main.main, Migrations.steps[..steps_of_first_release], inserts: [dinner], () => {
     expect staff().delete("/events/1/deposits/1").status() == 204
     expect staff().get("/events/1/bills/2").json_at("balance_due") == "1363.93"
+  })
+}
+
+test "of the tokens that the first release stored, only the admin's second one is ended" {
+  tokens: Sql = "update account set token_hash = sha256(convert_to('token of ' || name, 'UTF8'))"
+  inserts: [Sql; 2] = [dinner, tokens]
+  test_db.run(main.main, Migrations.steps[..steps_of_first_release], inserts: inserts, () => {
+    expect with_token("ann", "token of Ann").get("/events").status() == 200
+    expect with_token("second admin", "token of admin").get("/events").status() == 401
+    expect staff().get("/events").status() == 200
   })
 }
