@@ -60,7 +60,7 @@ hosts is refused there.
 | Route | Who | What it does |
 |-|-|-|
 | `POST /accounts` | Staff | Adds an account, whose `role` is `customer` or `staff` |
-| `POST /accounts/:id/token` | Staff | Makes a bearer token, and ends the account's last one |
+| `POST /accounts/:id/token` | Staff | Makes a bearer token, and ends the account's last one. Account 1 only has `ADMIN_TOKEN` |
 | `POST /events` | Staff | Books an event |
 | `GET /events`, `GET …` | Staff, hosts | Lists the caller's events, or shows one with its hosts |
 | `PUT …/hosts` | Staff | Replaces the `hosts`, with their weights and authority |
@@ -124,6 +124,7 @@ saved or sent. None rules out a panic.
 - An extra is decided once, by a host who is then authorized, and keeps its price and quantity.
 - A menu item never changes. A serving or a deposit can only be voided, a void is never undone, and
   no serving, extra or deposit is removed.
+- The admin's account has no stored token.
 
 ### Only tested
 

@@ -1,4 +1,5 @@
 // Staff add accounts, and hand out their tokens.
+import error
 import json { Json }
 import server/auth
 import server/db { Tx }
@@ -27,6 +28,10 @@ fn add_account(registrar: Registrar, edit tx: Tx, new: NewAccount) -> Created<Ad
 
 // The account's last token stops working. `must_change` fails with 404 if no row matches.
 fn replace_token(registrar: Registrar, edit tx: Tx, id: Int) -> http.Response {
+  if id == access.admin_id {
+    fail error.conflict("to replace the admin's token, change ADMIN_TOKEN", code: "admin_token")
+  }
+
   token = auth.new_token()
   tx.must_change("update {registrar.accounts()} set token_hash = {token.hash} where id = {id}")
   http.json_with_token(201, "token", token)

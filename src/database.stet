@@ -265,5 +265,15 @@ pub Migrations is db.Schema {
       "deposit",
       "new.public_id is not distinct from old.public_id",
     ),
+
+    // The admin's token is a setting, and one that was stored would outlive a change of that.
+    db.step(
+      "admin_has_no_stored_token",
+      """
+        update account set token_hash = null where id = 1;
+        alter table account add constraint admin_has_no_stored_token
+          check (id <> 1 or token_hash is null)
+        """,
+    ),
   ]
 }
