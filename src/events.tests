@@ -1,6 +1,8 @@
 import keys
 import server/scenarios
-import ./helpers { add_person, book_party, booking, host, refusal, staff, test_keys, with_server }
+import ./helpers {
+  Person, add_person, book_party, booking, host, refusal, staff, test_keys, with_server,
+}
 
 with scenarios
 with Keys, keys.KeyChecks = test_keys()
@@ -72,5 +74,18 @@ test "a change of hosts can't leave a part unpaid, or lose a deposit" {
     expect party.replace_hosts([host(party.ann, true, [1, 1, 1])]).status() == 409
     expect party.ann.client.put("{party.path}/hosts", `{"hosts":[]}`).status() == 403
     expect staff().get(party.path).body == before
+  })
+}
+
+fn booking_at(payer: Person, cutoff_at: Str, starts_at: Str) -> Text {
+  booking([host(payer, true, [1, 1, 1])])
+    .replace("2027-03-01T10:00:00Z", cutoff_at)
+    .replace("2027-03-01T11:00:00Z", starts_at)
+}
+
+test "a time that an offset moves past the year 9999 is refused" {
+  with_server(() => {
+    body = booking_at(add_person("ann"), "2027-03-01T10:00:00Z", "9999-12-31T23:00:00-05:00")
+    expect staff().post("/events", body).status() == 400
   })
 }
