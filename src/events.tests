@@ -1,4 +1,5 @@
 import keys
+import time
 import server/scenarios
 import ./helpers {
   Person, add_person, book_party, booking, host, refusal, staff, test_keys, with_server,
@@ -87,5 +88,25 @@ test "a time that an offset moves past the year 9999 is refused" {
   with_server(() => {
     body = booking_at(add_person("ann"), "2027-03-01T10:00:00Z", "9999-12-31T23:00:00-05:00")
     expect staff().post("/events", body).status() == 400
+  })
+}
+
+const first_moment = Moment.from_ms(time.min_millis)
+const last_moment = Moment.from_ms(time.max_millis) + 999us
+
+test "a booking is accepted just if its times can be sent back in RFC 3339" (drawn: Moment) {
+  set_time_limit(120s)
+  with_server(() => {
+    ann = add_person("ann")
+    for moment in [drawn, first_moment - 1us, first_moment, last_moment, last_moment + 1us] {
+      (cutoff_at, starts_at) = (min(moment, Moment.epoch()), max(moment, Moment.epoch()))
+      reply = staff().post("/events", booking_at(ann, "{cutoff_at}", "{starts_at}"))
+      expect reply.status() == if time.parse("{moment}") is none { 400 } else { 201 }
+      if reply.status() != 201 { continue }
+
+      shown = staff().get("/events/{reply.int_at("id")}")
+      expect time.parse(shown.text_at("cutoff_at")) == cutoff_at
+      expect time.parse(shown.text_at("starts_at")) == starts_at
+    }
   })
 }
