@@ -35,7 +35,8 @@ The brief doesn't settle these. Each has the answer that the service gives today
 - The order in force at the cutoff is the guarantee, from that very moment. With no signed order, the
   guarantee is 0 and every bottle is an extra.
 - One authorized host's signature is enough. A new order has to name the version that it replaces.
-- An event may be booked with dates in the past. Its cutoff can't be after its start.
+- An event may be booked with dates in the past. Its cutoff can't be after its start, and both have
+  to be in the years 0 to 9999, in UTC.
 - Servings and the settlement are refused until the event starts. The order can't change while any
   serving is on record. Extras and deposits may be recorded at any time before the settlement.
 - A swap names a dish whose plates are already on record. If the first dish never reached the

@@ -9,7 +9,7 @@ import server/row
 import server/verbs { Verbs }
 import ./access { Accounts, Clerk, Event, Registrar, User, Viewer }
 import ./hosts { Host, every_part_has_a_payer, max_hosts }
-import ./units { Amount, Name }
+import ./units { Amount, Name, Time }
 import ./common { Added, Paging }
 
 pub fn add_routes(edit router: http.Router<User>) {
@@ -21,8 +21,8 @@ pub fn add_routes(edit router: http.Router<User>) {
 
 data Booking is Json {
   name: Name,
-  starts_at: Moment,
-  cutoff_at: Moment,
+  starts_at: Time,
+  cutoff_at: Time,
   minimum_spend: Amount,
   hosts: List<Host>,
 }

@@ -1,5 +1,6 @@
 // The values that requests carry. Their limits are generous for a banquet, and keep every total
 // under 16 digits, so that a client which reads JSON numbers as floats loses no cent.
+import time
 
 pub type Money = Decimal(2)
 
@@ -16,6 +17,10 @@ pub type Count = Int where 0 <= it <= 10_000
 pub type Quantity = Int where 1 <= it <= 10_000
 
 pub type Name = Text where 1 <= it.char_count() <= 100 and not it.is_blank()
+
+// RFC 3339 has no way to write any other, so a reply couldn't show it.
+pub type Time = Moment
+  where time.min_millis <= it.ms() <= time.max_millis, "must be in the years 0 to 9999, in UTC"
 
 // A host's share of a cost, relative to the other hosts'.
 pub type Weight = Int where 0 <= it <= 10_000
