@@ -11,12 +11,30 @@ The brief doesn't settle these. Each has the answer that the service gives today
   dish's count may fall, or the absent guests could all be moved to the cheapest dish.
 - **Are bottles guaranteed too?** No. The order says how many may be opened, and only those that are
   opened are charged. Any beyond the order are an extra, which needs approval.
+- **May bottles be taken off the order once the event has started?** Yes, while no serving is on
+  record. So if staff only record them afterward, or void them all to correct a mistake, a host can
+  drop wine that's been drunk, and then decline it as an extra. The other choice is to hold each
+  bottle's count from the start, as a dish's is held from the cutoff.
+- **Who pays for bottles beyond the order?** Those who share the extras, even if one host pays for
+  all of the other wine. They could go by the bottles' weights instead.
+- **Does a dish that was never ordered need approval?** No, whatever it costs, and even if it was put
+  on the menu after the order was signed. So what staff record as a meal is charged unasked.
+- **How far are staff trusted?** Fully. Any of them can make a token for a host, or add an authorized
+  host, and so approve an extra. They can add staff accounts too, and no route lists those, so
+  replacing a dismissed person's token doesn't end any others that they made.
+- **Can a host who was added by mistake be removed?** Not once they've had a deposit recorded, even
+  if it's voided. They can then still read the event, though they may be from another family.
+- **Should equal weights give equal totals?** Each part is rounded by itself, so three equal shares of
+  a minimum spend of 3,000.00 can be 1,000.01, 1,000.00 and 999.99.
+- **Should a settled bill be stored?** It's worked out from the frozen records on each read, so a
+  release that changed how bills are worked out would have to keep the old way for settled events.
 - **What counts toward the minimum spend?** Meals, bottles and approved extras. There's no tax or
   service charge. The shortfall is shared as the meals are.
 - **What if an event is canceled or moved?** That isn't handled. Its dates and its minimum spend are
   fixed when it's booked.
 - **May a family learn how busy the hall is?** Apart from deposits', ids count up across all events,
   so their gaps show how many records other families have, though nothing that's in them.
+  Deposits from the first release count up too, so their gaps can show that another host has paid.
 
 ## Rules that must always hold
 1. We pay for the meals we guaranteed or the meals served, whichever is more, and a guest who swaps
@@ -54,8 +72,7 @@ The brief doesn't settle these. Each has the answer that the service gives today
 - A balance below 0 is a refund that the hall owes. Paying balances and refunds isn't recorded.
 - Each part's odd cents go to the hosts whose shares were rounded down most, and then to the oldest
   account. Hosts see each other's shares.
-- An event needs an authorized host, and a host who pays for each part. Staff can't be hosts. They do
-  issue the hosts' tokens, so they're trusted not to use them.
+- An event needs an authorized host, and a host who pays for each part. Staff can't be hosts.
 - A write that's on its way when its token is replaced either finishes first or gets 401. A read
   that has already begun may still be answered.
 - New weights apply to the whole event. A host can't be dropped once they've signed an order, decided

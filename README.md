@@ -84,8 +84,9 @@ Send an `Idempotency-Key` header with a write, and a retry within a day won't re
 ## What's proved and what's tested
 
 A proof knows which functions are called and with what, but not what a SQL statement reads or
-writes. So each proof below starts from the rows that were read, and stops at the values that are
-saved or sent. None rules out a panic.
+writes. So each proof below is about the values that some function is given and hands on. The code
+that reads those from the database, and that saves or sends the answer, is only tested. No proof
+rules out a panic.
 
 ### Proved
 
@@ -108,7 +109,8 @@ saved or sent. None rules out a panic.
   both, that's still so after more are recorded. Those set aside become one extra at the menu's
   price. A void is only accepted if it's still so by what's read afterward, and leaves no dish below
   0, so those two are checked on every call. No order is saved once a serving has been found.
-  That a void also voids its extra is only tested.
+  Counting the bottles that are already on record is only tested, and so is that a void also voids
+  its extra.
 - **A settled event is refused.** Apart from booking, a route only gets to write an event's records
   through `Scope.writable`, for an event that its transaction has locked and found unsettled. That's
   for the functions in src/access.stet today, and a new one there could go around it.
@@ -119,9 +121,10 @@ saved or sent. None rules out a panic.
 - Once an event is settled, its row can't be updated, and none of its hosts, menu items, orders,
   servings, extras or deposits can be added, changed or removed. It can't be settled while an extra
   is pending.
-- An order is signed by a host who is then authorized, and follows the last version. If it's signed
+- An order names a signer who is then an authorized host, and follows the last version. If it's dated
   at or after the cutoff, it has no fewer of any dish. It and its lines are never updated or removed.
-- An extra is decided once, by a host who is then authorized, and keeps its price and quantity.
+- An extra is decided once, in the name of a host who is then authorized, and keeps its price and
+  quantity.
 - A menu item never changes. A serving or a deposit can only be voided, a void is never undone, and
   no serving, extra or deposit is removed.
 - The admin's account has no stored token.
@@ -132,7 +135,8 @@ The tests run the real server on Postgres.
 
 - The SQL that reads and saves the records, the JSON that's sent, and that valid requests are
   accepted. src/main.tests plays generated evenings beside a plain model, and compares the bills.
-- Who may call each route, and that families are kept apart (src/access.tests).
+- Who may call each route, and that families are kept apart (src/access.tests). That includes that
+  the host who's named on an order or an approval is the one who sent it.
 - That no route which writes accepts a token that's replaced while the request is on its way
   (src/accounts.tests).
 - That nothing which another host is sent, refusals included, depends on a host's deposit.
