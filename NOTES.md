@@ -3,38 +3,14 @@
 ## Open questions
 The brief doesn't settle these. Each has the answer that the service gives today.
 
-- **What does a swapped dish cost?** The price of the dish that the guest ended up with, whether
-  that's more or less than the one that was ordered.
-- **What does a guaranteed meal that nobody ate cost?** The price of a dish that was ordered and not
-  served. If swaps leave a choice of those, the cheapest are billed first.
-- **May the order change after the cutoff?** Meals may be added, which raises the guarantee. No
-  dish's count may fall, or the absent guests could all be moved to the cheapest dish.
-- **Are bottles guaranteed too?** No. The order says how many may be opened, and only those that are
-  opened are charged. Any beyond the order are an extra, which needs approval.
 - **May bottles be taken off the order once the event has started?** Yes, while no serving is on
   record. So if staff only record them afterward, or void them all to correct a mistake, a host can
   drop wine that's been drunk, and then decline it as an extra. The other choice is to hold each
   bottle's count from the start, as a dish's is held from the cutoff.
-- **Who pays for bottles beyond the order?** Those who share the extras, even if one host pays for
-  all of the other wine. They could go by the bottles' weights instead.
 - **Does a dish that was never ordered need approval?** No, whatever it costs, and even if it was put
   on the menu after the order was signed. So what staff record as a meal is charged unasked.
-- **How far are staff trusted?** Fully. Any of them can make a token for a host, or add an authorized
-  host, and so approve an extra. They can add staff accounts too, and no route lists those, so
-  replacing a dismissed person's token doesn't end any others that they made.
 - **Can a host who was added by mistake be removed?** Not once they've had a deposit recorded, even
   if it's voided. They can then still read the event, though they may be from another family.
-- **Should equal weights give equal totals?** Each part is rounded by itself, so three equal shares of
-  a minimum spend of 3,000.00 can be 1,000.01, 1,000.00 and 999.99.
-- **Should a settled bill be stored?** It's worked out from the frozen records on each read, so a
-  release that changed how bills are worked out would have to keep the old way for settled events.
-- **What counts toward the minimum spend?** Meals, bottles and approved extras. There's no tax or
-  service charge. The shortfall is shared as the meals are.
-- **What if an event is canceled or moved?** That isn't handled. Its dates and its minimum spend are
-  fixed when it's booked.
-- **May a family learn how busy the hall is?** Apart from deposits', ids count up across all events,
-  so their gaps show how many records other families have, though nothing that's in them.
-  Deposits from the first release count up too, so their gaps can show that another host has paid.
 
 ## Rules that must always hold
 1. We pay for the meals we guaranteed or the meals served, whichever is more, and a guest who swaps
@@ -52,9 +28,18 @@ The brief doesn't settle these. Each has the answer that the service gives today
 ## Other rules
 - The order in force at the cutoff is the guarantee, from that very moment. With no signed order, the
   guarantee is 0 and every bottle is an extra.
+- After the cutoff, meals may be added, which raises the guarantee, but no dish's count may fall.
+- A swapped dish costs the price of the one that the guest ended up with, whether that's more or less.
+- A guaranteed meal that nobody ate costs the price of a dish that was ordered and not served. If
+  swaps leave a choice of those, the cheapest are billed first.
+- The order says how many bottles may be opened, and only those that are opened are charged. Any
+  beyond it are an extra, and are shared as the extras are, even if one host pays for the other wine.
+- Meals, bottles and approved extras count toward the minimum spend, and the shortfall is shared as
+  the meals are. There's no tax or service charge.
 - One authorized host's signature is enough. A new order has to name the version that it replaces.
 - An event may be booked with dates in the past. Its cutoff can't be after its start, and both have
   to be in the years 0 to 9999, in UTC.
+- An event can't be moved or canceled. Its dates and its minimum spend are fixed when it's booked.
 - Servings and the settlement are refused until the event starts. The order can't change while any
   serving is on record. Extras and deposits may be recorded at any time before the settlement.
 - A swap names a dish whose plates are already on record. If the first dish never reached the
@@ -66,12 +51,21 @@ The brief doesn't settle these. Each has the answer that the service gives today
   A swap can stand on plates that are recorded after it, but not on those from a later swap. Voiding
   a serving also voids its extra. Voided records stay in the database, but aren't shown.
 - A deposit's id is a random number of 15 digits, except that those from the first release keep
-  their serial numbers. A bill lists deposits in the order that they were recorded.
+  their serial numbers, whose gaps can show that another host has paid. A bill lists deposits in the
+  order that they were recorded.
+- Other ids count up across all events, so their gaps show how many records other families have,
+  though nothing that's in them.
 - Statements and bills can be read at any stage, and pending extras are in none of their amounts.
   The settlement is refused while an extra is pending. Nothing can be changed after it.
+- A settled bill isn't stored, but is worked out from the frozen records on each read. So a release
+  that changes how bills are worked out has to keep the old way for settled events.
 - A balance below 0 is a refund that the hall owes. Paying balances and refunds isn't recorded.
 - Each part's odd cents go to the hosts whose shares were rounded down most, and then to the oldest
   account. Hosts see each other's shares.
+- Each part is rounded by itself, so three equal shares of a minimum spend of 3,000.00 can be
+  1,000.01, 1,000.00 and 999.99.
+- Staff are trusted. Any of them can add staff, make a token for a host, or add an authorized host,
+  and so approve an extra. Replacing a person's token doesn't end any others that they made.
 - An event needs an authorized host, and a host who pays for each part. Staff can't be hosts.
 - A write that's on its way when its token is replaced either finishes first or gets 401. A read
   that has already begun may still be answered.

@@ -5,7 +5,7 @@ event and price its menu. The relatives who host it sign an order, whose meals b
 the cutoff. Staff record what's served and requested that evening, and each host gets a bill with
 their share, their deposits and the extras that still await approval.
 
-[NOTES.md](NOTES.md) has the rules, and the decisions that the brief left open.
+[NOTES.md](NOTES.md) has the rules, including those that the brief left open.
 
 ## Running it
 
