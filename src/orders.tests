@@ -38,6 +38,41 @@ test "after the cutoff, meals can be added but not taken away" {
   })
 }
 
+test "a family can't take its wine off the order once dinner has begun, and so pays for it" {
+  with_server(() => {
+    party = book_party()
+    wait(2h)
+    expect party.sign(party.ann, 0, [(party.beef, 30), (party.wine, 6)]).status() == 201
+    expect refusal(party.sign(party.ann, 1, [(party.beef, 30)])) == "409 bottles_held"
+    expect staff().get("{party.path}/orders/latest").int_at("version") == 1
+
+    expect party.serve(party.wine, 6).status() == 201
+    expect staff().get("{party.path}/extras").int_at("items.size") == 0
+    expect party.statement().json_at("charges.bottles") == "213.00"
+  })
+}
+
+test "the bottles are still held once every serving is voided, though more may be ordered" {
+  with_server(() => {
+    party = book_party()
+    (ann, beef, wine) = (party.ann, party.beef, party.wine)
+    wait(2h)
+    _ = party.sign(ann, 0, [(beef, 30), (wine, 6)])
+    expect party.void_serving(party.serve(wine, 6)).status() == 204
+    expect refusal(party.sign(ann, 1, [(beef, 30), (wine, 5)])) == "409 bottles_held"
+    expect party.sign(ann, 1, [(beef, 30), (wine, 8)]).status() == 201
+  })
+}
+
+test "between the cutoff and the start, the wine can still be taken off the order" {
+  with_server(() => {
+    party = book_party()
+    wait(1h)
+    _ = party.sign(party.ann, 0, [(party.beef, 30), (party.wine, 6)])
+    expect party.sign(party.ann, 1, [(party.beef, 30)]).status() == 201
+  })
+}
+
 test "only an authorized host signs, and only for what's on their own menu" {
   with_server(() => {
     (party, other) = (book_party(), book_party())
