@@ -275,5 +275,19 @@ pub Migrations is db.Schema {
           check (id <> 1 or token_hash is null)
         """,
     ),
+    db_rules.on_insert(
+      "bottles_are_held_from_the_start",
+      "signed_order",
+      """
+        exists (select 1 from event where id = new.event_id and new.signed_at < starts_at)
+          or not exists (
+            select 1 from order_line line
+            where line.event_id = new.event_id and line.version in (new.version - 1, new.version)
+            group by line.item_id
+            having sum(case when line.version = new.version then quantity else -quantity end) < 0
+              and 'bottle' = (
+                select kind from menu_item where event_id = new.event_id and id = line.item_id))
+        """,
+    ),
   ]
 }

@@ -32,7 +32,8 @@ claim before access.Scope.writable(scope) inside db.change {
 claim never uses access.Registrar.hosts_of_new_event except [events.book]
 
 // An order is saved as the version after the one that its transaction has just read. If the clock
-// has reached the cutoff, it has at least as many of each dish on the menu.
+// has reached the cutoff, it has at least as many of each dish on the menu, and if it has reached
+// the event's start, of each bottle.
 claim before orders.save(_, host, order, signed_at) inside db.change {
   last Clock.now returned now
     and now == signed_at
@@ -43,6 +44,9 @@ claim before orders.save(_, host, order, signed_at) inside db.change {
     and menu_scope.event.id == host.scope.event.id
     and (now < host.scope.event.cutoff_at or every item in items {
       if item.kind == :meal { order.quantity_of(item) >= signed.quantity_of(item) }
+    })
+    and (now < host.scope.event.starts_at or every item in items {
+      if item.kind == :bottle { order.quantity_of(item) >= signed.quantity_of(item) }
     })
 }
 

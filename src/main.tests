@@ -126,7 +126,8 @@ fn Model.play(edit self, party: Party, step: Step) {
       lines = List.filled_by(4, item => (party.item_id(item), Int(counts[item])))
       reply = party.sign(party.sibling(signer), @version, lines.filter(line => line.1 > 0))
       keeps_guarantee = @phase == :planning or every dish in 0..3 { counts[dish] >= @order[dish] }
-      if @accepts(reply, signer != 2 and keeps_guarantee and @servings.is_empty()) {
+      keeps_wine = @phase is :planning | :guaranteed or counts[wine] >= @order[wine]
+      if @accepts(reply, signer != 2 and keeps_guarantee and keeps_wine and @servings.is_empty()) {
         @version += 1
         @order = lines.map(line => line.1)
       }

@@ -1,9 +1,11 @@
 import keys
+import sql
 import tasks
 import server/scenarios { wait }
 import ./helpers {
-  Person, add_person, book_party, broken_rule, refusal, staff, test_keys, with_server,
+  Person, add_item, add_person, book_party, broken_rule, refusal, staff, test_keys, with_server,
 }
+import ./units { Money }
 
 with scenarios
 with Keys, keys.KeyChecks = test_keys()
@@ -73,6 +75,38 @@ test "between the cutoff and the start, the wine can still be taken off the orde
   })
 }
 
+type Few = Int where 0 <= it <= 3
+
+test "whatever is signed during dinner, the hall is paid for the most of each bottle that was ordered" (
+  at_start: [Few; 2],
+  later: [[Few; 2]; 3],
+) {
+  set_time_limit(120s)
+  with_server(() => {
+    party = book_party()
+    bottles = [party.wine, add_item(party.path, "bottle", "Port", "80")]
+    _ = party.sign(party.ann, 0, [(bottles[0], at_start[0]), (bottles[1], at_start[1])])
+    wait(2h)
+
+    var version = 1, most = at_start
+    for counts in later {
+      lines = List.filled_by(2, i => (bottles[i], Int(counts[i]))).filter(line => line.1 > 0)
+      reply = party.sign(party.bo, version, lines)
+      if counts[0] >= most[0] and counts[1] >= most[1] {
+        version = reply.int_at("version")
+        most = counts
+      } else {
+        expect refusal(reply) == "409 bottles_held"
+      }
+    }
+
+    for bottle in bottles { _ = party.serve(bottle, 3) }
+    prices: [Money; 2] = [35.50, 80]
+    expect party.statement().json_at("charges.bottles")
+      == (prices[0] * most[0] + prices[1] * most[1]).text()
+  })
+}
+
 test "only an authorized host signs, and only for what's on their own menu" {
   with_server(() => {
     (party, other) = (book_party(), book_party())
@@ -138,5 +172,22 @@ test "the database itself refuses to lower a guarantee, or to rewrite an order" 
     expect broken_rule(["delete from order_line"]) == "order_line_is_kept"
     expect broken_rule(["update signed_order set signed_by = {party.bo.id}"])
       == "order_never_changes"
+  })
+}
+
+test "the database itself holds the bottles, from the very moment that the event starts" {
+  with_server(() => {
+    party = book_party()
+    _ = party.sign(party.ann, 0, [(party.wine, 6)])
+    (early_by, bottles) = (each(0us, 1us), each(0, 5, 6, 7))
+    var statements: List<sql.Statement> = [
+      "insert into signed_order select 1, 2, {party.ann.id}, starts_at - {early_by} from event",
+    ]
+    if bottles > 0 {
+      statements.push("insert into order_line values (1, 2, {party.wine}, {bottles})")
+    }
+
+    expect broken_rule(statements)
+      == if early_by == 0us and bottles < 6 { "bottles_are_held_from_the_start" } else { "" }
   })
 }
