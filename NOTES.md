@@ -3,10 +3,6 @@
 ## Open questions
 The brief doesn't settle these. Each has the answer that the service gives today.
 
-- **May bottles be taken off the order once the event has started?** Yes, while no serving is on
-  record. So if staff only record them afterward, or void them all to correct a mistake, a host can
-  drop wine that's been drunk, and then decline it as an extra. The other choice is to hold each
-  bottle's count from the start, as a dish's is held from the cutoff.
 - **Does a dish that was never ordered need approval?** No, whatever it costs, and even if it was put
   on the menu after the order was signed. So what staff record as a meal is charged unasked.
 - **Can a host who was added by mistake be removed?** Not once they've had a deposit recorded, even
@@ -24,11 +20,15 @@ The brief doesn't settle these. Each has the answer that the service gives today
 7. No other family sees or changes our event, and no other host sees my deposits, or can tell from
    any reply that I've paid one.
 8. Once a token has been replaced, nothing more is changed with it.
+9. Once the event has started, no bottle's count on our order goes down.
 
 ## Other rules
 - The order in force at the cutoff is the guarantee, from that very moment. With no signed order, the
   guarantee is 0 and every bottle is an extra.
 - After the cutoff, meals may be added, which raises the guarantee, but no dish's count may fall.
+- From the very moment that the event starts, an order with fewer of any bottle than the last gets 409
+  `bottles_held`, even if every serving has been voided. A line that's left out counts as 0. If it
+  also lowers a dish it gets `guaranteed`, and while a serving is on record, `order_closed`.
 - A swapped dish costs the price of the one that the guest ended up with, whether that's more or less.
 - A guaranteed meal that nobody ate costs the price of a dish that was ordered and not served. If
   swaps leave a choice of those, the cheapest are billed first.

@@ -105,6 +105,8 @@ rules out a panic.
   else's, and its balance is the share less those. The other hosts' deposits make no difference to it.
 - **The guarantee never goes down.** Any route that saves an order saves the version after the one
   that it has just read. If the server's clock has reached the cutoff, no dish's count is lower.
+- **The bottles are held.** If that clock has reached the event's start, no bottle's count is lower
+  either.
 - **Each bottle is billed once.** If every bottle was billed under the order or set aside, and never
   both, that's still so after more are recorded. Those set aside become one extra at the menu's
   price. A void is only accepted if it's still so by what's read afterward, and leaves no dish below
@@ -122,7 +124,8 @@ rules out a panic.
   servings, extras or deposits can be added, changed or removed. It can't be settled while an extra
   is pending.
 - An order names a signer who is then an authorized host, and follows the last version. If it's dated
-  at or after the cutoff, it has no fewer of any dish. It and its lines are never updated or removed.
+  at or after the cutoff, it has no fewer of any dish, and at or after the start, of any bottle. It
+  and its lines are never updated or removed.
 - An extra is decided once, in the name of a host who is then authorized, and keeps its price and
   quantity.
 - A menu item never changes. A serving or a deposit can only be voided, a void is never undone, and

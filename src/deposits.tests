@@ -26,7 +26,7 @@ test "no other host or family can tell that Ann has paid a deposit" {
     }
 
     // The test can't make up a valid order by itself.
-    _ = party.sign(party.bo, 1, [(party.beef, 21), (party.fish, 10)])
+    _ = party.sign(party.bo, 1, [(party.beef, 21), (party.fish, 10), (party.wine, 6)])
     _ = party.sign(party.bo, 2, [])
   })
 }

@@ -10,7 +10,7 @@ import server/verbs { Verbs }
 import ./access { AuthorizedHost, Scope, User, Viewer }
 import ./common { check_room }
 import ./guarantee { Revision, may_revise }
-import ./menu { Item }
+import ./menu { Item, Kind }
 import ./units { Count }
 
 pub fn add_routes(edit router: http.Router<User>) {
@@ -73,16 +73,26 @@ fn sign(host: AuthorizedHost, edit tx: Tx, new: NewOrder) -> Created<Signature> 
 
   check_room(edit tx, host.scope.orders(), max_versions)
   wanted = Order { version: signed.version + 1, lines: new.lines }
-  dishes = items
-    .filter(item => item.kind == :meal)
-    .map(item => Revision { signed: signed.quantity_of(item), wanted: wanted.quantity_of(item) })
-
   now = Clock.now()
-  if not may_revise(dishes, now, host.scope.event.cutoff_at) {
+  if not may_revise(revisions(items, :meal, signed, wanted), now, host.scope.event.cutoff_at) {
     fail error.conflict("after the cutoff, no dish's count can go down", code: "guaranteed")
   }
 
+  // Bottles may have been drunk that aren't on record yet, or whose record was voided.
+  if not may_revise(revisions(items, :bottle, signed, wanted), now, host.scope.event.starts_at) {
+    fail error.conflict(
+      "once the event has started, no bottle's count can go down",
+      code: "bottles_held",
+    )
+  }
+
   Created(save(edit tx, host, wanted, now))
+}
+
+fn revisions(items: [Item], kind: Kind, signed: Order, wanted: Order) -> List<Revision> {
+  items
+    .filter(item => item.kind == kind)
+    .map(item => Revision { signed: signed.quantity_of(item), wanted: wanted.quantity_of(item) })
 }
 
 fn has_begun_serving(edit tx: Tx, scope: Scope) -> Bool {

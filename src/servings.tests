@@ -125,9 +125,9 @@ test "an order that races with the first bottles is either what they're compared
     party = party_at_dinner()
     signer = each(0..2)
     statuses = tasks.map_index(2, i => if i == signer {
-      party.sign(party.bo, 1, [(party.beef, 20), (party.fish, 10), (party.wine, 2)]).status()
+      party.sign(party.bo, 1, [(party.beef, 20), (party.fish, 10), (party.wine, 8)]).status()
     } else {
-      party.serve(party.wine, 5).status()
+      party.serve(party.wine, 9).status()
     })
 
     expect statuses[1 - signer] == 201
@@ -136,7 +136,7 @@ test "an order that races with the first bottles is either what they're compared
       party.statement().int_at("bottles.0.billed"),
       extra_quantities(party).sum(),
     )
-    expect outcome == (201, 2, 3) or outcome == (409, 5, 0)
+    expect outcome == (201, 8, 1) or outcome == (409, 6, 3)
   })
 }
 
