@@ -111,6 +111,8 @@ pub fn Party.void_serving(self, recorded: Reply) -> Reply {
   staff().delete("{@path}/servings/{recorded.int_at("id")}")
 }
 
+pub fn Party.add_dish(self, name: Str, price: Str) -> Int { add_item(@path, "meal", name, price) }
+
 // The hosts have ordered 20 beef, 10 fish and 6 bottles, which cost 1,913.00, and dinner has begun.
 pub fn party_at_dinner(minimum_spend: Str = "0") -> Party {
   party = book_party(minimum_spend)

@@ -72,6 +72,53 @@ test "staff can correct the plates under a swap, by recording the right number f
   })
 }
 
+test "a dish that's added after the signing can't cost more than the dearest that was ordered" {
+  with_server(() => {
+    party = book_party()
+    wait(2h)
+    _ = party.sign(party.ann, 0, [(party.beef, 30)])
+    _ = party.serve(party.beef, 30)
+    lobster = party.add_dish("Lobster", "900")
+    (lamb, risotto) = (party.add_dish("Lamb", "60.01"), party.add_dish("Risotto", "60"))
+
+    for reply in [
+      party.serve(lobster, 1),
+      party.serve(lobster, 1, party.beef),
+      party.serve(lamb, 1),
+    ] {
+      expect refusal(reply) == "409 unsigned_price"
+      expect reply.text_at("error").contains("the difference can be asked for as an extra")
+    }
+
+    expect party.serve(risotto, 2, party.beef).status() == 201
+    expect party.statement().json_at("charges.meals") == "1800.00"
+  })
+}
+
+test "a line of 0 doesn't raise what a late dish may cost, though its own dish may be served" {
+  with_server(() => {
+    party = book_party()
+    wait(2h)
+    _ = party.sign(party.ann, 0, [(party.fish, 30), (party.beef, 0)])
+    _ = party.serve(party.fish, 30)
+    expect refusal(party.serve(party.add_dish("Duck", "55"), 1)) == "409 unsigned_price"
+    expect party.serve(party.beef, 2, party.fish).status() == 201
+    expect party.statement().json_at("charges.meals") == "1520.00"
+  })
+}
+
+test "a dish stops being late once a host signs again" {
+  with_server(() => {
+    party = book_party()
+    wait(2h)
+    _ = party.sign(party.ann, 0, [(party.beef, 30)])
+    lobster = party.add_dish("Lobster", "900")
+    _ = party.sign(party.ann, 1, [(party.beef, 30)])
+    expect party.serve(lobster, 1).status() == 201
+    expect party.statement().json_at("charges.meals") == "2640.00"
+  })
+}
+
 test "bottles beyond the order become an extra, which is voided with them" {
   with_server(() => {
     party = party_at_dinner()
