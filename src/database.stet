@@ -289,5 +289,39 @@ pub Migrations is db.Schema {
                 select kind from menu_item where event_id = new.event_id and id = line.item_id))
         """,
     ),
+
+    // This is a version and not a time, so no two clocks have to agree. A trigger fills it in,
+    // since an item that was added without it would never be late.
+    db.step(
+      "add_menu_item_added_after_version",
+      """
+        alter table menu_item add added_after_version integer;
+        create function set_added_after_version() returns trigger language plpgsql as $$
+        begin
+          new.added_after_version :=
+            (select max(version) from signed_order where event_id = new.event_id);
+          return new;
+        end $$;
+        create trigger added_after_version before insert on menu_item
+          for each row execute function set_added_after_version()
+        """,
+    ),
+    db_rules.on_insert(
+      "late_dish_is_no_dearer",
+      "serving",
+      """
+        not exists (
+          select 1 from menu_item late
+          where late.event_id = new.event_id and late.id = new.item_id and late.kind = 'meal'
+            and late.added_after_version =
+              (select max(version) from signed_order where event_id = new.event_id)
+            and late.price > (
+              select coalesce(max(dish.price), 0) from menu_item dish
+              where dish.event_id = new.event_id and dish.kind = 'meal' and dish.id in (
+                select item_id from order_line
+                where event_id = new.event_id and version = late.added_after_version
+                  and quantity > 0)))
+        """,
+    ),
   ]
 }

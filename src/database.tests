@@ -2,7 +2,7 @@ import keys
 import sql
 import server/scenarios
 import server/test_db
-import ./helpers { staff, test_keys, with_token }
+import ./helpers { add_item, refusal, staff, test_keys, with_token }
 import ./main
 
 with scenarios
@@ -60,6 +60,20 @@ test "a deposit from the first release is still voided by its id" {
   test_db.run(main.main, Migrations.steps[..steps_of_first_release], inserts: [dinner], () => {
     expect staff().delete("/events/1/deposits/1").status() == 204
     expect staff().get("/events/1/bills/2").json_at("balance_due") == "1363.93"
+  })
+}
+
+test "a dish that an earlier release stored is never late, but one that's added now is" {
+  lobster: Sql =
+    "insert into menu_item (event_id, kind, name, price) values (1, 'meal', 'Lobster', 900)"
+  inserts: [Sql; 2] = [dinner, lobster]
+  test_db.run(main.main, Migrations.steps[..steps_of_first_release], inserts: inserts, () => {
+    expect staff().post("/events/1/servings", `{"item_id":5,"quantity":1}`).status() == 201
+    expect add_item("/events/1", "meal", "Crab", "900") == 6
+    expect refusal(staff().post("/events/1/servings", `{"item_id":6,"quantity":1}`))
+      == "409 unsigned_price"
+    expect staff().get("/events/1/menu").json_at("items.5")
+      == `{"id":6,"kind":"meal","name":"Crab","price":900.00}`
   })
 }
 

@@ -61,6 +61,24 @@ claim before orders.save(_, host, _, _) inside db.change {
   last orders.has_begun_serving(_, scope) returned false and scope.event.id == host.scope.event.id
 }
 
+// A dish that was added after the latest order is only recorded if it's free, or if that order has
+// a dish which costs as much.
+claim before servings.save(_, clerk, serving, _) inside db.change {
+  any servings.read_item(_, item_scope, id) returned item {
+    item_scope.event.id == clerk.scope.event.id
+      and id == serving.item_id
+      and if item.kind == :meal and item.added_after_version is some(version) {
+        last orders.latest(_, scope) returned signed
+          and scope.event.id == clerk.scope.event.id
+          and last menu.items(_, menu_scope) returned items
+          and menu_scope.event.id == clerk.scope.event.id
+          and (version != signed.version or item.price == 0 or any dish in items {
+            dish.kind == :meal and signed.quantity_of(dish) > 0 and dish.price >= item.price
+          })
+      }
+  }
+}
+
 // This is a host's only way to the deposits, and only a bill takes it.
 claim never uses access.Viewer.deposits_of except [bills.show]
 

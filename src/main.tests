@@ -8,9 +8,11 @@ import ./units { Money }
 with scenarios
 with Keys, keys.KeyChecks = test_keys()
 
-// Items are numbered as on the party's menu: beef, fish, pasta and then wine.
-const prices: [Money; 4] = [60, 50, 40, 35.50]
+// Items are numbered as on the party's menu: beef, fish, pasta and then wine. Staff may add duck
+// at any time, and it's never ordered.
+const prices: [Money; 5] = [60, 50, 40, 35.50, 60]
 const wine = 3
+const duck = 4
 const extra_price: Money = 10.01
 const minimum_spend: Money = 400
 
@@ -26,6 +28,8 @@ type Step =
   | serve(Item, Few)
   | open(Few)
   | swap(from: Dish, to: Dish)
+  | add_duck
+  | serve_duck(instead_of: Dish?)
   | void_serving(Pick)
   | request_extra(Few)
   | decide(Sibling, Pick, approves: Bool)
@@ -43,6 +47,8 @@ data Model {
   phase: Phase = :planning,
   version: Int = 0,
   order: List<Int> = [0, 0, 0, 0],
+  duck_id: Int? = none,
+  is_duck_late: Bool = false,
   servings: List<Served> = [],
   extras: List<Requested> = [],
   deposits: List<Paid> = [],
@@ -102,9 +108,13 @@ fn Model.accepts(self, reply: Reply, is_allowed: Bool = true) -> Bool {
 }
 
 fn Model.serve(edit self, party: Party, item: Int, quantity: Few, replaces: Int? = none) {
-  reply = party.serve(party.item_id(item), quantity, replaces.map(dish => party.item_id(dish)))
+  item_id = if item == duck { @duck_id else return } else { party.item_id(item) }
+  reply = party.serve(item_id, quantity, replaces.map(dish => party.item_id(dish)))
   has_plate = if replaces is some(dish) { dish != item and @on_tables().has(dish) } else { true }
-  if not @accepts(reply, @phase == :dinner and has_plate) { return }
+  is_too_dear = item == duck
+    and @is_duck_late
+    and every dish in 0..3 { @order[dish] == 0 or prices[dish] < prices[duck] }
+  if not @accepts(reply, @phase == :dinner and has_plate and not is_too_dear) { return }
 
   left = max(@order[wine] - @on_tables().count(each => each == wine), 0)
   beyond_order = if item == wine { max(quantity - left, 0) } else { 0 }
@@ -130,11 +140,20 @@ fn Model.play(edit self, party: Party, step: Step) {
       if @accepts(reply, signer != 2 and keeps_guarantee and keeps_wine and @servings.is_empty()) {
         @version += 1
         @order = lines.map(line => line.1)
+        @is_duck_late = false
       }
     }
     :serve(item, quantity) => @serve(party, item, quantity)
     :open(quantity) => @serve(party, wine, quantity)
     :swap(from, to) => @serve(party, to, 1, from)
+    :add_duck => if @duck_id is none {
+      reply = staff().post("{party.path}/menu", `{"kind":"meal","name":"Duck","price":60}`)
+      if @accepts(reply) {
+        @duck_id = reply.int_at("id")
+        @is_duck_late = @version > 0
+      }
+    }
+    :serve_duck(instead_of) => @serve(party, duck, 1, instead_of)
     :void_serving(pick) => {
       at = position(@servings.size, pick) else return
       id = @servings[at].id

@@ -22,7 +22,17 @@ pub type Kind = meal | bottle
 pub Kind is Json
 pub Kind is Row
 
-pub data Item is Json, Row { id: Int, kind: Kind, name: Text, price: Price }
+// `added_after_version` is the order that was the latest when the item was put on the menu. It's
+// none if no order had been signed, or if the item is older than that column.
+pub data Item is Row {
+  id: Int,
+  kind: Kind,
+  name: Text,
+  price: Price,
+  added_after_version: Int? = none,
+}
+
+pub Item is Json { skip added_after_version }
 
 pub fn items(edit tx: Tx, scope: Scope) -> List<Item> {
   tx.all<Item>("select * from {scope.menu()} order by id")

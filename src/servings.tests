@@ -2,7 +2,7 @@ import keys
 import tasks
 import server/scenarios { Reply, wait }
 import ./helpers {
-  Party, add_item, book_party, party_at_dinner, refusal, staff, test_keys, with_server,
+  Party, add_item, book_party, broken_rule, party_at_dinner, refusal, staff, test_keys, with_server,
 }
 import ./units { Money }
 
@@ -116,6 +116,86 @@ test "a dish stops being late once a host signs again" {
     _ = party.sign(party.ann, 1, [(party.beef, 30)])
     expect party.serve(lobster, 1).status() == 201
     expect party.statement().json_at("charges.meals") == "2640.00"
+  })
+}
+
+type Choice = Int where 0 <= it <= 3
+type MenuStep = add_dish(Choice) | add_bottle | sign(Choice) | sign_for_nothing
+
+data Dish { id: Int, price: Money, is_late: Bool }
+
+test "whatever is added and signed, no late dish is billed above the dearest that was ordered" (
+  steps: [MenuStep; 6],
+) {
+  set_time_limit(120s)
+  with_server(() => {
+    party = book_party()
+    prices: [Money; 4] = [0, 49.99, 50, 50.01]
+    var dishes: List<Dish> = [Dish { id: party.fish, price: 50, is_late: false }]
+    var bottles = List<Int>(), version = 0, dearest: Money = 0
+    for step in steps {
+      match step {
+        :add_dish(at) => dishes.push(Dish {
+          id: party.add_dish("Special", "{prices[at]}"),
+          price: prices[at],
+          is_late: version > 0,
+        })
+        :add_bottle => bottles.push(add_item(party.path, "bottle", "Champagne", "900"))
+        :sign(_) | :sign_for_nothing => {
+          chosen = if step is :sign(nth) { dishes.get(nth) } else { none }
+          lines = dishes.map(dish => (dish.id, if dish.id == chosen?.id { 1 } else { 0 }))
+          version =
+            party.sign(party.ann, version, lines + bottles.map(id => (id, 1))).int_at("version")
+          dearest = chosen?.price else 0
+          for edit dish in dishes { dish.is_late = false }
+        }
+      }
+    }
+
+    // Each dish is tried as a serving and as a swap.
+    wait(2h)
+    _ = party.serve(party.pasta, 20)
+    for dish in dishes {
+      for reply in [party.serve(dish.id, 1), party.serve(dish.id, 1, party.pasta)] {
+        if dish.is_late and dish.price > dearest {
+          expect refusal(reply) == "409 unsigned_price"
+        } else {
+          expect reply.status() == 201
+        }
+      }
+    }
+
+    for bottle in bottles { expect party.serve(bottle, 1).status() == 201 }
+    allowed = dishes.filter(dish => not dish.is_late or dish.price <= dearest)
+    pasta: Money = 40
+    expect party.statement().json_at("charges.meals")
+      == (allowed.sum(dish => dish.price * 2) + pasta * (20 - allowed.size)).text()
+  })
+}
+
+fn serve_in_sql(item_id: Int) -> Text {
+  broken_rule([
+    "insert into serving (event_id, item_id, quantity, beyond_order) values (1, {item_id}, 1, 0)",
+  ])
+}
+
+test "the database itself refuses a late dish that's dearer than any on the order" {
+  with_server(() => {
+    party = book_party()
+    champagne = add_item(party.path, "bottle", "Champagne", "900")
+    _ = party.sign(party.ann, 0, [(party.beef, 1)])
+    _ = party.sign(party.ann, 1, [(party.beef, 0), (party.fish, 1), (champagne, 1)])
+    duck = party.add_dish("Duck", "50.01")
+    expect serve_in_sql(duck) == "late_dish_is_no_dearer"
+    _ = party.sign(party.ann, 2, [(party.fish, 1)])
+    for item_id in [
+      duck,
+      party.beef,
+      party.add_dish("Risotto", "50"),
+      add_item(party.path, "bottle", "Port", "80"),
+    ] {
+      expect serve_in_sql(item_id) == ""
+    }
   })
 }
 
