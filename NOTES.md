@@ -3,8 +3,6 @@
 ## Open questions
 The brief doesn't settle these. Each has the answer that the service gives today.
 
-- **Does a dish that was never ordered need approval?** No, whatever it costs, and even if it was put
-  on the menu after the order was signed. So what staff record as a meal is charged unasked.
 - **Can a host who was added by mistake be removed?** Not once they've had a deposit recorded, even
   if it's voided. They can then still read the event, though they may be from another family.
 
@@ -21,6 +19,8 @@ The brief doesn't settle these. Each has the answer that the service gives today
    any reply that I've paid one.
 8. Once a token has been replaced, nothing more is changed with it.
 9. Once the event has started, no bottle's count on our order goes down.
+10. A dish that was added after we last signed is never billed as a meal if it costs more than the
+    dearest dish that we ordered.
 
 ## Other rules
 - The order in force at the cutoff is the guarantee, from that very moment. With no signed order, the
@@ -44,6 +44,11 @@ The brief doesn't settle these. Each has the answer that the service gives today
   serving is on record. Extras and deposits may be recorded at any time before the settlement.
 - A swap names a dish whose plates are already on record. If the first dish never reached the
   table, staff just record the one that did. Meals beyond the guarantee need no approval.
+- A dish is late if it was put on the menu after the latest order was signed, until a host signs
+  again. It may be served or swapped to only if it costs no more than the dearest dish of which that
+  order has at least one, or 0.00 if it has none. Otherwise it gets 409 `unsigned_price`, and the
+  difference can be asked for as an extra. Any other dish needs no approval, even if it wasn't
+  ordered. No dish is late while there's no signed order, and nor is one stored before this rule.
 - A menu item's price never changes. To correct one, staff add another item.
 - The first decision on an extra stands, even if that host later loses their authority. Staff can
   still void the extra. Voiding the extra for bottles beyond the order gives them away.

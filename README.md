@@ -67,7 +67,7 @@ hosts is refused there.
 | `POST …/menu`, `DELETE …/menu/:id` | Staff | Adds a dish or a bottle, or removes one that was never used |
 | `POST …/orders` | Authorized hosts | Signs a new version of the whole order |
 | `GET …/orders/latest`, `GET …/orders/:version` | Staff, hosts | Shows a version, and who signed it |
-| `POST …/servings`, `DELETE …/servings/:id` | Staff | Records or voids meals, a swap or bottles |
+| `POST …/servings`, `DELETE …/servings/:id` | Staff | Records or voids meals, a swap or bottles. A dish that was added after the signing can't cost more than the dearest that was ordered |
 | `POST …/extras`, `DELETE …/extras/:id` | Staff | Records or voids an extra, whose `quantity` is 1 by default |
 | `POST …/extras/:id/approve`, `POST …/extras/:id/decline` | Authorized hosts | Decides on an extra |
 | `POST …/deposits`, `DELETE …/deposits/:id` | Staff | Records or voids a deposit |
@@ -107,6 +107,9 @@ rules out a panic.
   that it has just read. If the server's clock has reached the cutoff, no dish's count is lower.
 - **The bottles are held.** If that clock has reached the event's start, no bottle's count is lower
   either.
+- **A late dish is no dearer than the order's.** No route records a dish that's marked as added after
+  the latest order, unless it's free or that order has at least one of a dish that costs as much.
+  The database does the marking, which is only tested.
 - **Each bottle is billed once.** If every bottle was billed under the order or set aside, and never
   both, that's still so after more are recorded. Those set aside become one extra at the menu's
   price. A void is only accepted if it's still so by what's read afterward, and leaves no dish below
@@ -126,6 +129,7 @@ rules out a panic.
 - An order names a signer who is then an authorized host, and follows the last version. If it's dated
   at or after the cutoff, it has no fewer of any dish, and at or after the start, of any bottle. It
   and its lines are never updated or removed.
+- A serving of a dish that was added after the latest order costs no more than that order's dearest.
 - An extra is decided once, in the name of a host who is then authorized, and keeps its price and
   quantity.
 - A menu item never changes. A serving or a deposit can only be voided, a void is never undone, and

@@ -11,7 +11,7 @@ import ./access { AuthorizedHost, Scope, User, Viewer }
 import ./common { check_room }
 import ./guarantee { Revision, may_revise }
 import ./menu { Item, Kind }
-import ./units { Count }
+import ./units { Count, Price }
 
 pub fn add_routes(edit router: http.Router<User>) {
   router.change("POST /events/:event/orders", sign)
@@ -34,6 +34,21 @@ pub fn Order.quantity_of(self, item: Item) -> Count {
   }
 
   @lines.first_where(line => line.item_id == item.id)?.quantity else 0
+}
+
+// Returns the price of the dearest dish of which the order has at least one, or else 0.
+pub fn Order.dearest_dish(self, items: [Item]) -> Price {
+  claim every item in items {
+    if item.kind == :meal and @quantity_of(item) > 0 { item.price <= result }
+  }
+
+  // Neither a bottle nor a line of 0 can raise it.
+  claim result == 0 or any item in items {
+    item.kind == :meal and @quantity_of(item) > 0 and item.price == result
+  }
+
+  dishes = items.filter(item => item.kind == :meal and @quantity_of(item) > 0)
+  dishes.map(dish => dish.price).max() else 0
 }
 
 fn read_version(edit tx: Tx, scope: Scope, version: Int) -> Order {

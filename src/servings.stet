@@ -89,6 +89,7 @@ fn record(clerk: Clerk, edit tx: Tx, serving: Serving) -> Created<Recorded> {
     check_swap(item, read_tally(edit tx, clerk.scope, replaced_id), serving.quantity)
   }
 
+  if item.kind == :meal { check_price_is_signed(edit tx, clerk.scope, item) }
   beyond_order = match item.kind {
     :meal => 0
     :bottle =>
@@ -118,6 +119,20 @@ fn check_swap(given: Item, replaced: Tally, quantity: Quantity) {
 
   if replaced.served < quantity {
     fail error.conflict("only {replaced.served} of that dish were served", code: "not_served")
+  }
+}
+
+// A dish is late if it was put on the menu after the latest order was signed, so no host has agreed
+// to its price. The order can't change while a serving is on record, so one check is enough.
+fn check_price_is_signed(edit tx: Tx, scope: Scope, dish: Item) {
+  added_after = dish.added_after_version else return
+  order = orders.latest(edit tx, scope)
+  dearest = order.dearest_dish(menu.items(edit tx, scope))
+  if added_after == order.version and dish.price > dearest {
+    fail error.conflict(
+      "that dish was added after the signing, so it can cost at most {dearest}, but the difference can be asked for as an extra",
+      code: "unsigned_price",
+    )
   }
 }
 
