@@ -1,6 +1,7 @@
 import keys
 import time
 import server/scenarios
+import server/test_db
 import ./helpers {
   Person, add_person, book_party, booking, host, refusal, staff, test_keys, with_server,
 }
@@ -75,6 +76,25 @@ test "a change of hosts can't leave a part unpaid, or lose a deposit" {
     expect party.replace_hosts([host(party.ann, true, [1, 1, 1])]).status() == 409
     expect party.ann.client.put("{party.path}/hosts", `{"hosts":[]}`).status() == 403
     expect staff().get(party.path).body == before
+  })
+}
+
+test "a host who was added by mistake can be dropped once their deposits are all voided" {
+  with_server(() => {
+    party = book_party()
+    (ann, cy) = (host(party.ann, true, [1, 1, 1]), party.cy)
+    for id in ["500", "100"].map(amount => party.deposit(cy, amount).int_at("id")) {
+      expect party.replace_hosts([ann]).status() == 409
+      expect staff().delete("{party.path}/deposits/{id}").status() == 204
+    }
+
+    expect party.replace_hosts([ann]).status() == 204
+    expect cy.client.get(party.path).status() == 404 and party.statement().status() == 404
+    expect cy.client.get("/events").int_at("items.size") == 0
+
+    expect party.replace_hosts([ann, host(cy, false, [1, 0, 1])]).status() == 204
+    expect party.bill(cy).int_at("deposits.size") == 0
+    expect test_db.rows("select id from deposit where voided_at is not null").size == 2
   })
 }
 
