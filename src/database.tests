@@ -63,6 +63,18 @@ test "a deposit from the first release is still voided by its id" {
   })
 }
 
+test "a host from the first release is held by a deposit only until it's voided" {
+  test_db.run(main.main, Migrations.steps[..steps_of_first_release], inserts: [dinner], () => {
+    ann_alone = """
+      \{"hosts":[\{"account_id":2,"is_authorized":true,
+      "meals_weight":1,"bottles_weight":1,"extras_weight":1}]}
+      """
+    expect staff().put("/events/1/hosts", ann_alone).status() == 409
+    expect staff().delete("/events/1/deposits/2").status() == 204
+    expect staff().put("/events/1/hosts", ann_alone).status() == 204
+  })
+}
+
 test "a dish that an earlier release stored is never late, but one that's added now is" {
   lobster: Sql =
     "insert into menu_item (event_id, kind, name, price) values (1, 'meal', 'Lobster', 900)"
