@@ -1,10 +1,7 @@
 # Notes
 
 ## Open questions
-The brief doesn't settle these. Each has the answer that the service gives today.
-
-- **Can a host who was added by mistake be removed?** Not once they've had a deposit recorded, even
-  if it's voided. They can then still read the event, though they may be from another family.
+None.
 
 ## Rules that must always hold
 1. We pay for the meals we guaranteed or the meals served, whichever is more, and a guest who swaps
@@ -21,6 +18,7 @@ The brief doesn't settle these. Each has the answer that the service gives today
 9. Once the event has started, no bottle's count on our order goes down.
 10. A dish that was added after we last signed is never billed as a meal if it costs more than the
     dearest dish that we ordered.
+11. A host who has a deposit that stands is never dropped.
 
 ## Other rules
 - The order in force at the cutoff is the guarantee, from that very moment. With no signed order, the
@@ -74,8 +72,10 @@ The brief doesn't settle these. Each has the answer that the service gives today
 - An event needs an authorized host, and a host who pays for each part. Staff can't be hosts.
 - A write that's on its way when its token is replaced either finishes first or gets 401. A read
   that has already begun may still be answered.
-- New weights apply to the whole event. A host can't be dropped once they've signed an order, decided
-  on an extra or had a deposit recorded, but can be given weights of 0.
+- New weights apply to the whole event. A host can't be dropped once they've signed an order or
+  decided on an extra, even one that's since been voided, but can be given weights of 0.
+- Any other host can be dropped once all of their deposits are voided. They're then a stranger to the
+  event. Those deposits stay in the database, and stay void if the host is added again.
 - An event has at most 50 hosts, 200 menu items, 1,000 versions of its order, 5,000 servings, 2,000
   extras and 1,000 deposits. A price is at most 100,000, a quantity or a weight 10,000, a deposit or
   a minimum spend 100,000,000, and a name 100 characters.

@@ -134,6 +134,7 @@ rules out a panic.
   quantity.
 - A menu item never changes. A serving or a deposit can only be voided, a void is never undone, and
   no serving, extra or deposit is removed.
+- A deposit that isn't voided belongs to one of its event's hosts, so that host can't be dropped.
 - The admin's account has no stored token.
 
 ### Only tested

@@ -323,5 +323,24 @@ pub Migrations is db.Schema {
                   and quantity > 0)))
         """,
     ),
+
+    // A voided deposit is kept after its host is dropped, so this takes the foreign key's place.
+    db_rules.always(
+      "standing_deposit_has_its_host",
+      "deposit",
+      """
+        voided_at is not null or exists (
+          select 1 from host where event_id = deposit.event_id and account_id = deposit.account_id)
+        """,
+      message: "a host can't be dropped while they have a deposit that isn't voided",
+    ),
+    db.step(
+      "voided_deposit_outlives_its_host",
+      """
+        alter table deposit
+          drop constraint deposit_event_id_account_id_fkey,
+          add foreign key (account_id) references account
+        """,
+    ),
   ]
 }

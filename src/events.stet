@@ -88,7 +88,7 @@ fn show(viewer: Viewer, edit tx: Tx) -> EventWithHosts {
 data NewHosts is Json { hosts: List<Host> }
 
 // Changes who pays what, and who's authorized. What a host has already signed or approved stands,
-// and a foreign key refuses with 409 to drop one who has done that or paid a deposit.
+// and the database refuses with 409 to drop one who has done that, or whose deposit isn't voided.
 fn replace_hosts(clerk: Clerk, edit tx: Tx, new: NewHosts) {
   check_hosts(edit tx, clerk.accounts(), new.hosts)
   ids = new.hosts.map(host => host.account_id)
