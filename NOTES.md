@@ -68,7 +68,9 @@ None.
 - Each part is rounded by itself, so three equal shares of a minimum spend of 3,000.00 can be
   1,000.01, 1,000.00 and 999.99.
 - Staff are trusted. Any of them can add staff, make a token for a host, or add an authorized host,
-  and so approve an extra. Replacing a person's token doesn't end any others that they made.
+  and so approve an extra. Replacing a person's token doesn't end any others that they made, so
+  staff look for those accounts in `GET /accounts`. Any `?role=` but `staff` or `customer` gets 400,
+  even an empty one.
 - An event needs an authorized host, and a host who pays for each part. Staff can't be hosts.
 - A write that's on its way when its token is replaced either finishes first or gets 401. A read
   that has already begun may still be answered.

@@ -60,6 +60,7 @@ hosts is refused there.
 | Route | Who | What it does |
 |-|-|-|
 | `POST /accounts` | Staff | Adds an account, whose `role` is `customer` or `staff` |
+| `GET /accounts` | Staff | Lists each account's `id`, `name` and `role`, oldest first. `?role=staff` or `?role=customer` lists just those |
 | `POST /accounts/:id/token` | Staff | Makes a bearer token, and ends the account's last one. Account 1 only has `ADMIN_TOKEN` |
 | `POST /events` | Staff | Books an event |
 | `GET /events`, `GET …` | Staff, hosts | Lists the caller's events, or shows one with its hosts |
@@ -77,9 +78,9 @@ hosts is refused there.
 | `POST …/settle` | Staff | Makes the bills final |
 | `GET /healthz` | Anyone | Says whether the server is ready |
 
-Money has at most two decimal places, and times are RFC 3339. Events, servings and extras come in
-pages: pass a reply's `next` as `?after=`. A refusal is `{"error": "why"}`, usually with a `code`.
-Send an `Idempotency-Key` header with a write, and a retry within a day won't record it twice.
+Money has at most two decimal places, and times are RFC 3339. Accounts, events, servings and extras
+come in pages: pass a reply's `next` as `?after=`. A refusal is `{"error": "why"}`, usually with a
+`code`. Send an `Idempotency-Key` header with a write, and a retry within a day won't record it twice.
 
 ## What's proved and what's tested
 

@@ -85,6 +85,13 @@ pub Registrar is verbs.Caller<User> {
 
 pub fn Registrar.accounts(self) -> sql.Writable<Accounts, sql.Everyone> { Accounts.rows() }
 
+pub data Account is Json, Row { id: Int, name: Text, role: Role }
+
+// These rows have no column for a token.
+pub fn all_accounts(_: Staff<User>) -> sql.Rows<Account> {
+  "select id, name, role from {Accounts.rows()}"
+}
+
 // ## Events
 // Staff see every event, and a customer those that they host. Every other table's rows belong to
 // an event.

@@ -1,6 +1,6 @@
 import keys
 import tasks
-import server/scenarios { anonymous, fill_in_path, served_routes, wait }
+import server/scenarios { Reply, anonymous, fill_in_path, served_routes, wait }
 import ./helpers {
   Person, add_person, book_party, refusal, staff, test_keys, with_new_token, with_server,
   with_token,
@@ -18,6 +18,42 @@ test "only staff hand out tokens, and a new token ends the last one" {
     expect ann.client.post("/accounts", `{"name":"eve","role":"staff"}`).status() == 403
     expect staff().post(path, "").status() == 201
     expect ann.client.post(path, "").status() == 401
+  })
+}
+
+fn listed_ids(page: Reply) -> List<Int> {
+  List.filled_by(page.int_at("items.size"), i => page.int_at("items.{i}.id"))
+}
+
+test "only staff list the accounts, oldest first, and see nothing of their tokens" {
+  with_server(() => {
+    (ann, wes) = (add_person("Ann"), add_person("Wes", "staff"))
+    expect wes.client.get("/accounts").json_at("items")
+      == [
+        `[{"id":1,"name":"admin","role":"staff"},{"id":2,"name":"Ann","role":"customer"},`,
+        `{"id":3,"name":"Wes","role":"staff"}]`,
+      ].join("")
+    expect listed_ids(wes.client.get("/accounts?role=staff")) == [1, 3]
+    expect listed_ids(wes.client.get("/accounts?role=customer")) == [2]
+    for role in ["cook", "Staff", "1", ""] {
+      expect wes.client.get("/accounts?role={role}").status() == 400
+    }
+
+    for path in ["/accounts", "/accounts?role=cook"] {
+      expect ann.client.get(path).status() == 403
+      expect anonymous().get(path).status() == 401
+    }
+  })
+}
+
+test "the accounts of one role come in pages, and a new token doesn't move one" {
+  with_server(() => {
+    for role in ["staff", "customer", "staff", "customer", "staff"] { _ = add_person("pat", role) }
+    _ = with_new_token("pat", 2)
+    first = staff().get("/accounts?role=staff&limit=3")
+    expect listed_ids(first) == [1, 2, 4]
+    last = staff().get("/accounts?role=staff&limit=3&after={first.text_at("next")}")
+    expect listed_ids(last) == [6] and not last.contains("next")
   })
 }
 
