@@ -130,7 +130,7 @@ rules out a panic.
 - An order names a signer who is then an authorized host, and follows the last version. If it's dated
   at or after the cutoff, it has no fewer of any dish, and at or after the start, of any bottle. It
   and its lines are never updated or removed.
-- A serving of a dish that was added after the latest order costs no more than that order's dearest.
+- When a serving is recorded, its dish isn't both late and dearer than any on the latest order.
 - An extra is decided once, in the name of a host who is then authorized, and keeps its price and
   quantity.
 - A menu item never changes. A serving or a deposit can only be voided, a void is never undone, and
@@ -146,6 +146,8 @@ The tests run the real server on Postgres.
   accepted. src/main.tests plays generated evenings beside a plain model, and compares the bills.
 - Who may call each route, and that families are kept apart (src/access.tests). That includes that
   the host who's named on an order or an approval is the one who sent it.
+- That a host whose deposits are all voided can be dropped, and then can't see the event
+  (src/events.tests), and that the list of accounts shows nothing of tokens (src/accounts.tests).
 - That no route which writes accepts a token that's replaced while the request is on its way
   (src/accounts.tests).
 - That nothing which another host is sent, refusals included, depends on a host's deposit.
