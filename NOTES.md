@@ -1,7 +1,9 @@
 # Notes
 
 ## Open questions
-None.
+- Should a host name the service rate that they're signing for? An order takes the event's rate at
+  the moment of signing, so a raise just before it counts, even if the host hadn't seen it. For now,
+  the reply to the signing shows the rate.
 
 ## Rules that must always hold
 1. We pay for the meals we guaranteed or the meals served, whichever is more, and a guest who swaps
@@ -9,9 +11,11 @@ None.
 2. Once the cutoff has passed, the guarantee never goes down.
 3. We're never charged for an extra, or for a bottle beyond our order, unless one of our authorized
    hosts approved it.
-4. The total is what we spent or the minimum spend, whichever is more.
-5. Our shares add up to the total, to the cent, and my deposits come off my bill alone.
-6. A settled bill never changes.
+4. Before discounts, service and tax, the total is what we spent or the minimum spend, whichever is
+   more.
+5. Our shares of the discount, the service, the tax and the total each add up to the event's, to the
+   cent. Nobody's share is below 0, and my deposits come off my bill alone.
+6. A settled bill never changes. One from before service, tax and discounts keeps every amount.
 7. No other family sees or changes our event, and no other host sees my deposits, or can tell from
    any reply that I've paid one.
 8. Once a token has been replaced, nothing more is changed with it.
@@ -19,6 +23,7 @@ None.
 10. A dish that was added after we last signed is never billed as a meal if it costs more than the
     dearest dish that we ordered.
 11. A host who has a deposit that stands is never dropped.
+12. We're never billed service at a higher rate than the one on the order that we last signed.
 
 ## Other rules
 - The order in force at the cutoff is the guarantee, from that very moment. With no signed order, the
@@ -33,13 +38,28 @@ None.
 - The order says how many bottles may be opened, and only those that are opened are charged. Any
   beyond it are an extra, and are shared as the extras are, even if one host pays for the other wine.
 - Meals, bottles and approved extras count toward the minimum spend, and the shortfall is shared as
-  the meals are. There's no tax or service charge.
+  the meals are. Service and tax don't count toward it, and a discount doesn't lower what does.
+- An event's `service_percent` and `tax_percent` are 0 unless they're given at booking. Staff may
+  change them until the settlement, and have to give both. Replies show three decimal places.
+- Each version of the order keeps the service rate that the event had when it was signed. Service is
+  billed at the lower of the event's rate and the latest order's, or at the event's if there's no
+  order. So a raise counts once a host signs again, which they can't while a serving is on record.
+  Tax is always at the event's rate. Events and orders from before there were rates have rates of 0.
+- A discount comes off one part: `meals`, `bottles`, `extras` or `top_up`. It needs no approval. A
+  part's discounts together take off no more than that part comes to when it's read, and the rest
+  never moves to another part. Those that stand are listed oldest first, at their recorded amounts.
+- Service is on the meals, bottles and approved extras, after their discounts. Tax is on all four
+  parts after their discounts, plus the service. Each is rounded once for the whole event, to the
+  nearest cent, and half a cent goes up. The total is the four parts, less the discount, plus both.
+- What comes off a part is shared in proportion to the hosts' shares of that part, in cents. Service
+  and tax are each shared in proportion to the hosts' own amounts that bear it.
 - One authorized host's signature is enough. A new order has to name the version that it replaces.
 - An event may be booked with dates in the past. Its cutoff can't be after its start, and both have
   to be in the years 0 to 9999, in UTC.
 - An event can't be moved or canceled. Its dates and its minimum spend are fixed when it's booked.
 - Servings and the settlement are refused until the event starts. The order can't change while any
-  serving is on record. Extras and deposits may be recorded at any time before the settlement.
+  serving is on record. Extras, discounts and deposits may be recorded at any time before the
+  settlement.
 - A swap names a dish whose plates are already on record. If the first dish never reached the
   table, staff just record the one that did. Meals beyond the guarantee need no approval.
 - A dish is late if it was put on the menu after the latest order was signed, until a host signs
@@ -64,7 +84,8 @@ None.
   that changes how bills are worked out has to keep the old way for settled events.
 - A balance below 0 is a refund that the hall owes. Paying balances and refunds isn't recorded.
 - Each part's odd cents go to the hosts whose shares were rounded down most, and then to the oldest
-  account. Hosts see each other's shares.
+  account. So do those of each part's discount, the service and the tax.
+  Hosts see each other's shares.
 - Each part is rounded by itself, so three equal shares of a minimum spend of 3,000.00 can be
   1,000.01, 1,000.00 and 999.99.
 - Staff are trusted. Any of them can add staff, make a token for a host, or add an authorized host,
@@ -79,5 +100,7 @@ None.
 - Any other host can be dropped once all of their deposits are voided. They're then a stranger to the
   event. Those deposits stay in the database, and stay void if the host is added again.
 - An event has at most 50 hosts, 200 menu items, 1,000 versions of its order, 5,000 servings, 2,000
-  extras and 1,000 deposits. A price is at most 100,000, a quantity or a weight 10,000, a deposit or
-  a minimum spend 100,000,000, and a name 100 characters.
+  extras, 100 discounts and 1,000 deposits, not counting any that are voided. A price is at most
+  100,000, a quantity or a weight 10,000, and a name 100 characters. A deposit, a discount or a
+  minimum spend is at most 100,000,000, and only the last may be 0. A rate is from 0 to 50, with at
+  most three decimal places.
