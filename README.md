@@ -62,9 +62,10 @@ hosts is refused there.
 | `POST /accounts` | Staff | Adds an account, whose `role` is `customer` or `staff` |
 | `GET /accounts` | Staff | Lists each account's `id`, `name` and `role`, oldest first. `?role=staff` or `?role=customer` lists just those |
 | `POST /accounts/:id/token` | Staff | Makes a bearer token, and ends the account's last one. Account 1 only has `ADMIN_TOKEN` |
-| `POST /events` | Staff | Books an event |
+| `POST /events` | Staff | Books an event, whose `service_percent` and `tax_percent` are 0 by default |
 | `GET /events`, `GET …` | Staff, hosts | Lists the caller's events, or shows one with its hosts |
 | `PUT …/hosts` | Staff | Replaces the `hosts`, with their weights and authority |
+| `PUT …/rates` | Staff | Changes the `service_percent` and the `tax_percent`, and needs both |
 | `POST …/menu`, `DELETE …/menu/:id` | Staff | Adds a dish or a bottle, or removes one that was never used |
 | `POST …/orders` | Authorized hosts | Signs a new version of the whole order |
 | `GET …/orders/latest`, `GET …/orders/:version` | Staff, hosts | Shows a version, and who signed it |

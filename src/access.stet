@@ -10,7 +10,7 @@ import server/db { Tx }
 import server/http { MaybeStaff, SignedIn, Staff }
 import server/tables
 import server/verbs
-import ./units { Amount }
+import ./units { Amount, Percent }
 
 // ## Signing in
 
@@ -109,6 +109,8 @@ pub data Event is Json, Row {
   starts_at: Moment,
   cutoff_at: Moment,
   minimum_spend: Amount,
+  service_percent: Percent,
+  tax_percent: Percent,
   settled_at: Moment?,
 }
 
@@ -300,6 +302,16 @@ pub fn Clerk.extras(self) -> sql.Writable<Extras> { @scope.writable<Extras>() }
 pub fn Clerk.servings(self) -> sql.Writable<Servings> { @scope.writable<Servings>() }
 
 pub fn Clerk.deposits(self) -> sql.Writable<Deposits> { @scope.writable<Deposits>() }
+
+pub fn Clerk.set_rates(self, service_percent: Percent, tax_percent: Percent) -> sql.Statement {
+  claim fails == (@scope.event.settled_at is not none)
+
+  @scope.check_unsettled()
+  """
+    update {Events.rows()} set service_percent = {service_percent}, tax_percent = {tax_percent}
+    where id = {@scope.event.id}
+    """
+}
 
 pub fn Clerk.mark_settled(self) -> sql.Statement {
   @scope.check_unsettled()

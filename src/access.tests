@@ -22,6 +22,7 @@ fn set_up_family(name: Str) -> Customer {
   party = Party { path, ann, bo: ann, cy, beef, fish, pasta, wine }
 
   _ = party.replace_hosts(all)
+  _ = party.set_rates("20", "8.875")
   _ = party.sign(ann, 0, [(beef, 2), (wine, 1)])
   _ = party.serve(beef, 2)
   _ = party.serve(fish, 1, beef)
@@ -49,6 +50,7 @@ fn set_up_family(name: Str) -> Customer {
       "/accounts/*",
       "POST /events",
       "PUT /events/:event/hosts",
+      "PUT /events/:event/rates",
       "POST DELETE /events/:event/menu/*",
       "POST DELETE /events/:event/servings/*",
       "POST /events/:event/extras",

@@ -342,5 +342,14 @@ pub Migrations is db.Schema {
           add foreign key (account_id) references account
         """,
     ),
+    db.step(
+      "add_event_rates",
+      """
+        alter table event
+          add service_percent numeric(5, 3) not null default 0
+            check (service_percent between 0 and 50),
+          add tax_percent numeric(5, 3) not null default 0 check (tax_percent between 0 and 50)
+        """,
+    ),
   ]
 }

@@ -9,7 +9,7 @@ import server/row
 import server/verbs { Verbs }
 import ./access { Accounts, Clerk, Event, Registrar, User, Viewer }
 import ./hosts { Host, every_part_has_a_payer, max_hosts }
-import ./units { Amount, Name, Time }
+import ./units { Amount, Name, Percent, Time }
 import ./common { Added, Paging }
 
 pub fn add_routes(edit router: http.Router<User>) {
@@ -17,6 +17,7 @@ pub fn add_routes(edit router: http.Router<User>) {
   router.read("GET /events", list)
   router.query("GET /events/:event", show)
   router.change("PUT /events/:event/hosts", replace_hosts)
+  router.change("PUT /events/:event/rates", change_rates)
 }
 
 data Booking is Json {
@@ -24,6 +25,8 @@ data Booking is Json {
   starts_at: Time,
   cutoff_at: Time,
   minimum_spend: Amount,
+  service_percent: Percent = 0,
+  tax_percent: Percent = 0,
   hosts: List<Host>,
 }
 
@@ -36,8 +39,10 @@ fn book(registrar: Registrar, edit tx: Tx, booking: Booking) -> Created<Added> {
   check_hosts(edit tx, registrar.accounts().read_only(), booking.hosts)
 
   event = row.required(tx.execute_one<Added>("""
-    insert into {registrar.events()} (name, starts_at, cutoff_at, minimum_spend)
-    values ({booking.name}, {booking.starts_at}, {booking.cutoff_at}, {booking.minimum_spend})
+    insert into {registrar.events()}
+      (name, starts_at, cutoff_at, minimum_spend, service_percent, tax_percent)
+    values ({booking.name}, {booking.starts_at}, {booking.cutoff_at}, {booking.minimum_spend},
+      {booking.service_percent}, {booking.tax_percent})
     returning id
     """))
   _ = tx.insert_all(registrar.hosts_of_new_event(event.id), booking.hosts)
@@ -101,4 +106,10 @@ fn replace_hosts(clerk: Clerk, edit tx: Tx, new: NewHosts) {
       none => tx.insert(clerk.hosts(), host)
     }
   }
+}
+
+data NewRates is Json { service_percent: Percent, tax_percent: Percent }
+
+fn change_rates(clerk: Clerk, edit tx: Tx, new: NewRates) {
+  tx.must_change(clerk.set_rates(new.service_percent, new.tax_percent))
 }

@@ -5,8 +5,8 @@ import time
 import server/scenarios
 import server/test_db
 import ./helpers {
-  Person, add_person, book_party, booking, broken_rule, host, refusal, staff, test_keys,
-  with_server,
+  Person, add_person, book_party, booking, broken_rule, host, rates_in, refusal, staff, test_keys,
+  with_rates, with_server,
 }
 
 with scenarios
@@ -195,5 +195,43 @@ test "a booking is accepted just if its times can be sent back in RFC 3339" (dra
       expect time.parse(shown.text_at("cutoff_at")) == cutoff_at
       expect time.parse(shown.text_at("starts_at")) == starts_at
     }
+  })
+}
+
+test "an event's rates are given at booking or are 0, and staff change them" {
+  with_server(() => {
+    party = book_party()
+    body = booking([host(party.ann, true, [1, 1, 1])])
+    other = "/events/{staff().post("/events", with_rates(body, "20", "8.875")).int_at("id")}"
+    expect rates_in(party.cy.client.get(party.path)) == "0.000 0.000"
+    expect party.set_rates("0.001", "50").status() == 204
+    expect rates_in(party.cy.client.get(party.path)) == "0.001 50.000"
+    expect rates_in(staff().get(other)) == "20.000 8.875"
+    expect staff().get("/events").json_at("items.1.tax_percent") == "8.875"
+
+    just_tax = body.replace(`"hosts":`, `"tax_percent":7,"hosts":`)
+    expect rates_in(staff().get("/events/{staff().post("/events", just_tax).int_at("id")}"))
+      == "0.000 7.000"
+  })
+}
+
+test "a rate is from 0 to 50 with three decimal places, and a change needs staff and both rates" {
+  with_server(() => {
+    party = book_party()
+    body = booking([host(party.ann, true, [1, 1, 1])])
+    for bad in ["50.001", "-1", "8.8755", "null"] {
+      for (service, tax) in [(bad, "5"), ("5", bad)] {
+        expect staff().post("/events", with_rates(body, service, tax)).status() == 400
+        expect party.set_rates(service, tax).status() == 400
+      }
+    }
+
+    for partial in [`{"service_percent":20}`, `{"tax_percent":5}`, `{}`] {
+      expect staff().put("{party.path}/rates", partial).status() == 400
+    }
+
+    expect party.set_rates("5", "5", party.ann.client).status() == 403
+    expect rates_in(staff().get(party.path)) == "0.000 0.000"
+    expect staff().get("/events").int_at("items.size") == 1
   })
 }

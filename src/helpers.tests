@@ -60,6 +60,11 @@ pub fn booking(all: [Host], minimum_spend: Str = "0", name: Str = "Golden annive
     """
 }
 
+// Adds the rates to a booking.
+pub fn with_rates(booking: Str, service: Str, tax: Str) -> Text {
+  booking.replace(`"hosts":`, "\"service_percent\":{service},\"tax_percent\":{tax},\"hosts\":")
+}
+
 // Three siblings share the meals and the extras, and Ann pays for the wine. Cy isn't authorized.
 pub data Party {
   path: Text,
@@ -132,6 +137,15 @@ pub fn Party.bill(self, payer: Person) -> Reply { payer.client.get("{@path}/bill
 
 pub fn Party.replace_hosts(self, all: [Host]) -> Reply {
   staff().put("{@path}/hosts", "\{\"hosts\":{json.encode(all)}}")
+}
+
+pub fn Party.set_rates(self, service: Str, tax: Str, clerk: TestClient = staff()) -> Reply {
+  clerk.put("{@path}/rates", "\{\"service_percent\":{service},\"tax_percent\":{tax}}")
+}
+
+// Returns the service and tax rates that an event, a statement or a bill shows.
+pub fn rates_in(reply: Reply) -> Text {
+  "{reply.json_at("service_percent")} {reply.json_at("tax_percent")}"
 }
 
 // Sends statements straight to the scene's database, in one transaction, as a route with a bug

@@ -47,6 +47,7 @@ test "nothing changes a settled bill" {
       party.deposit(party.ann, "1"),
       staff().delete("{party.path}/deposits/{deposit}"),
       party.replace_hosts([host(party.ann, true, [1, 1, 1])]),
+      party.set_rates("20", "10"),
       staff().post("{party.path}/menu", `{"kind":"meal","name":"Soup","price":8}`),
       staff().delete("{party.path}/menu/{party.pasta}"),
       try_to_settle(party),
@@ -120,6 +121,7 @@ test "the database itself refuses every write to an event's records, once it's s
     before = party.bill(party.ann).body
     for write in writes { expect broken_rule([write]) == "it failed" }
     expect broken_rule(["update event set settled_at = null"]) == "settlement_is_final"
+    expect broken_rule(["update event set tax_percent = 5"]) == "settlement_is_final"
     expect party.bill(party.ann).body == before
   })
 }

@@ -24,3 +24,6 @@ pub type Time = Moment
 
 // A host's share of a cost, relative to the other hosts'.
 pub type Weight = Int where 0 <= it <= 10_000
+
+// The rate of a service charge or a sales tax.
+pub type Percent = Decimal(3) where 0 <= it <= 50
