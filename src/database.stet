@@ -351,5 +351,17 @@ pub Migrations is db.Schema {
           add tax_percent numeric(5, 3) not null default 0 check (tax_percent between 0 and 50)
         """,
     ),
+    db.step(
+      "add_signed_order_service_percent",
+      """
+        alter table signed_order add service_percent numeric(5, 3) not null default 0
+          check (service_percent between 0 and 50)
+        """,
+    ),
+    db_rules.on_insert(
+      "order_has_the_events_service_rate",
+      "signed_order",
+      "exists (select 1 from event where id = new.event_id and service_percent = new.service_percent)",
+    ),
   ]
 }

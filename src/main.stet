@@ -50,6 +50,11 @@ claim before orders.save(_, host, order, signed_at) inside db.change {
     })
 }
 
+// It's saved with the service rate of the event that its transaction has locked.
+claim before orders.save(_, host, order, _) inside db.change {
+  order.service_percent == host.scope.event.service_percent
+}
+
 claim never uses access.AuthorizedHost.orders except [orders.save]
 claim never uses access.AuthorizedHost.order_lines except [orders.save]
 

@@ -11,7 +11,7 @@ import ./access { AuthorizedHost, Scope, User, Viewer }
 import ./common { check_room }
 import ./guarantee { Revision, may_revise }
 import ./menu { Item, Kind }
-import ./units { Count, Price }
+import ./units { Count, Percent, Price }
 
 pub fn add_routes(edit router: http.Router<User>) {
   router.change("POST /events/:event/orders", sign)
@@ -24,7 +24,8 @@ const max_versions = 1_000
 pub data Line is Json, Row { item_id: Int, quantity: Count }
 
 // Before the hosts have signed anything, the order is version 0, which has no lines.
-pub data Order { version: Int, lines: List<Line> }
+// `service_percent` is the rate that the event had at the signing.
+pub data Order { version: Int, service_percent: Percent, lines: List<Line> }
 
 pub fn Order.quantity_of(self, item: Item) -> Count {
   claim if @lines.any(line => line.item_id == item.id) {
@@ -51,20 +52,28 @@ pub fn Order.dearest_dish(self, items: [Item]) -> Price {
   dishes.map(dish => dish.price).max() else 0
 }
 
-fn read_version(edit tx: Tx, scope: Scope, version: Int) -> Order {
+data Signature is Json, Row {
+  version: Int,
+  signed_by: Int,
+  signed_at: Moment,
+  service_percent: Percent,
+}
+
+fn read_signed(edit tx: Tx, scope: Scope, signature: Signature) -> Order {
+  version = signature.version
   lines =
     tx.all<Line>("select * from {scope.order_lines()} where version = {version} order by item_id")
-  Order { version, lines }
+  Order { version, service_percent: signature.service_percent, lines }
 }
 
 pub fn latest(edit tx: Tx, scope: Scope) -> Order {
-  version = tx.one<Int>("select version from {scope.orders()} order by version desc limit 1")
-  read_version(edit tx, scope, version else 0)
+  signature = tx.one<Signature>("select * from {scope.orders()} order by version desc limit 1")
+    else return Order { version: 0, service_percent: 0, lines: [] }
+  read_signed(edit tx, scope, signature)
 }
 
 // A host says which version they're replacing, so they can't undo a change that they haven't seen.
 data NewOrder is Json { replaces_version: Int, lines: List<Line> }
-data Signature is Json, Row { version: Int, signed_by: Int, signed_at: Moment }
 data StoredLine is Row { version: Int, line: Line }
 
 fn sign(host: AuthorizedHost, edit tx: Tx, new: NewOrder) -> Created<Signature> {
@@ -87,7 +96,12 @@ fn sign(host: AuthorizedHost, edit tx: Tx, new: NewOrder) -> Created<Signature> 
   }
 
   check_room(edit tx, host.scope.orders(), max_versions)
-  wanted = Order { version: signed.version + 1, lines: new.lines }
+  wanted = Order {
+    version: signed.version + 1,
+    service_percent: host.scope.event.service_percent,
+    lines: new.lines,
+  }
+
   now = Clock.now()
   if not may_revise(revisions(items, :meal, signed, wanted), now, host.scope.event.cutoff_at) {
     fail error.conflict("after the cutoff, no dish's count can go down", code: "guaranteed")
@@ -116,7 +130,13 @@ fn has_begun_serving(edit tx: Tx, scope: Scope) -> Bool {
 
 // The rules in main.stet say which orders may be saved.
 fn save(edit tx: Tx, host: AuthorizedHost, order: Order, signed_at: Moment) -> Signature {
-  signature = Signature { version: order.version, signed_by: host.account_id, signed_at }
+  signature = Signature {
+    version: order.version,
+    signed_by: host.account_id,
+    signed_at,
+    service_percent: order.service_percent,
+  }
+
   tx.insert(host.orders(), signature)
   _ = tx.insert_all(
     host.order_lines(),
@@ -131,7 +151,7 @@ fn show(viewer: Viewer, edit tx: Tx, version: Int) -> SignedOrder {
   signature = error.found(
     tx.one<Signature>("select * from {viewer.scope.orders()} where version = {version}")
   )
-  order = read_version(edit tx, viewer.scope, version)
+  order = read_signed(edit tx, viewer.scope, signature)
   dishes = menu.items(edit tx, viewer.scope).filter(item => item.kind == :meal)
   guests = dishes.sum(dish => order.quantity_of(dish))
   SignedOrder { signature: format.Flat(signature), guests, lines: order.lines }

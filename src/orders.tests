@@ -191,3 +191,30 @@ test "the database itself holds the bottles, from the very moment that the event
       == if early_by == 0us and bottles < 6 { "bottles_are_held_from_the_start" } else { "" }
   })
 }
+
+test "each version keeps the service rate that the event had when it was signed" {
+  with_server(() => {
+    party = book_party()
+    for version, rate in ["0.000", "22.000", "18.125"] {
+      _ = party.set_rates(rate, "10")
+      expect party.sign(party.ann, version, [(party.beef, 30)]).json_at("service_percent") == rate
+    }
+
+    _ = party.set_rates("50", "10")
+    shown =
+      ["1", "2", "3", "latest"].map(version => party.cy.client.get("{party.path}/orders/{version}"))
+    expect shown.map(order => order.json_at("service_percent"))
+      == ["0.000", "22.000", "18.125", "18.125"]
+  })
+}
+
+test "the database itself refuses an order at any service rate but the event's" {
+  with_server(() => {
+    party = book_party()
+    _ = party.set_rates("20", "10")
+    rate = each(0, 19, 20, 21)
+    expect broken_rule([
+      "insert into signed_order values (1, 1, {party.ann.id}, now(), {rate}::int)",
+    ]) == if rate == 20 { "" } else { "order_has_the_events_service_rate" }
+  })
+}
