@@ -1,73 +1,32 @@
-// What an event costs, and each host's share of that.
+// What a family pays for an event, and each host's share of that.
 import json { Json }
-import ./extras { Extra }
 import ./hosts { Host, every_part_has_a_payer }
-import ./tallies { Line }
-import ./units { Amount, Money, Weight }
+import ./parts { Parts }
+import ./units { Cost, Money }
 
-// The whole event's charges, or one host's share of them. `top_up` is what it takes to reach the
-// minimum spend.
+// The whole event's charges, or one host's share of them.
 pub type Charges {
-  pub readonly meals: Money,
-  pub readonly bottles: Money,
-  pub readonly extras: Money,
-  pub readonly top_up: Money,
+  pub readonly meals: Cost,
+  pub readonly bottles: Cost,
+  pub readonly extras: Cost,
+  pub readonly top_up: Cost,
   pub readonly total: Money,
 }
   claim @total == @meals + @bottles + @extras + @top_up
 
 pub Charges is Json
 
-fn Charges.new(meals: Money, bottles: Money, extras: Money, top_up: Money) -> Charges {
-  Charges { meals, bottles, extras, top_up, total: meals + bottles + extras + top_up }
+fn Charges.new(costs: Parts) -> Charges {
+  Parts { meals, bottles, extras, top_up } = costs
+  Charges { meals, bottles, extras, top_up, total: costs.total() }
 }
 
-pub fn for_event(
-  meals: [Line],
-  bottles: [Line],
-  extras: [Extra],
-  minimum_spend: Amount,
-) -> Charges {
-  claim result.meals == meals.sum(line => line.amount)
-  claim result.bottles == bottles.sum(line => line.amount)
-  claim result.extras
-    == extras.sum(extra => if extra.status == :approved { extra.price * extra.quantity } else { 0 })
-  claim result.total == max(result.meals + result.bottles + result.extras, minimum_spend)
+pub fn Charges.parts(self) -> Parts { Parts(@meals, @bottles, @extras, @top_up) }
 
-  // The minimum spend never takes money off, and adds none for a family that has reached it.
-  claim result.top_up >= 0 and (result.top_up == 0 or result.total == minimum_spend)
+pub fn for_event(costs: Parts) -> Charges {
+  claim result.parts() == costs
 
-  for_meals = meals.sum(line => line.amount)
-  for_bottles = bottles.sum(line => line.amount)
-  for_extras = extras.filter(extra => extra.status == :approved).sum(extra => extra.amount())
-  top_up = max(minimum_spend - (for_meals + for_bottles + for_extras), 0)
-  Charges(for_meals, for_bottles, for_extras, top_up)
-}
-
-// Whether `share` is less than a cent away from `weight` parts in `all_weights` of `whole`. So a
-// host whose weight is 0 pays nothing, and one who has all of the weight pays the whole.
-spec fn is_fair(share: Money, whole: Money, weight: Int, all_weights: Int) -> Bool {
-  -all_weights < share.units * all_weights - whole.units * weight < all_weights
-}
-
-// Whether each part of `share` is what the host's weights call for.
-pub spec fn is_fair_share(share: Charges, event: Charges, host: Host, hosts: [Host]) -> Bool {
-  all_meals = hosts.sum(each => each.meals_weight)
-  all_bottles = hosts.sum(each => each.bottles_weight)
-  all_extras = hosts.sum(each => each.extras_weight)
-  is_fair(share.meals, event.meals, host.meals_weight, all_meals)
-    and is_fair(share.top_up, event.top_up, host.meals_weight, all_meals)
-    and is_fair(share.bottles, event.bottles, host.bottles_weight, all_bottles)
-    and is_fair(share.extras, event.extras, host.extras_weight, all_extras)
-}
-
-// Any cents left over go to those whose shares were rounded down most, and then to the earliest.
-fn split(whole: Money, weights: [Int]) -> List<Money> {
-  require every weight in weights { weight >= 0 }, any weight in weights { weight > 0 }
-  claim result.size == weights.size and result.sum() == whole
-  claim every i in 0..weights.size { is_fair(result[i], whole, weights[i], weights.sum()) }
-
-  whole.split_by_weights(weights) else panic("some weight is above 0")
+  Charges(costs)
 }
 
 // Returns the hosts' shares, in the same order as the hosts.
@@ -82,12 +41,9 @@ pub fn share_out(event: Charges, hosts: [Host]) -> List<Charges> {
   claim result.sum(share => share.extras) == event.extras
   claim result.sum(share => share.top_up) == event.top_up
 
-  claim every i, host in hosts { is_fair_share(result[i], event, host, hosts) }
+  claim every i, host in hosts {
+    parts.is_fair_share(result[i].parts(), event.parts(), host, hosts)
+  }
 
-  meals_weights = hosts.map(host => Int(host.meals_weight))
-  meals = split(event.meals, meals_weights)
-  top_ups = split(event.top_up, meals_weights)
-  bottles = split(event.bottles, hosts.map(host => Int(host.bottles_weight)))
-  extras = split(event.extras, hosts.map(host => Int(host.extras_weight)))
-  List.filled_by(hosts.size, i => Charges(meals[i], bottles[i], extras[i], top_ups[i]))
+  parts.share_out(event.parts(), hosts).map(costs => Charges(costs))
 }

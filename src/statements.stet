@@ -5,10 +5,11 @@ import server/db { Tx }
 import server/http
 import server/verbs { Verbs }
 import ./access { Event, Scope, User, Viewer }
-import ./charges { Charges, is_fair_share }
+import ./charges { Charges }
 import ./extras { Extra }
 import ./guarantee { is_guaranteed }
 import ./menu { Kind }
+import ./parts { is_fair_share }
 import ./records { Records, read_all }
 import ./tallies { Line, Tally, bill_bottles, bill_meals, net_served }
 import ./units { Amount, Money, Price }
@@ -158,7 +159,12 @@ fn draw_up(records: Records, stage: Stage) -> Statement uses nothing {
   claim result.shares.size == records.hosts.size
   claim every i, host in records.hosts {
     result.shares[i].account_id == host.account_id
-      and is_fair_share(result.shares[i].charges, result.charges, host, records.hosts)
+      and is_fair_share(
+        result.shares[i].charges.parts(),
+        result.charges.parts(),
+        host,
+        records.hosts,
+      )
   }
 
   all = records.tallies()
@@ -169,7 +175,8 @@ fn draw_up(records: Records, stage: Stage) -> Statement uses nothing {
     lines_agree(records, all, bottles, :bottle)
   }
 
-  whole = charges.for_event(meals, bottles, records.extras, records.event.minimum_spend)
+  costs = parts.for_event(meals, bottles, records.extras, records.event.minimum_spend)
+  whole = charges.for_event(costs)
   shares = charges.share_out(whole, records.hosts)
   Statement {
     stage,

@@ -4,6 +4,9 @@ import time
 
 pub type Money = Decimal(2)
 
+// What's billed, or taken off a bill.
+pub type Cost = Money where it >= 0
+
 // What one meal, bottle or extra costs.
 pub type Price = Money where 0 <= it <= 100_000
 

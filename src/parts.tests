@@ -11,20 +11,20 @@ fn host(meals_weight: Weight, bottles_weight: Weight, extras_weight: Weight) -> 
 
 test "only approved extras are charged, and only they count toward the minimum" {
   all = [extra(10, :approved), extra(100, :pending), extra(1000, :declined)]
-  expect for_event([], [], all, 0) == Charges(0, 0, 20, 0)
-  expect for_event([], [], all, 20) == Charges(0, 0, 20, 0)
-  expect for_event([], [], all, 20.01) == Charges(0, 0, 20, 0.01)
-  expect for_event([], [], [], 500).total == 500
+  expect for_event([], [], all, 0) == Parts(0, 0, 20, 0)
+  expect for_event([], [], all, 20) == Parts(0, 0, 20, 0)
+  expect for_event([], [], all, 20.01) == Parts(0, 0, 20, 0.01)
+  expect for_event([], [], [], 500).total() == 500
 }
 
 test "each part is shared by its own weights, and the odd cents go to the earliest" {
-  shares = share_out(Charges(100, 71, 0.01, 0.05), [host(1, 1, 0), host(1, 0, 1), host(1, 0, 3)])
+  shares = share_out(Parts(100, 71, 0.01, 0.05), [host(1, 1, 0), host(1, 0, 1), host(1, 0, 3)])
   expect shares
-    == [Charges(33.34, 71, 0, 0.02), Charges(33.33, 0, 0, 0.02), Charges(33.33, 0, 0.01, 0.01)]
+    == [Parts(33.34, 71, 0, 0.02), Parts(33.33, 0, 0, 0.02), Parts(33.33, 0, 0.01, 0.01)]
 }
 
 test "the largest charges and weights don't overflow" {
-  most = Charges(5_200_000_000_000, 200_000_000_000, 2_000_000_000_000, 0)
+  most = Parts(5_200_000_000_000, 200_000_000_000, 2_000_000_000_000, 0)
   shares = share_out(most, List.filled(50, host(10_000, 10_000, 10_000)))
-  expect shares.all(share => share.total == 148_000_000_000)
+  expect shares.all(share => share.total() == 148_000_000_000)
 }
