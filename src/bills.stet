@@ -9,7 +9,7 @@ import ./charges { Charges }
 import ./deposits { Deposit }
 import ./extras { Extra }
 import ./statements { Stage, Statement }
-import ./units { Money }
+import ./units { Money, Percent }
 
 pub fn add_routes(edit router: http.Router<User>) {
   router.query("GET /events/:event/bills/:account_id", show)
@@ -20,6 +20,8 @@ pub fn add_routes(edit router: http.Router<User>) {
 data Bill is Json {
   account_id: Int,
   stage: Stage,
+  service_percent: Percent,
+  tax_percent: Percent,
   event_total: Money,
   share: Charges,
   deposits: List<Deposit>,
@@ -38,6 +40,8 @@ fn bill_for(account_id: Int, statement: Statement, deposits: [Deposit]) -> Bill?
   claim if result is some(bill) {
     bill.account_id == account_id
       and bill.stage == statement.stage
+      and bill.service_percent == statement.service_percent
+      and bill.tax_percent == statement.tax_percent
       and bill.event_total == statement.charges.total
   }
 
@@ -64,6 +68,8 @@ fn bill_for(account_id: Int, statement: Statement, deposits: [Deposit]) -> Bill?
   Bill {
     account_id,
     stage: statement.stage,
+    service_percent: statement.service_percent,
+    tax_percent: statement.tax_percent,
     event_total: statement.charges.total,
     share: share.charges,
     deposits: own,

@@ -2,7 +2,7 @@ import keys
 import sql
 import server/scenarios
 import server/test_db
-import ./helpers { add_item, refusal, staff, test_keys, with_token }
+import ./helpers { add_item, rates_in, refusal, staff, test_keys, with_new_token, with_token }
 import ./main
 
 with scenarios
@@ -43,16 +43,22 @@ test "a bill that the first release settled is still the same" {
   inserts: [Sql; 2] = [dinner, "update event set settled_at = '2026-06-14T09:00Z'"]
   test_db.run(main.main, steps, inserts: inserts, () => {
     expect staff().get("/events/1/statement").json_at("charges")
-      == `{"meals":1660.00,"bottles":213.00,"extras":91.01,"top_up":36.00,"total":2000.01}`
+      == `{"meals":1660.00,"bottles":213.00,"extras":91.01,"top_up":36.00,`
+        + `"service":0.00,"tax":0.00,"total":2000.01}`
     expect staff().get("/events/1/bills/2").body
       == [
-        `{"account_id":2,"stage":"settled","event_total":2000.01,`,
-        `"share":{"meals":1106.67,"bottles":213.00,"extras":45.51,"top_up":24.00,"total":1389.18},`,
+        `{"account_id":2,"stage":"settled","service_percent":0.000,"tax_percent":0.000,`,
+        `"event_total":2000.01,`,
+        `"share":{"meals":1106.67,"bottles":213.00,"extras":45.51,"top_up":24.00,`,
+        `"service":0.00,"tax":0.00,"total":1389.18},`,
         `"deposits":[{"id":1,"account_id":2,"amount":500.00,"recorded_at":"2026-05-01T12:00:00.000Z"},`,
         `{"id":4,"account_id":2,"amount":25.25,"recorded_at":"2026-05-04T12:00:00.000Z"}],`,
         `"balance_due":863.93,"pending_extras":[]}`,
       ].join("")
     expect staff().get("/events/1/bills/3").json_at("balance_due") == "-89.17"
+    expect rates_in(staff().get("/events/1")) == "0.000 0.000"
+    expect rates_in(staff().get("/events/1/statement")) == "0.000 0.000"
+    expect staff().get("/events/1/orders/2").json_at("service_percent") == "0.000"
   })
 }
 
@@ -96,5 +102,24 @@ test "of the tokens that the first release stored, only the admin's second one i
     expect with_token("ann", "token of Ann").get("/events").status() == 200
     expect with_token("second admin", "token of admin").get("/events").status() == 401
     expect staff().get("/events").status() == 200
+  })
+}
+
+test "an order from before there were rates is billed tax, but no service until it's signed again" {
+  inserts: [Sql; 2] = [dinner, "update serving set voided_at = now()"]
+  test_db.run(main.main, Migrations.steps[..steps_of_first_release], inserts: inserts, () => {
+    expect staff().put("/events/1/rates", `{"service_percent":20,"tax_percent":10}`).status() == 204
+    before = staff().get("/events/1/statement")
+    expect rates_in(before) == "0.000 10.000" and before.json_at("charges.service") == "0.00"
+    expect before.json_at("charges.tax") == "200.00"
+
+    order = """
+      \{"replaces_version":2,"lines":[\{"item_id":1,"quantity":20},
+      \{"item_id":2,"quantity":10},\{"item_id":4,"quantity":6}]}
+      """
+    expect with_new_token("ann", 2).client.post("/events/1/orders", order).status() == 201
+    after = staff().get("/events/1/statement")
+    expect rates_in(after) == "20.000 10.000" and after.json_at("charges.service") == "358.20"
+    expect after.json_at("charges.tax") == "235.82"
   })
 }

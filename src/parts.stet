@@ -13,6 +13,8 @@ pub fn Parts.new(meals: Cost, bottles: Cost, extras: Cost, top_up: Cost) -> Part
 
 pub fn Parts.total(self) -> Money { @meals + @bottles + @extras + @top_up }
 
+pub fn Parts.without_top_up(self) -> Money { @meals + @bottles + @extras }
+
 pub fn for_event(meals: [Line], bottles: [Line], extras: [Extra], minimum_spend: Amount) -> Parts {
   claim result.meals == meals.sum(line => line.amount)
   claim result.bottles == bottles.sum(line => line.amount)

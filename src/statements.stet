@@ -10,9 +10,10 @@ import ./extras { Extra }
 import ./guarantee { is_guaranteed }
 import ./menu { Kind }
 import ./parts { is_fair_share }
+import ./rates { Rates }
 import ./records { Records, read_all }
 import ./tallies { Line, Tally, bill_bottles, bill_meals, net_served }
-import ./units { Amount, Money, Price }
+import ./units { Amount, Money, Percent, Price }
 
 pub fn add_routes(edit router: http.Router<User>) {
   router.query("GET /events/:event/statement", show)
@@ -63,6 +64,8 @@ pub type Statement {
   approved_extras: List<Extra>,
   pub readonly pending_extras: List<Extra>,
   minimum_spend: Amount,
+  pub readonly service_percent: Percent,
+  pub readonly tax_percent: Percent,
   pub readonly charges: Charges,
   pub readonly shares: List<Share>,
 }
@@ -78,18 +81,22 @@ pub type Statement {
   claim every line in @bottles {
     line.billed == min(line.ordered, line.served) and line.amount == line.price * line.billed
   }
-  // Nothing is charged that isn't on a line, apart from what it takes to reach the minimum spend.
+  // The parts have nothing that isn't on a line, apart from what it takes to reach the minimum
+  // spend.
   claim @charges.meals == @meals.sum(line => line.amount)
   claim @charges.bottles == @bottles.sum(line => line.amount)
   claim @charges.extras == @approved_extras.sum(extra => extra.price * extra.quantity)
   claim every extra in @approved_extras { extra.status == :approved }
-  claim @charges.total == max(@charges.meals + @charges.bottles + @charges.extras, @minimum_spend)
+  claim @charges.meals + @charges.bottles + @charges.extras + @charges.top_up
+    == max(@charges.meals + @charges.bottles + @charges.extras, @minimum_spend)
   // The shares add up to the total, and so does each part of them.
   claim @shares.sum(share => share.charges.total) == @charges.total
   claim @shares.sum(share => share.charges.meals) == @charges.meals
   claim @shares.sum(share => share.charges.bottles) == @charges.bottles
   claim @shares.sum(share => share.charges.extras) == @charges.extras
   claim @shares.sum(share => share.charges.top_up) == @charges.top_up
+  claim @shares.sum(share => share.charges.service) == @charges.service
+  claim @shares.sum(share => share.charges.tax) == @charges.tax
 
 pub Statement is Json
 
@@ -155,7 +162,22 @@ fn draw_up(records: Records, stage: Stage) -> Statement uses nothing {
     }
   }
 
+  // Service and tax are charged at the rates that are shown.
+  claim result.charges.are_at(Rates {
+    service_percent: result.service_percent,
+    tax_percent: result.tax_percent,
+  })
+
+  claim result.tax_percent == records.event.tax_percent
+  claim result.service_percent == records.event.service_percent
+    or (records.order.version != 0 and result.service_percent == records.order.service_percent)
+
+  // A family never pays a higher rate than it last signed for, or than the hall is asking.
+  claim if records.order.version != 0 { result.service_percent <= records.order.service_percent }
+  claim result.service_percent <= records.event.service_percent
+
   // Each host gets one share, by their own weights.
+  claim every share in result.shares { share.charges.are_prorated_from(result.charges) }
   claim result.shares.size == records.hosts.size
   claim every i, host in records.hosts {
     result.shares[i].account_id == host.account_id
@@ -176,7 +198,8 @@ fn draw_up(records: Records, stage: Stage) -> Statement uses nothing {
   }
 
   costs = parts.for_event(meals, bottles, records.extras, records.event.minimum_spend)
-  whole = charges.for_event(costs)
+  billed = rates.to_bill(records.event, records.order)
+  whole = charges.for_event(costs, billed)
   shares = charges.share_out(whole, records.hosts)
   Statement {
     stage,
@@ -190,6 +213,8 @@ fn draw_up(records: Records, stage: Stage) -> Statement uses nothing {
     approved_extras: records.extras.filter(extra => extra.status == :approved),
     pending_extras: records.extras.filter(extra => extra.status == :pending),
     minimum_spend: records.event.minimum_spend,
+    service_percent: billed.service_percent,
+    tax_percent: billed.tax_percent,
     charges: whole,
     shares: List.filled_by(records.hosts.size, i => Share {
       account_id: records.hosts[i].account_id,

@@ -1,5 +1,5 @@
 // The values that requests carry. Their limits are generous for a banquet, and keep every total
-// under 16 digits, so that a client which reads JSON numbers as floats loses no cent.
+// under 2^46, so that a client which reads JSON numbers as floats loses no cent.
 import time
 
 pub type Money = Decimal(2)

@@ -1,0 +1,119 @@
+import keys
+import tasks
+import server/scenarios { wait }
+import ./helpers {
+  Party, add_item, add_person, booking, host, rates_in, staff, test_keys, with_rates, with_server,
+}
+import ./units { Weight }
+
+with scenarios
+with Keys, keys.KeyChecks = test_keys()
+
+// Books an event that has started. The weights are Ann's, Bo's and Cy's, and any of them who has
+// none isn't a host. Only Ann is authorized.
+fn started(weights: [[Weight; 3]], minimum_spend: Str, service: Str, tax: Str) -> Party {
+  people = ["ann", "bo", "cy"].map(name => add_person(name))
+  all = List.filled_by(weights.size, i => host(people[i], i == 0, weights[i]))
+  id = staff().post("/events", with_rates(booking(all, minimum_spend), service, tax)).int_at("id")
+  path = "/events/{id}"
+  beef = add_item(path, "meal", "Beef", "60")
+  wine = add_item(path, "bottle", "Rioja", "35.50")
+  wait(2h)
+  Party { path, ann: people[0], bo: people[1], cy: people[2], beef, fish: beef, pasta: beef, wine }
+}
+
+// Meals are 4,200.00, bottles 1,065.00 and the top-up 735.00.
+fn the_dinner() -> Party {
+  party = started([[1, 1, 1], [1, 0, 1], [1, 0, 1]], "6000", "20", "8.875")
+  expect party.sign(party.ann, 0, [(party.beef, 70), (party.wine, 30)]).status() == 201
+  expect party.serve(party.beef, 68).status() == 201 and party.serve(party.wine, 30).status() == 201
+  party
+}
+
+// Returns these amounts of the whole event's charges.
+fn Party.charged(self, names: [Str]) -> List<Text> {
+  statement = staff().get("{@path}/statement")
+  names.map(name => statement.json_at("charges.{name}"))
+}
+
+// Returns each host's share of one amount.
+fn Party.shares_of(self, name: Str) -> List<Text> {
+  statement = staff().get("{@path}/statement")
+  List.filled_by(
+    statement.int_at("shares.size"),
+    i => statement.json_at("shares.{i}.charges.{name}"),
+  )
+}
+
+fn Party.approve(self, extra: Str) {
+  expect @ann.client.post("{extra}/approve", "").status() == 204
+}
+
+test "service isn't on the top-up, tax is on everything, and neither counts toward the minimum" {
+  with_server(() => {
+    party = the_dinner()
+    expect party.charged(["meals", "bottles", "top_up"]) == ["4200.00", "1065.00", "735.00"]
+    expect party.charged(["service", "tax", "total"]) == ["1053.00", "625.95", "7678.95"]
+    expect party.shares_of("service") == ["493.00", "280.00", "280.00"]
+    expect party.shares_of("tax") == ["284.27", "170.84", "170.84"]
+    expect party.shares_of("total") == ["3487.27", "2095.84", "2095.84"]
+
+    _ = party.deposit(party.bo, "500")
+    bill = party.bill(party.bo)
+    expect bill.json_at("balance_due") == "1595.84" and bill.json_at("event_total") == "7678.95"
+    expect rates_in(bill) == "20.000 8.875" and rates_in(party.statement()) == "20.000 8.875"
+  })
+}
+
+test "a raise in service only counts once a host signs again, but a cut or a tax counts at once" {
+  with_server(() => {
+    party = started([[1, 1, 1]], "0", "20", "0")
+    _ = party.sign(party.ann, 0, [(party.beef, 30)])
+    for (asked, billed, total) in [
+      ("22.000", "20.000", "2376.00"),
+      ("18.000", "18.000", "2336.40"),
+      ("22.000", "20.000", "2376.00"),
+    ] {
+      _ = party.set_rates(asked, "10")
+      expect rates_in(staff().get(party.path)) == "{asked} 10.000"
+      expect rates_in(staff().get("{party.path}/statement")) == "{billed} 10.000"
+      expect rates_in(party.bill(party.ann)) == "{billed} 10.000"
+      expect party.charged(["total"]) == [total]
+    }
+
+    _ = party.sign(party.ann, 1, [(party.beef, 30)])
+    expect party.charged(["total"]) == ["2415.60"]
+    expect staff().get("{party.path}/orders/1").json_at("service_percent") == "20.000"
+    expect staff().get("{party.path}/orders/2").json_at("service_percent") == "22.000"
+  })
+}
+
+test "an order that races with a raise is billed at the rate that its signer was sent" {
+  with_server(() => {
+    party = started([[1, 1, 1]], "0", "20", "0")
+    signer = each(0..2)
+    replies = tasks.map_index(2, i => if i == signer {
+      party.sign(party.ann, 0, [(party.beef, 30)])
+    } else {
+      party.set_rates("22", "0")
+    })
+
+    expect replies[1 - signer].status() == 204
+    outcome = (replies[signer].json_at("service_percent"), party.charged(["service"])[0])
+    expect outcome == ("20.000", "360.00") or outcome == ("22.000", "396.00")
+  })
+}
+
+test "service and tax are rounded once for the event, and only approved extras bear them" {
+  with_server(() => {
+    party = started([[1, 1, 1], [1, 1, 1], [1, 1, 1]], "0", "5", "5")
+    cake = party.request_extra("Cake", "100.10")
+    _ = party.ann.client.post("{party.request_extra("Band", "900")}/decline", "")
+    expect party.shares_of("total") == ["0.00", "0.00", "0.00"]
+
+    party.approve(cake)
+    expect party.charged(["service", "tax", "total"]) == ["5.01", "5.26", "110.37"]
+    expect party.shares_of("tax") == ["1.76", "1.75", "1.75"]
+    expect party.shares_of("total") == ["36.80", "36.79", "36.78"]
+  })
+}
