@@ -73,6 +73,7 @@ hosts is refused there.
 | `POST …/extras`, `DELETE …/extras/:id` | Staff | Records or voids an extra, whose `quantity` is 1 by default |
 | `POST …/extras/:id/approve`, `POST …/extras/:id/decline` | Authorized hosts | Decides on an extra |
 | `POST …/deposits`, `DELETE …/deposits/:id` | Staff | Records or voids a deposit |
+| `POST …/discounts`, `DELETE …/discounts/:id` | Staff | Records or voids a discount, which has a `name`, an `amount` and the `part` that it comes off: `meals`, `bottles`, `extras` or `top_up` |
 | `GET …/menu`, `GET …/servings`, `GET …/extras` | Staff, hosts | Lists them |
 | `GET …/statement` | Staff, hosts | Compares the evening with the order, and shows every share |
 | `GET …/bills/:account_id` | Staff, that host | Shows one host's bill |

@@ -187,6 +187,15 @@ Deposits is tables.OfParent {
   mentions = ["account_id"]
 }
 
+pub type Discounts {}
+
+Discounts is tables.OfParent {
+  Parent = Events
+  name = "discount"
+  parent_column = "event_id"
+  shown_if = "discount.voided_at is null"
+}
+
 fn hosted_by(user: SignedIn<User>) -> sql.Writable<Events, sql.Everyone> {
   all_hosts = Hosts.under(Events.rows().as_parents()).readable()
   Events.rows().where(
@@ -224,6 +233,8 @@ pub fn Scope.order_lines(self) -> sql.Rows<OrderLines> { OrderLines.under(@paren
 pub fn Scope.extras(self) -> sql.Rows<Extras> { Extras.under(@parent()).readable() }
 
 pub fn Scope.servings(self) -> sql.Rows<Servings> { Servings.under(@parent()).readable() }
+
+pub fn Scope.discounts(self) -> sql.Rows<Discounts> { Discounts.under(@parent()).readable() }
 
 pub data AccountName is Row { id: Int, name: Text }
 
@@ -302,6 +313,8 @@ pub fn Clerk.extras(self) -> sql.Writable<Extras> { @scope.writable<Extras>() }
 pub fn Clerk.servings(self) -> sql.Writable<Servings> { @scope.writable<Servings>() }
 
 pub fn Clerk.deposits(self) -> sql.Writable<Deposits> { @scope.writable<Deposits>() }
+
+pub fn Clerk.discounts(self) -> sql.Writable<Discounts> { @scope.writable<Discounts>() }
 
 pub fn Clerk.set_rates(self, service_percent: Percent, tax_percent: Percent) -> sql.Statement {
   claim fails == (@scope.event.settled_at is not none)

@@ -31,6 +31,8 @@ fn set_up_family(name: Str) -> Customer {
   _ = ann.client.post("{party.request_extra("{name} band", "900")}/decline", "")
   _ = party.request_extra("{name} flowers", "80")
   _ = party.deposit(ann, "12345.67")
+  _ = staff()
+    .post("{path}/discounts", "\{\"name\":\"{name} gift\",\"part\":\"meals\",\"amount\":5}")
   _ = party.bill(ann)
 
   Customer {
@@ -44,6 +46,7 @@ fn set_up_family(name: Str) -> Customer {
       ([ann.client, cy.client], "select * from menu_item"),
       ([ann.client, cy.client], "select * from serving"),
       ([ann.client, cy.client], "select * from deposit"),
+      ([ann.client, cy.client], "select * from discount"),
     ],
     never_sees: [([cy.client], "select amount from deposit")],
     staff_only: [
@@ -56,6 +59,7 @@ fn set_up_family(name: Str) -> Customer {
       "POST /events/:event/extras",
       "DELETE /events/:event/extras/:id",
       "/events/:event/deposits/*",
+      "/events/:event/discounts/*",
       "/events/:event/settle",
     ],
   }

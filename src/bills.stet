@@ -7,6 +7,7 @@ import server/verbs { Verbs }
 import ./access { User, Viewer }
 import ./charges { Charges }
 import ./deposits { Deposit }
+import ./discounts { Discount }
 import ./extras { Extra }
 import ./statements { Stage, Statement }
 import ./units { Money, Percent }
@@ -15,11 +16,12 @@ pub fn add_routes(edit router: http.Router<User>) {
   router.query("GET /events/:event/bills/:account_id", show)
 }
 
-// `balance_due` is below 0 if the hall owes the host a refund. `pending_extras` are the whole
-// event's, and aren't in any of the amounts.
+// `balance_due` is below 0 if the hall owes the host a refund. `discounts` are the whole event's.
+// So are `pending_extras`, which aren't in any of the amounts.
 data Bill is Json {
   account_id: Int,
   stage: Stage,
+  discounts: List<Discount>,
   service_percent: Percent,
   tax_percent: Percent,
   event_total: Money,
@@ -40,6 +42,7 @@ fn bill_for(account_id: Int, statement: Statement, deposits: [Deposit]) -> Bill?
   claim if result is some(bill) {
     bill.account_id == account_id
       and bill.stage == statement.stage
+      and bill.discounts == statement.discounts
       and bill.service_percent == statement.service_percent
       and bill.tax_percent == statement.tax_percent
       and bill.event_total == statement.charges.total
@@ -68,6 +71,7 @@ fn bill_for(account_id: Int, statement: Statement, deposits: [Deposit]) -> Bill?
   Bill {
     account_id,
     stage: statement.stage,
+    discounts: statement.discounts,
     service_percent: statement.service_percent,
     tax_percent: statement.tax_percent,
     event_total: statement.charges.total,

@@ -363,5 +363,31 @@ pub Migrations is db.Schema {
       "signed_order",
       "exists (select 1 from event where id = new.event_id and service_percent = new.service_percent)",
     ),
+    db.step(
+      "create_discount",
+      """
+        create table discount (
+          id bigserial primary key,
+          event_id bigint not null references event,
+          name text not null,
+          part text not null check (part in ('meals', 'bottles', 'extras', 'top_up')),
+          amount numeric(11, 2) not null check (amount > 0),
+          recorded_at timestamptz not null default now(),
+          voided_at timestamptz);
+        create index discount_by_event on discount (event_id, id);
+        create trigger settled_is_frozen after insert or update or delete on discount
+          for each row execute function refuse_if_settled()
+        """,
+    ),
+    db_rules.on_update(
+      "discount_is_only_voided",
+      "discount",
+      """
+        old.voided_at is null and new.id = old.id and new.event_id = old.event_id
+          and new.name = old.name and new.part = old.part and new.amount = old.amount
+          and new.recorded_at = old.recorded_at
+        """,
+    ),
+    db_rules.on_delete("discount_is_kept", "discount", "false"),
   ]
 }

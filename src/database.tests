@@ -47,8 +47,8 @@ test "a bill that the first release settled is still the same" {
         + `"service":0.00,"tax":0.00,"total":2000.01}`
     expect staff().get("/events/1/bills/2").body
       == [
-        `{"account_id":2,"stage":"settled","service_percent":0.000,"tax_percent":0.000,`,
-        `"event_total":2000.01,`,
+        `{"account_id":2,"stage":"settled","discounts":[],`,
+        `"service_percent":0.000,"tax_percent":0.000,"event_total":2000.01,`,
         `"share":{"meals":1106.67,"bottles":213.00,"extras":45.51,"top_up":24.00,`,
         `"service":0.00,"tax":0.00,"total":1389.18},`,
         `"deposits":[{"id":1,"account_id":2,"amount":500.00,"recorded_at":"2026-05-01T12:00:00.000Z"},`,
@@ -58,6 +58,7 @@ test "a bill that the first release settled is still the same" {
     expect staff().get("/events/1/bills/3").json_at("balance_due") == "-89.17"
     expect rates_in(staff().get("/events/1")) == "0.000 0.000"
     expect rates_in(staff().get("/events/1/statement")) == "0.000 0.000"
+    expect staff().get("/events/1/statement").json_at("discounts") == "[]"
     expect staff().get("/events/1/orders/2").json_at("service_percent") == "0.000"
   })
 }

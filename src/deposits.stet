@@ -9,7 +9,7 @@ import server/row
 import server/verbs { Verbs }
 import ./access { Clerk, User, Viewer }
 import ./common { Added, check_room }
-import ./units { Amount }
+import ./units { Amount, Payment }
 
 pub fn add_routes(edit router: http.Router<User>) {
   router.change("POST /events/:event/deposits", record)
@@ -32,7 +32,6 @@ pub fn paid_by(edit tx: Tx, viewer: Viewer, payer: Int) -> List<Deposit> {
 // all have 15 digits, so a client that reads them as floats loses none.
 fn new_public_id() -> Int { 100_000_000_000_000 + random_id(900_000_000_000_000) }
 
-type Payment = Amount where it > 0
 data NewDeposit is Json { account_id: Int, amount: Payment }
 
 fn record(clerk: Clerk, edit tx: Tx, new: NewDeposit) -> Created<Added> {

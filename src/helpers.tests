@@ -139,6 +139,17 @@ pub fn Party.replace_hosts(self, all: [Host]) -> Reply {
   staff().put("{@path}/hosts", "\{\"hosts\":{json.encode(all)}}")
 }
 
+pub fn Party.discount(self, part: Str, amount: Str, clerk: TestClient = staff()) -> Reply {
+  clerk.post(
+    "{@path}/discounts",
+    "\{\"name\":\"Goodwill\",\"part\":\"{part}\",\"amount\":{amount}}",
+  )
+}
+
+pub fn Party.void_discount(self, recorded: Reply, clerk: TestClient = staff()) -> Reply {
+  clerk.delete("{@path}/discounts/{recorded.int_at("id")}")
+}
+
 pub fn Party.set_rates(self, service: Str, tax: Str, clerk: TestClient = staff()) -> Reply {
   clerk.put("{@path}/rates", "\{\"service_percent\":{service},\"tax_percent\":{tax}}")
 }

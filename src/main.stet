@@ -19,6 +19,7 @@ import ./extras
 import ./servings
 import ./statements
 import ./deposits
+import ./discounts
 import ./bills
 import ./settlement
 
@@ -96,6 +97,7 @@ fn add_routes(edit router: http.Router<User>) {
   servings.add_routes(edit router)
   statements.add_routes(edit router)
   deposits.add_routes(edit router)
+  discounts.add_routes(edit router)
   bills.add_routes(edit router)
   settlement.add_routes(edit router)
   router.health("/healthz", () => true)

@@ -3,6 +3,7 @@ part proofs/records
 
 import server/db { Tx }
 import ./access { Event, Scope }
+import ./discounts { Discount }
 import ./extras { Extra }
 import ./hosts { Host }
 import ./menu { Item }
@@ -18,6 +19,7 @@ pub data Records {
   order: Order,
   servings: List<Serving>,
   extras: List<Extra>,
+  discounts: List<Discount>,
 }
 
 pub fn read_all(edit tx: Tx, scope: Scope) -> Records {
@@ -28,6 +30,7 @@ pub fn read_all(edit tx: Tx, scope: Scope) -> Records {
     order: orders.latest(edit tx, scope),
     servings: tx.all<Serving>("select item_id, quantity, replaces_item_id from {scope.servings()}"),
     extras: tx.all<Extra>("select * from {scope.extras()} order by id"),
+    discounts: tx.all<Discount>("select * from {scope.discounts()} order by id"),
   }
 }
 

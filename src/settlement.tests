@@ -36,6 +36,7 @@ test "nothing changes a settled bill" {
     cake = party.request_extra("Cake", "120")
     _ = party.ann.client.post("{cake}/approve", "")
     deposit = party.deposit(party.ann, "100").int_at("id")
+    discount = party.discount("meals", "50")
     expect try_to_settle(party).status() == 204
     before = party.bill(party.ann).body
 
@@ -48,6 +49,8 @@ test "nothing changes a settled bill" {
       staff().delete("{party.path}/deposits/{deposit}"),
       party.replace_hosts([host(party.ann, true, [1, 1, 1])]),
       party.set_rates("20", "10"),
+      party.discount("meals", "1"),
+      party.void_discount(discount),
       staff().post("{party.path}/menu", `{"kind":"meal","name":"Soup","price":8}`),
       staff().delete("{party.path}/menu/{party.pasta}"),
       try_to_settle(party),
@@ -85,6 +88,7 @@ fn party_with_records() -> Party {
   _ = party.serve(party.beef, 25)
   _ = party.ann.client.post("{party.request_extra("Cake", "120")}/approve", "")
   _ = party.deposit(party.ann, "100")
+  _ = party.discount("meals", "50")
   party
 }
 
@@ -109,6 +113,8 @@ test "the database itself refuses every write to an event's records, once it's s
       "update extra set voided_at = now()",
       "insert into deposit (event_id, account_id, amount) values (1, {party.ann.id}, 5)",
       "update deposit set voided_at = now()",
+      "insert into discount (event_id, name, part, amount) values (1, 'Gift', 'meals', 5)",
+      "update discount set voided_at = now()",
     ]
 
     // The same writes are saved if it isn't settled, so nothing else is wrong with them.
@@ -154,6 +160,9 @@ test "the database itself refuses to rewrite or remove a record, or to undo its 
     expect broken_rule(["update deposit set account_id = account_id + 1"])
       == "deposit_is_only_voided"
     expect broken_rule(["update deposit set public_id = 1"]) == "deposit_keeps_its_public_id"
+    expect broken_rule(["update discount set amount = 1"]) == "discount_is_only_voided"
+    expect broken_rule(["update discount set part = 'extras'"]) == "discount_is_only_voided"
+    expect broken_rule(["delete from discount"]) == "discount_is_kept"
     expect broken_rule(["delete from serving"]) == "serving_is_kept"
     expect broken_rule(["delete from extra"]) == "extra_is_kept"
     expect broken_rule(["delete from deposit"]) == "deposit_is_kept"
@@ -162,7 +171,9 @@ test "the database itself refuses to rewrite or remove a record, or to undo its 
       "update serving set voided_at = now()",
       "update extra set voided_at = now()",
       "update deposit set voided_at = now()",
+      "update discount set voided_at = now()",
     ]) == ""
+    expect broken_rule(["update discount set voided_at = null"]) == "discount_is_only_voided"
     expect broken_rule(["update serving set voided_at = null"]) == "serving_is_only_voided"
     expect broken_rule(["update extra set voided_at = null"]) == "extra_stays_voided"
     expect broken_rule(["update deposit set voided_at = null"]) == "deposit_is_only_voided"

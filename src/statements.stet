@@ -6,6 +6,7 @@ import server/http
 import server/verbs { Verbs }
 import ./access { Event, Scope, User, Viewer }
 import ./charges { Charges }
+import ./discounts { Discount }
 import ./extras { Extra }
 import ./guarantee { is_guaranteed }
 import ./menu { Kind }
@@ -64,6 +65,7 @@ pub type Statement {
   approved_extras: List<Extra>,
   pub readonly pending_extras: List<Extra>,
   minimum_spend: Amount,
+  pub readonly discounts: List<Discount>,
   pub readonly service_percent: Percent,
   pub readonly tax_percent: Percent,
   pub readonly charges: Charges,
@@ -142,6 +144,7 @@ proof fn lines_agree(records: Records, all: [Tally], lines: [Line], kind: Kind) 
 fn draw_up(records: Records, stage: Stage) -> Statement uses nothing {
   claim result.stage == stage
   claim result.minimum_spend == records.event.minimum_spend
+  claim result.discounts == records.discounts
   claim result.approved_extras == records.extras.filter(extra => extra.status == :approved)
   claim result.pending_extras == records.extras.filter(extra => extra.status == :pending)
 
@@ -213,6 +216,7 @@ fn draw_up(records: Records, stage: Stage) -> Statement uses nothing {
     approved_extras: records.extras.filter(extra => extra.status == :approved),
     pending_extras: records.extras.filter(extra => extra.status == :pending),
     minimum_spend: records.event.minimum_spend,
+    discounts: records.discounts,
     service_percent: billed.service_percent,
     tax_percent: billed.tax_percent,
     charges: whole,

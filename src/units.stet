@@ -13,6 +13,9 @@ pub type Price = Money where 0 <= it <= 100_000
 // A minimum spend or a deposit.
 pub type Amount = Money where 0 <= it <= 100_000_000
 
+// A new deposit, or a discount.
+pub type Payment = Amount where it > 0
+
 // How many of an item are ordered.
 pub type Count = Int where 0 <= it <= 10_000
 
