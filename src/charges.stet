@@ -1,35 +1,52 @@
 // What a family pays for an event, and each host's share of that.
 import json { Json }
+import ./discounts { Discount, is_taken_off, taken_off }
 import ./hosts { Host, every_part_has_a_payer }
 import ./parts { Parts, is_fair, is_fair_share, split }
 import ./rates { Rates, is_percent_of, percent_of }
 import ./units { Cost, Money }
 
-// The whole event's charges, or one host's share of them.
+// The whole event's charges, or one host's share of them. `off` is the discount by part, and
+// isn't sent.
 pub type Charges {
   pub readonly meals: Cost,
   pub readonly bottles: Cost,
   pub readonly extras: Cost,
   pub readonly top_up: Cost,
+  pub readonly off: Parts = Parts(0, 0, 0, 0),
+  pub readonly discount: Cost,
   pub readonly service: Cost,
   pub readonly tax: Cost,
   pub readonly total: Money,
 }
-  claim @total == @meals + @bottles + @extras + @top_up + @service + @tax
+  claim @total == @meals + @bottles + @extras + @top_up - @discount + @service + @tax
+  claim @discount == @off.meals + @off.bottles + @off.extras + @off.top_up
 
-  // The hall never pays anyone to dine.
+  // No discount takes a part below 0, so the hall never pays anyone to dine.
+  claim @off.meals <= @meals
+    and @off.bottles <= @bottles
+    and @off.extras <= @extras
+    and @off.top_up <= @top_up
   claim @total >= 0
 
-pub Charges is Json
+pub Charges is Json { skip off }
 
-fn Charges.new(costs: Parts, service: Cost, tax: Cost) -> Charges {
+fn Charges.new(costs: Parts, off: Parts, service: Cost, tax: Cost) -> Charges {
+  proved require off.fit_in(costs)
+
   Parts { meals, bottles, extras, top_up } = costs
-  Charges { meals, bottles, extras, top_up, service, tax, total: costs.total() + service + tax }
+  discount = off.total()
+  total = costs.total() - discount + service + tax
+  Charges { meals, bottles, extras, top_up, off, discount, service, tax, total }
 }
 
 pub fn Charges.parts(self) -> Parts { Parts(@meals, @bottles, @extras, @top_up) }
 
-spec fn Charges.bearing_service(self) -> Money { @meals + @bottles + @extras }
+pub spec fn Charges.are_just_parts(self) -> Bool { @discount == 0 and @service == 0 and @tax == 0 }
+
+spec fn Charges.bearing_service(self) -> Money {
+  @meals + @bottles + @extras - (@discount - @off.top_up)
+}
 
 spec fn Charges.bearing_tax(self) -> Money { @total - @tax }
 
@@ -39,14 +56,14 @@ pub spec fn Charges.are_at(self, rates: Rates) -> Bool {
     and is_percent_of(@tax, rates.tax_percent, @bearing_tax())
 }
 
-pub fn for_event(costs: Parts, rates: Rates) -> Charges {
+pub fn for_event(costs: Parts, discounts: [Discount], rates: Rates) -> Charges {
   claim result.parts() == costs and result.are_at(rates)
+  claim is_taken_off(result.off, costs, discounts)
 
-  // An event from before there were rates keeps its total.
-  claim if rates.service_percent == 0 and rates.tax_percent == 0 { result.total == costs.total() }
-
-  service = percent_of(rates.service_percent, costs.without_top_up())
-  Charges(costs, service, percent_of(rates.tax_percent, costs.total() + service))
+  off = taken_off(costs, discounts)
+  left = costs.less(off)
+  service = percent_of(rates.service_percent, left.without_top_up())
+  Charges(costs, off, service, percent_of(rates.tax_percent, left.total() + service))
 }
 
 // Whether `share` is less than a cent from what `own`, out of `all`, calls for.
@@ -60,13 +77,31 @@ fn prorate(whole: Cost, amounts: [Money]) -> List<Money> {
   claim result.size == amounts.size and result.sum() == whole
   claim every i, amount in amounts { is_in_proportion(result[i], whole, amount, amounts.sum()) }
 
+  // Rounding up never gives anyone a discount of more than they owe.
+  claim if whole <= amounts.sum() {
+    every i, amount in amounts { result[i] <= amount }
+  }
+
   if whole == 0 { return List.filled(amounts.size, 0) }
   split(whole, amounts.map(amount => amount.units))
 }
 
-// Whether a host's service and tax are in proportion to their own amounts that bear them.
+// Shares what comes off each part in proportion to the hosts' shares of that part.
+fn share_discount(off: Parts, costs: [Parts]) -> List<Parts> {
+  meals = prorate(off.meals, costs.map(own => Money(own.meals)))
+  bottles = prorate(off.bottles, costs.map(own => Money(own.bottles)))
+  extras = prorate(off.extras, costs.map(own => Money(own.extras)))
+  top_ups = prorate(off.top_up, costs.map(own => Money(own.top_up)))
+  List.filled_by(costs.size, i => Parts(meals[i], bottles[i], extras[i], top_ups[i]))
+}
+
+// Whether a host's discount, service and tax are in proportion to their own amounts that bear them.
 pub spec fn Charges.are_prorated_from(self, event: Charges) -> Bool {
-  is_in_proportion(@service, event.service, @bearing_service(), event.bearing_service())
+  is_in_proportion(@off.meals, event.off.meals, @meals, event.meals)
+    and is_in_proportion(@off.bottles, event.off.bottles, @bottles, event.bottles)
+    and is_in_proportion(@off.extras, event.off.extras, @extras, event.extras)
+    and is_in_proportion(@off.top_up, event.off.top_up, @top_up, event.top_up)
+    and is_in_proportion(@service, event.service, @bearing_service(), event.bearing_service())
     and is_in_proportion(@tax, event.tax, @bearing_tax(), event.bearing_tax())
 }
 
@@ -81,6 +116,7 @@ pub fn share_out(event: Charges, hosts: [Host]) -> List<Charges> {
   claim result.sum(share => share.bottles) == event.bottles
   claim result.sum(share => share.extras) == event.extras
   claim result.sum(share => share.top_up) == event.top_up
+  claim result.sum(share => share.discount) == event.discount
   claim result.sum(share => share.service) == event.service
   claim result.sum(share => share.tax) == event.tax
 
@@ -88,7 +124,9 @@ pub fn share_out(event: Charges, hosts: [Host]) -> List<Charges> {
   claim every share in result { share.are_prorated_from(event) }
 
   costs = parts.share_out(event.parts(), hosts)
-  services = prorate(event.service, costs.map(own => own.without_top_up()))
-  taxes = prorate(event.tax, List.filled_by(hosts.size, i => costs[i].total() + services[i]))
-  List.filled_by(hosts.size, i => Charges(costs[i], services[i], taxes[i]))
+  offs = share_discount(event.off, costs)
+  left = List.filled_by(hosts.size, i => costs[i].less(offs[i]))
+  services = prorate(event.service, left.map(own => own.without_top_up()))
+  taxes = prorate(event.tax, List.filled_by(hosts.size, i => left[i].total() + services[i]))
+  List.filled_by(hosts.size, i => Charges(costs[i], offs[i], services[i], taxes[i]))
 }

@@ -117,3 +117,57 @@ test "service and tax are rounded once for the event, and only approved extras b
     expect party.shares_of("total") == ["36.80", "36.79", "36.78"]
   })
 }
+
+test "discounts lower the service and the tax but don't raise the top-up, until they're voided" {
+  with_server(() => {
+    party = the_dinner()
+    before = party.statement().body
+    recorded = [party.discount("meals", "300"), party.discount("bottles", "71")]
+    expect party.charged(["top_up", "discount", "service", "tax", "total"])
+      == ["735.00", "371.00", "978.80", "586.44", "7194.24"]
+    expect party.shares_of("discount") == ["171.00", "100.00", "100.00"]
+    expect party.shares_of("total") == ["3263.86", "1965.19", "1965.19"]
+
+    for each in recorded { _ = party.void_discount(each) }
+    expect party.statement().json_at("discounts") == "[]" and party.statement().body == before
+  })
+}
+
+test "a discount takes off no more than its part comes to when it's read" {
+  with_server(() => {
+    party = the_dinner()
+    names: [Str; 5] = ["top_up", "discount", "service", "tax", "total"]
+    _ = party.discount("top_up", "1000")
+    expect party.charged(names) == ["735.00", "735.00", "1053.00", "560.72", "6878.72"]
+    cake = party.request_extra("Cake", "120")
+    expect party.charged(names) == ["735.00", "735.00", "1053.00", "560.72", "6878.72"]
+
+    party.approve(cake)
+    expect party.charged(names) == ["615.00", "615.00", "1077.00", "573.50", "7035.50"]
+    expect party.statement().json_at("discounts.0.amount") == "1000.00"
+  })
+}
+
+test "a family whose discounts cover everything owes nothing, and is owed nothing" {
+  with_server(() => {
+    party = the_dinner()
+    for part in ["meals", "meals", "bottles", "extras", "top_up"] {
+      _ = party.discount(part, "4000")
+    }
+
+    expect party.charged(["discount", "service", "tax", "total"])
+      == ["6000.00", "0.00", "0.00", "0.00"]
+    expect party.shares_of("total") == ["0.00", "0.00", "0.00"]
+  })
+}
+
+test "the shares are exact when an amount times a share is too large for 64 bits" {
+  with_server(() => {
+    party = started([[1, 1, 1], [2, 2, 2]], "0", "50", "8.875")
+    party.approve(party.request_extra("Fireworks", "100000", 10_000))
+    _ = party.discount("extras", "100000000")
+    expect party.charged(["service", "tax", "total"])
+      == ["450000000.00", "119812500.00", "1469812500.00"]
+    expect party.shares_of("total") == ["489937500.00", "979875000.00"]
+  })
+}

@@ -44,13 +44,13 @@ test "a bill that the first release settled is still the same" {
   test_db.run(main.main, steps, inserts: inserts, () => {
     expect staff().get("/events/1/statement").json_at("charges")
       == `{"meals":1660.00,"bottles":213.00,"extras":91.01,"top_up":36.00,`
-        + `"service":0.00,"tax":0.00,"total":2000.01}`
+        + `"discount":0.00,"service":0.00,"tax":0.00,"total":2000.01}`
     expect staff().get("/events/1/bills/2").body
       == [
         `{"account_id":2,"stage":"settled","discounts":[],`,
         `"service_percent":0.000,"tax_percent":0.000,"event_total":2000.01,`,
         `"share":{"meals":1106.67,"bottles":213.00,"extras":45.51,"top_up":24.00,`,
-        `"service":0.00,"tax":0.00,"total":1389.18},`,
+        `"discount":0.00,"service":0.00,"tax":0.00,"total":1389.18},`,
         `"deposits":[{"id":1,"account_id":2,"amount":500.00,"recorded_at":"2026-05-01T12:00:00.000Z"},`,
         `{"id":4,"account_id":2,"amount":25.25,"recorded_at":"2026-05-04T12:00:00.000Z"}],`,
         `"balance_due":863.93,"pending_extras":[]}`,

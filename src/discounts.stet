@@ -7,7 +7,8 @@ import server/row
 import server/verbs { Verbs }
 import ./access { Clerk, User }
 import ./common { Added, check_room }
-import ./units { Name, Payment }
+import ./parts { Parts }
+import ./units { Cost, Money, Name, Payment }
 
 pub fn add_routes(edit router: http.Router<User>) {
   router.change("POST /events/:event/discounts", record)
@@ -22,6 +23,34 @@ pub Part is Row
 
 // `amount` is what staff recorded, which may be more than there is to take off.
 pub data Discount is Json, Row { id: Int, name: Text, part: Part, amount: Payment }
+
+spec fn offered(discounts: [Discount], part: Part) -> Money {
+  discounts.sum(discount => if discount.part == part { discount.amount } else { 0 })
+}
+
+// Whether each part loses what its own discounts come to, or all that it costs if that's less.
+pub spec fn is_taken_off(off: Parts, costs: Parts, discounts: [Discount]) -> Bool {
+  off.meals == min(costs.meals, offered(discounts, :meals))
+    and off.bottles == min(costs.bottles, offered(discounts, :bottles))
+    and off.extras == min(costs.extras, offered(discounts, :extras))
+    and off.top_up == min(costs.top_up, offered(discounts, :top_up))
+}
+
+fn off_part(cost: Cost, part: Part, discounts: [Discount]) -> Cost {
+  min(cost, discounts.filter(discount => discount.part == part).sum(discount => discount.amount))
+}
+
+// Returns what the discounts really take off each part.
+pub fn taken_off(costs: Parts, discounts: [Discount]) -> Parts {
+  claim is_taken_off(result, costs, discounts)
+
+  Parts {
+    meals: off_part(costs.meals, :meals, discounts),
+    bottles: off_part(costs.bottles, :bottles, discounts),
+    extras: off_part(costs.extras, :extras, discounts),
+    top_up: off_part(costs.top_up, :top_up, discounts),
+  }
+}
 
 data NewDiscount is Json { name: Name, part: Part, amount: Payment }
 

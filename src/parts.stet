@@ -15,6 +15,17 @@ pub fn Parts.total(self) -> Money { @meals + @bottles + @extras + @top_up }
 
 pub fn Parts.without_top_up(self) -> Money { @meals + @bottles + @extras }
 
+pub spec fn Parts.fit_in(self, other: Parts) -> Bool {
+  @meals <= other.meals
+    and @bottles <= other.bottles
+    and @extras <= other.extras
+    and @top_up <= other.top_up
+}
+
+pub fn Parts.less(self, off: Parts) -> Parts {
+  Parts(@meals - off.meals, @bottles - off.bottles, @extras - off.extras, @top_up - off.top_up)
+}
+
 pub fn for_event(meals: [Line], bottles: [Line], extras: [Extra], minimum_spend: Amount) -> Parts {
   claim result.meals == meals.sum(line => line.amount)
   claim result.bottles == bottles.sum(line => line.amount)

@@ -6,7 +6,7 @@ import server/http
 import server/verbs { Verbs }
 import ./access { Event, Scope, User, Viewer }
 import ./charges { Charges }
-import ./discounts { Discount }
+import ./discounts { Discount, is_taken_off }
 import ./extras { Extra }
 import ./guarantee { is_guaranteed }
 import ./menu { Kind }
@@ -97,6 +97,7 @@ pub type Statement {
   claim @shares.sum(share => share.charges.bottles) == @charges.bottles
   claim @shares.sum(share => share.charges.extras) == @charges.extras
   claim @shares.sum(share => share.charges.top_up) == @charges.top_up
+  claim @shares.sum(share => share.charges.discount) == @charges.discount
   claim @shares.sum(share => share.charges.service) == @charges.service
   claim @shares.sum(share => share.charges.tax) == @charges.tax
 
@@ -145,6 +146,7 @@ fn draw_up(records: Records, stage: Stage) -> Statement uses nothing {
   claim result.stage == stage
   claim result.minimum_spend == records.event.minimum_spend
   claim result.discounts == records.discounts
+  claim is_taken_off(result.charges.off, result.charges.parts(), records.discounts)
   claim result.approved_extras == records.extras.filter(extra => extra.status == :approved)
   claim result.pending_extras == records.extras.filter(extra => extra.status == :pending)
 
@@ -179,6 +181,15 @@ fn draw_up(records: Records, stage: Stage) -> Statement uses nothing {
   claim if records.order.version != 0 { result.service_percent <= records.order.service_percent }
   claim result.service_percent <= records.event.service_percent
 
+  // With no rates and no discounts, as on an event from before there were any, the event and each
+  // host pay just their four parts.
+  claim if records.event.service_percent == 0
+      and records.event.tax_percent == 0
+      and records.discounts.is_empty() {
+    result.charges.are_just_parts()
+      and every share in result.shares { share.charges.are_just_parts() }
+  }
+
   // Each host gets one share, by their own weights.
   claim every share in result.shares { share.charges.are_prorated_from(result.charges) }
   claim result.shares.size == records.hosts.size
@@ -202,7 +213,7 @@ fn draw_up(records: Records, stage: Stage) -> Statement uses nothing {
 
   costs = parts.for_event(meals, bottles, records.extras, records.event.minimum_spend)
   billed = rates.to_bill(records.event, records.order)
-  whole = charges.for_event(costs, billed)
+  whole = charges.for_event(costs, records.discounts, billed)
   shares = charges.share_out(whole, records.hosts)
   Statement {
     stage,

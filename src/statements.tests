@@ -41,7 +41,7 @@ test "fewer come than were guaranteed, some swap, and the minimum isn't reached"
       == `{"item_id":4,"name":"Rioja","price":35.50,"ordered":6,"served":5,"billed":5,"amount":177.50}`
     expect statement.json_at("charges")
       == `{"meals":1660.00,"bottles":177.50,"extras":0.00,"top_up":162.50,`
-        + `"service":0.00,"tax":0.00,"total":2000.00}`
+        + `"discount":0.00,"service":0.00,"tax":0.00,"total":2000.00}`
     expect shares(party) == ["785.01", "607.50", "607.49"]
   })
 }
