@@ -2,8 +2,10 @@
 // proofs stop at the SQL, so this is what checks that the right rows are written and read.
 import keys
 import server/scenarios { Reply, wait }
-import ./helpers { Party, Person, party_at_dinner, book_party, staff, test_keys, with_server }
-import ./units { Money }
+import ./helpers {
+  Party, Person, party_at_dinner, book_party, rates_in, staff, test_keys, with_server,
+}
+import ./units { Money, Percent }
 
 with scenarios
 with Keys, keys.KeyChecks = test_keys()
@@ -15,11 +17,16 @@ const wine = 3
 const duck = 4
 const extra_price: Money = 10.01
 const minimum_spend: Money = 400
+const part_names: List<Text> = ["meals", "bottles", "extras", "top_up"]
+const percents: [Percent; 4] = [0, 8.875, 20, 50]
+const discount_amounts: [Money; 3] = [0.05, 33.34, 250]
 
 type Item = Int where 0 <= it <= 3
 type Dish = Int where 0 <= it <= 2
 type Few = Int where 1 <= it <= 3
 type Ordered = Int where 0 <= it <= 3
+type PartIndex = Int where 0 <= it <= 3
+type RateIndex = Int where 0 <= it <= 3
 type Sibling = Int where 0 <= it <= 2  // Ann, Bo, and Cy, who isn't authorized.
 type Pick = Int where 0 <= it <= 5     // Chooses one of the records, counting back from the latest.
 
@@ -36,10 +43,14 @@ type Step =
   | void_extra(Pick)
   | deposit(Sibling, Few)
   | void_deposit(Pick)
+  | set_rates(service: RateIndex, tax: RateIndex)
+  | discount(PartIndex, Few)
+  | void_discount(Pick)
 
 data Served { id: Int, item: Int, quantity: Int, replaces: Int?, beyond_order: Int }
 data Requested { id: Int, cost: Money, serving_id: Int?, is_approved: Bool? = none }
 data Paid { id: Int, payer: Int, amount: Money }
+data Given { id: Int, part: Int, amount: Money }
 
 type Phase = planning | guaranteed | dinner | settled
 
@@ -52,6 +63,10 @@ data Model {
   servings: List<Served> = [],
   extras: List<Requested> = [],
   deposits: List<Paid> = [],
+  discounts: List<Given> = [],
+  service_percent: Percent = 0,
+  tax_percent: Percent = 0,
+  signed_percent: Percent? = none,
 }
 
 // Has an entry for each plate or bottle on the tables. It's none if a swap has no plate to replace.
@@ -141,6 +156,7 @@ fn Model.play(edit self, party: Party, step: Step) {
         @version += 1
         @order = lines.map(line => line.1)
         @is_duck_late = false
+        @signed_percent = @service_percent
       }
     }
     :serve(item, quantity) => @serve(party, item, quantity)
@@ -198,11 +214,78 @@ fn Model.play(edit self, party: Party, step: Step) {
       reply = staff().delete("{party.path}/deposits/{@deposits[at].id}")
       if @accepts(reply) { _ = @deposits.remove(at) }
     }
+    :set_rates(service, tax) => if @accepts(
+      party.set_rates("{percents[service]}", "{percents[tax]}")
+    ) {
+      @service_percent = percents[service]
+      @tax_percent = percents[tax]
+    }
+    :discount(part, size) => {
+      amount = discount_amounts[size - 1]
+      reply = party.discount(part_names[part], "{amount}")
+      if @accepts(reply) {
+        @discounts.push(Given { id: reply.int_at("id"), part, amount })
+      }
+    }
+    :void_discount(pick) => {
+      at = position(@discounts.size, pick) else return
+      reply = staff().delete("{party.path}/discounts/{@discounts[at].id}")
+      if @accepts(reply) { _ = @discounts.remove(at) }
+    }
   }
 }
 
 fn money_at(reply: Reply, path: Str) -> Money {
   Money.read(reply.json_at(path)) else panic("it should be an amount")
+}
+
+fn cents_at(bills: [Reply], path: Str) -> List<Int> {
+  bills.map(bill => money_at(bill, path).units)
+}
+
+// Hands out the cents one at a time, each to the first of those who are furthest below their due.
+fn hand_out(cents: Int, amounts: [Int]) -> List<Int> {
+  all = amounts.sum()
+  var shares = amounts.map(amount => if all == 0 { 0 } else { cents * amount / all })
+  while shares.sum() < cents {
+    short_by = List.filled_by(3, at => cents * amounts[at] - shares[at] * all)
+    shares[
+      short_by.find_where(each => short_by.all(other => other <= each)) else panic("one is")
+    ] += 1
+  }
+
+  shares
+}
+
+// Charges a rate on what the hosts owe together, and shares it by what each of them owes.
+fn levy(rate: Percent, owed: [Int]) -> List<Int> {
+  hand_out((owed.sum() * rate.units + 50_000) / 100_000, owed)
+}
+
+fn added(these: [Int], those: [Int]) -> List<Int> { List.filled_by(3, at => these[at] + those[at]) }
+
+// Goes from each host's share of the four parts to their share of the total.
+fn Model.check_sums(self, bills: [Reply]) {
+  var off = List.filled(3, 0), owed = List.filled(3, 0), service = List.filled(3, 0)
+  service_percent = min(@service_percent, @signed_percent else @service_percent)
+  for part, name in part_names {
+    if name == "top_up" { service = levy(service_percent, owed) }
+    own = cents_at(bills, "share.{name}")
+    offered = @discounts.filter(each => each.part == part).sum(each => each.amount.units)
+    taken = hand_out(min(offered, own.sum()), own)
+    off = added(off, taken)
+    owed = added(owed, List.filled_by(3, at => own[at] - taken[at]))
+  }
+
+  tax = levy(@tax_percent, added(owed, service))
+  expect cents_at(bills, "share.discount") == off
+  expect cents_at(bills, "share.service") == service and cents_at(bills, "share.tax") == tax
+  expect cents_at(bills, "share.total") == added(added(owed, service), tax)
+  for bill in bills {
+    expect rates_in(bill) == "{service_percent} {@tax_percent}"
+    expect List.filled_by(bill.int_at("discounts.size"), i => bill.int_at("discounts.{i}.id"))
+      == @discounts.map(each => each.id)
+  }
 }
 
 fn Model.check_bills(self, party: Party) {
@@ -211,8 +294,10 @@ fn Model.check_bills(self, party: Party) {
     expect bills.sum(bill => money_at(bill, "share.{part}")) == @costs()[at]
   }
 
-  total = max(@costs().sum(), minimum_spend)
-  expect bills.sum(bill => money_at(bill, "share.total")) == total
+  expect bills.sum(bill => money_at(bill, "share.top_up")) == max(minimum_spend - @costs().sum(), 0)
+  @check_sums(bills)
+
+  total = bills.sum(bill => money_at(bill, "share.total"))
   expect money_at(bills[0], "share.bottles") == @costs()[1]  // Ann pays for the wine.
   for payer, bill in bills {
     own = @deposits.filter(each => each.payer == payer)
@@ -232,6 +317,7 @@ fn Model.play_phase(edit self, party: Party, phase: Phase, steps: [Step]) {
 }
 
 test "the server agrees with a plain model, from the first order until after the settlement" (
+  first_rates: [RateIndex; 2],
   first_order: [Ordered; 4],
   planning: [Step; 3],
   guaranteed: [Step; 5],
@@ -242,6 +328,7 @@ test "the server agrees with a plain model, from the first order until after the
   with_server(() => {
     party = book_party("{minimum_spend}")
     var model = Model {}
+    model.play(party, :set_rates(first_rates[0], first_rates[1]))
     model.play(party, :sign(0, first_order))
     model.play_phase(party, :planning, planning)
     wait(1h)
@@ -252,6 +339,8 @@ test "the server agrees with a plain model, from the first order until after the
     other = party_at_dinner()
     _ = other.serve(other.wine, 7)
     _ = other.deposit(other.ann, "1")
+    _ = other.discount("meals", "1")
+    _ = other.set_rates("1", "1")
     for steps in dinner { model.play_phase(party, :dinner, steps) }
 
     for edit extra in model.extras {
