@@ -1,8 +1,10 @@
 // What a family pays for an event, and each host's share of that.
+part proofs/charges
+
 import json { Json }
 import ./discounts { Discount, is_taken_off, taken_off }
 import ./hosts { Host, every_part_has_a_payer }
-import ./parts { Parts, is_fair, is_fair_share, split }
+import ./parts { Parts, add_up_to, is_fair, is_fair_share, split }
 import ./rates { Rates, is_percent_of, percent_of }
 import ./units { Cost, Money }
 
@@ -68,6 +70,7 @@ pub fn for_event(costs: Parts, discounts: [Discount], rates: Rates) -> Charges {
 
 // Whether `share` is less than a cent from what `own`, out of `all`, calls for.
 spec fn is_in_proportion(share: Money, whole: Money, own: Money, all: Money) -> Bool {
+  opaque
   if whole == 0 { share == 0 } else { is_fair(share, whole, own.units, all.units) }
 }
 
@@ -86,21 +89,58 @@ fn prorate(whole: Cost, amounts: [Money]) -> List<Money> {
   split(whole, amounts.map(amount => amount.units))
 }
 
+spec fn is_discount_prorated(own_off: Parts, off: Parts, own: Parts, all: Parts) -> Bool {
+  opaque
+  is_in_proportion(own_off.meals, off.meals, own.meals, all.meals)
+    and is_in_proportion(own_off.bottles, off.bottles, own.bottles, all.bottles)
+    and is_in_proportion(own_off.extras, off.extras, own.extras, all.extras)
+    and is_in_proportion(own_off.top_up, off.top_up, own.top_up, all.top_up)
+}
+
 // Shares what comes off each part in proportion to the hosts' shares of that part.
-fn share_discount(off: Parts, costs: [Parts]) -> List<Parts> {
+fn share_discount(event: Charges, costs: [Parts]) -> List<Parts> {
+  proved require add_up_to(costs, event.parts())
+  claim result.size == costs.size and add_up_to(result, event.off)
+  claim every i, own in costs { result[i].fit_in(own) }
+  claim every i, own in costs {
+    is_discount_prorated(result[i], event.off, own, event.parts())
+  }
+
+  off = event.off
   meals = prorate(off.meals, costs.map(own => Money(own.meals)))
+  prove costs.map(own => Money(own.meals)).sum() == event.meals
+  prove every i, own in costs { meals[i] <= own.meals }
+  prove every i, own in costs {
+    is_in_proportion(meals[i], off.meals, own.meals, event.meals)
+  }
+
   bottles = prorate(off.bottles, costs.map(own => Money(own.bottles)))
+  prove costs.map(own => Money(own.bottles)).sum() == event.bottles
+  prove every i, own in costs { bottles[i] <= own.bottles }
+  prove every i, own in costs {
+    is_in_proportion(bottles[i], off.bottles, own.bottles, event.bottles)
+  }
+
   extras = prorate(off.extras, costs.map(own => Money(own.extras)))
+  prove costs.map(own => Money(own.extras)).sum() == event.extras
+  prove every i, own in costs { extras[i] <= own.extras }
+  prove every i, own in costs {
+    is_in_proportion(extras[i], off.extras, own.extras, event.extras)
+  }
+
   top_ups = prorate(off.top_up, costs.map(own => Money(own.top_up)))
+  prove costs.map(own => Money(own.top_up)).sum() == event.top_up
+  prove every i, own in costs { top_ups[i] <= own.top_up }
+  prove every i, own in costs {
+    is_in_proportion(top_ups[i], off.top_up, own.top_up, event.top_up)
+  }
+
   List.filled_by(costs.size, i => Parts(meals[i], bottles[i], extras[i], top_ups[i]))
 }
 
 // Whether a host's discount, service and tax are in proportion to their own amounts that bear them.
 pub spec fn Charges.are_prorated_from(self, event: Charges) -> Bool {
-  is_in_proportion(@off.meals, event.off.meals, @meals, event.meals)
-    and is_in_proportion(@off.bottles, event.off.bottles, @bottles, event.bottles)
-    and is_in_proportion(@off.extras, event.off.extras, @extras, event.extras)
-    and is_in_proportion(@off.top_up, event.off.top_up, @top_up, event.top_up)
+  is_discount_prorated(@off, event.off, @parts(), event.parts())
     and is_in_proportion(@service, event.service, @bearing_service(), event.bearing_service())
     and is_in_proportion(@tax, event.tax, @bearing_tax(), event.bearing_tax())
 }
@@ -124,9 +164,34 @@ pub fn share_out(event: Charges, hosts: [Host]) -> List<Charges> {
   claim every share in result { share.are_prorated_from(event) }
 
   costs = parts.share_out(event.parts(), hosts)
-  offs = share_discount(event.off, costs)
+  offs = share_discount(event, costs)
   left = List.filled_by(hosts.size, i => costs[i].less(offs[i]))
-  services = prorate(event.service, left.map(own => own.without_top_up()))
-  taxes = prorate(event.tax, List.filled_by(hosts.size, i => left[i].total() + services[i]))
-  List.filled_by(hosts.size, i => Charges(costs[i], offs[i], services[i], taxes[i]))
+  prove add_up_to(left, event.parts().less(event.off))
+  for_service = left.map(own => own.without_top_up())
+  prove for_service.sum() == event.bearing_service()
+  services = prorate(event.service, for_service)
+  for_tax = List.filled_by(hosts.size, i => left[i].total() + services[i])
+  prove for_tax.sum() == for_service.sum() + left.sum(own => own.top_up) + services.sum() by {
+    sums_add(for_tax, for_service, left.map(own => Money(own.top_up)), services)
+  }
+
+  prove for_tax.sum() == event.bearing_tax()
+  taxes = prorate(event.tax, for_tax)
+  shares = List.filled_by(hosts.size, i => Charges(costs[i], offs[i], services[i], taxes[i]))
+  prove every i, share in shares { share.parts() == costs[i] and share.off == offs[i] }
+  prove every i, share in shares { share.service == services[i] and share.tax == taxes[i] }
+  prove every i, share in shares { share.bearing_service() == for_service[i] }
+  prove every i, share in shares { share.bearing_tax() == for_tax[i] }
+  prove shares.sum(share => share.off.meals) == event.off.meals
+  prove shares.sum(share => share.off.bottles) == event.off.bottles
+  prove shares.sum(share => share.off.extras) == event.off.extras
+  prove shares.sum(share => share.off.top_up) == event.off.top_up
+  prove shares.sum(share => share.meals) == event.meals
+  prove shares.sum(share => share.bottles) == event.bottles
+  prove shares.sum(share => share.extras) == event.extras
+  prove shares.sum(share => share.top_up) == event.top_up
+  prove shares.sum(share => share.service) == event.service
+  prove shares.sum(share => share.tax) == event.tax
+  proof totals_add_up(shares)
+  shares
 }

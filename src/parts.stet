@@ -60,6 +60,14 @@ pub spec fn is_fair_share(share: Parts, event: Parts, host: Host, hosts: [Host])
     and is_fair(share.extras, event.extras, host.extras_weight, all_extras)
 }
 
+// Whether the shares add up to each part, so that no cent moves from one part to another.
+pub spec fn add_up_to(shares: [Parts], whole: Parts) -> Bool {
+  shares.sum(share => share.meals) == whole.meals
+    and shares.sum(share => share.bottles) == whole.bottles
+    and shares.sum(share => share.extras) == whole.extras
+    and shares.sum(share => share.top_up) == whole.top_up
+}
+
 // Any cents left over go to those whose shares were rounded down most, and then to the earliest.
 pub fn split(whole: Money, weights: [Int]) -> List<Money> {
   require every weight in weights { weight >= 0 }, any weight in weights { weight > 0 }
@@ -73,14 +81,7 @@ pub fn split(whole: Money, weights: [Int]) -> List<Money> {
 pub fn share_out(event: Parts, hosts: [Host]) -> List<Parts> {
   require every_part_has_a_payer(hosts)
   claim result.size == hosts.size
-  claim result.sum(share => share.total()) == event.total()
-
-  // No cent moves from one part to another.
-  claim result.sum(share => share.meals) == event.meals
-  claim result.sum(share => share.bottles) == event.bottles
-  claim result.sum(share => share.extras) == event.extras
-  claim result.sum(share => share.top_up) == event.top_up
-
+  claim add_up_to(result, event)
   claim every i, host in hosts { is_fair_share(result[i], event, host, hosts) }
 
   meals_weights = hosts.map(host => Int(host.meals_weight))
