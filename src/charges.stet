@@ -97,6 +97,15 @@ spec fn is_discount_prorated(own_off: Parts, off: Parts, own: Parts, all: Parts)
     and is_in_proportion(own_off.top_up, off.top_up, own.top_up, all.top_up)
 }
 
+fn share_off_part(off: Cost, cost: Cost, shares: [Money]) -> List<Money> {
+  proved require off <= cost and shares.sum() == cost
+  claim result.size == shares.size and result.sum() == off
+  claim every i, share in shares { result[i] <= share }
+  claim every i, share in shares { is_in_proportion(result[i], off, share, cost) }
+
+  prorate(off, shares)
+}
+
 // Shares what comes off each part in proportion to the hosts' shares of that part.
 fn share_discount(event: Charges, costs: [Parts]) -> List<Parts> {
   proved require add_up_to(costs, event.parts())
@@ -106,35 +115,10 @@ fn share_discount(event: Charges, costs: [Parts]) -> List<Parts> {
     is_discount_prorated(result[i], event.off, own, event.parts())
   }
 
-  off = event.off
-  meals = prorate(off.meals, costs.map(own => Money(own.meals)))
-  prove costs.map(own => Money(own.meals)).sum() == event.meals
-  prove every i, own in costs { meals[i] <= own.meals }
-  prove every i, own in costs {
-    is_in_proportion(meals[i], off.meals, own.meals, event.meals)
-  }
-
-  bottles = prorate(off.bottles, costs.map(own => Money(own.bottles)))
-  prove costs.map(own => Money(own.bottles)).sum() == event.bottles
-  prove every i, own in costs { bottles[i] <= own.bottles }
-  prove every i, own in costs {
-    is_in_proportion(bottles[i], off.bottles, own.bottles, event.bottles)
-  }
-
-  extras = prorate(off.extras, costs.map(own => Money(own.extras)))
-  prove costs.map(own => Money(own.extras)).sum() == event.extras
-  prove every i, own in costs { extras[i] <= own.extras }
-  prove every i, own in costs {
-    is_in_proportion(extras[i], off.extras, own.extras, event.extras)
-  }
-
-  top_ups = prorate(off.top_up, costs.map(own => Money(own.top_up)))
-  prove costs.map(own => Money(own.top_up)).sum() == event.top_up
-  prove every i, own in costs { top_ups[i] <= own.top_up }
-  prove every i, own in costs {
-    is_in_proportion(top_ups[i], off.top_up, own.top_up, event.top_up)
-  }
-
+  meals = share_off_part(event.off.meals, event.meals, costs.map(own => Money(own.meals)))
+  bottles = share_off_part(event.off.bottles, event.bottles, costs.map(own => Money(own.bottles)))
+  extras = share_off_part(event.off.extras, event.extras, costs.map(own => Money(own.extras)))
+  top_ups = share_off_part(event.off.top_up, event.top_up, costs.map(own => Money(own.top_up)))
   List.filled_by(costs.size, i => Parts(meals[i], bottles[i], extras[i], top_ups[i]))
 }
 
@@ -181,17 +165,6 @@ pub fn share_out(event: Charges, hosts: [Host]) -> List<Charges> {
   prove every i, share in shares { share.parts() == costs[i] and share.off == offs[i] }
   prove every i, share in shares { share.service == services[i] and share.tax == taxes[i] }
   prove every i, share in shares { share.bearing_service() == for_service[i] }
-  prove every i, share in shares { share.bearing_tax() == for_tax[i] }
-  prove shares.sum(share => share.off.meals) == event.off.meals
-  prove shares.sum(share => share.off.bottles) == event.off.bottles
-  prove shares.sum(share => share.off.extras) == event.off.extras
-  prove shares.sum(share => share.off.top_up) == event.off.top_up
-  prove shares.sum(share => share.meals) == event.meals
-  prove shares.sum(share => share.bottles) == event.bottles
-  prove shares.sum(share => share.extras) == event.extras
-  prove shares.sum(share => share.top_up) == event.top_up
-  prove shares.sum(share => share.service) == event.service
-  prove shares.sum(share => share.tax) == event.tax
-  proof totals_add_up(shares)
+  proof shares_add_up(shares, event, costs, offs, services, taxes)
   shares
 }

@@ -6,19 +6,31 @@ proof fn sums_add(all: [Money], a: [Money], b: [Money], c: [Money]) {
   claim all.sum() == a.sum() + b.sum() + c.sum()
 }
 
-// What each share's discount and total are made of is also what their sums are made of.
-proof fn totals_add_up(shares: [Charges]) {
-  claim shares.sum(share => share.discount)
-    == shares.sum(share => share.off.meals)
-      + shares.sum(share => share.off.bottles)
-      + shares.sum(share => share.off.extras)
-      + shares.sum(share => share.off.top_up)
-  claim shares.sum(share => share.total)
-    == shares.sum(share => share.meals)
-      + shares.sum(share => share.bottles)
-      + shares.sum(share => share.extras)
-      + shares.sum(share => share.top_up)
-      - shares.sum(share => share.discount)
-      + shares.sum(share => share.service)
-      + shares.sum(share => share.tax)
+proof fn shares_add_up(
+  shares: [Charges],
+  event: Charges,
+  costs: [Parts],
+  offs: [Parts],
+  services: [Money],
+  taxes: [Money],
+) {
+  require costs.size == shares.size and add_up_to(costs, event.parts())
+  require offs.size == shares.size and add_up_to(offs, event.off)
+  require services.size == shares.size and services.sum() == event.service
+  require taxes.size == shares.size and taxes.sum() == event.tax
+  require every i, share in shares { share.parts() == costs[i] and share.off == offs[i] }
+  require every i, share in shares { share.service == services[i] and share.tax == taxes[i] }
+  claim shares.sum(share => share.meals) == event.meals
+  claim shares.sum(share => share.bottles) == event.bottles
+  claim shares.sum(share => share.extras) == event.extras
+  claim shares.sum(share => share.top_up) == event.top_up
+  claim shares.sum(share => share.service) == event.service
+  claim shares.sum(share => share.tax) == event.tax
+  claim shares.sum(share => share.discount) == event.discount
+  claim shares.sum(share => share.total) == event.total
+
+  prove shares.sum(share => share.off.meals) == event.off.meals
+  prove shares.sum(share => share.off.bottles) == event.off.bottles
+  prove shares.sum(share => share.off.extras) == event.off.extras
+  prove shares.sum(share => share.off.top_up) == event.off.top_up
 }

@@ -22,6 +22,8 @@ proof fn swaps_cancel_out(items: [Item], servings: [Serving]) {
   if servings.last() is some(last) {
     earlier = servings[..servings.size - 1]
     swaps_cancel_out(items, earlier)
+
+    // The last serving adds to one dish, and if it's a swap, takes from another.
     counts_for_one_dish(items, last.item_id, last.quantity)
     if last.replaces_item_id is some(replaced) {
       counts_for_one_dish(items, replaced, last.quantity)
