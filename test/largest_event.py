@@ -12,6 +12,9 @@ ADMIN = "the-admin-token-for-this-script"
 PORTS = [int(os.environ["PORT"]) + offset for offset in range(2)]
 HOSTS, ITEMS, VERSIONS, SERVINGS, EXTRAS, DEPOSITS = 50, 200, 1000, 5000, 2000, 1000
 PRICE, QUANTITY, DEPOSIT = Decimal("99999.99"), 10_000, 100_000_000
+DISCOUNTS, DISCOUNT = 100, Decimal("99999999.99")
+SERVICE, TAX = Decimal("49.999"), Decimal("49.997")
+PARTS = ["meals", "bottles", "extras", "top_up"]
 
 
 def call(method, path, body=None, token=ADMIN, status=200, copy=0):
@@ -49,6 +52,34 @@ def wait_until_ready(copy):
     raise SystemExit("the server didn't start")
 
 
+def prorate(whole, amounts):
+    """Splits cents by the largest remainder, and then in favor of the earliest."""
+    exact = [divmod(whole * amount, sum(amounts) or 1) for amount in amounts]
+    by_loss = sorted(range(HOSTS), key=lambda n: -exact[n][1])
+    rounded_up = by_loss[:whole - sum(share for share, _ in exact)]
+    return [share + (n in rounded_up) for n, (share, _) in enumerate(exact)]
+
+
+def levy(rate, amounts):
+    return prorate((sum(amounts) * int(rate * 1000) + 50_000) // 100_000, amounts)
+
+
+def added(*columns):
+    return [sum(row) for row in zip(*columns)]
+
+
+def check_sums(shares):
+    """Goes from the hosts' four parts to their totals, in integers that can't overflow."""
+    cents = {name: [int(share[name] * 100) for share in shares] for name in shares[0]}
+    offered = int(DISCOUNT * 100) * DISCOUNTS // len(PARTS)
+    off = [prorate(min(offered, sum(cents[part])), cents[part]) for part in PARTS]
+    left = [added(cents[part], [-each for each in taken]) for part, taken in zip(PARTS, off)]
+    service = levy(SERVICE, added(*left[:3]))
+    tax = levy(TAX, added(*left, service))
+    assert (cents["discount"], cents["service"], cents["tax"]) == (added(*off), service, tax)
+    assert cents["total"] == added(*left, service, tax)
+
+
 def check_largest_event():
     name = "\N{BOTTLE WITH POPPING CORK}" * 100
     ids = [post("/accounts", {"name": name, "role": "customer"})["id"] for _ in range(HOSTS)]
@@ -63,12 +94,17 @@ def check_largest_event():
     event = f"/events/{post('/events', {**booking, 'hosts': hosts})['id']}"
     call("PUT", f"{event}/hosts", {"hosts": hosts[::-1]}, status=204)
 
+    def set_rates(service, tax):
+        call("PUT", f"{event}/rates", {"service_percent": service, "tax_percent": tax}, status=204)
+
+    set_rates(50, 50)
     dishes = fill(f"{event}/menu", ITEMS, lambda n: {"kind": "meal", "name": name, "price": PRICE})
     lines = [{"item_id": id, "quantity": QUANTITY} for id in dishes]
     for version in range(VERSIONS + 1):
         order = {"replaces_version": version, "lines": lines}
         post(f"{event}/orders", order, token=tokens[0], status=201 if version < VERSIONS else 409)
 
+    set_rates(0, 0)
     servings = fill(f"{event}/servings", SERVINGS, lambda n: lines[n % ITEMS])
 
     # The last serving gives way to a swap, which feeds nobody new.
@@ -87,13 +123,21 @@ def check_largest_event():
     assert bill(0)["event_total"] == for_meals
     at_once(EXTRAS, lambda n: post(
         f"{event}/extras/{extras[n]}/approve", token=tokens[n % HOSTS], status=204, copy=n))
+    assert bill(0)["event_total"] == for_meals + PRICE * QUANTITY * EXTRAS
+
+    set_rates(SERVICE, TAX)
+    fill(f"{event}/discounts", DISCOUNTS,
+         lambda n: {"name": name, "part": PARTS[n % len(PARTS)], "amount": DISCOUNT})
     post(f"{event}/settle", status=204)
 
-    total = for_meals + PRICE * QUANTITY * EXTRAS
     bills = at_once(HOSTS, bill)
-    assert call("GET", f"{event}/statement")["charges"]["total"] == total
-    assert sum(each["share"]["total"] for each in bills) == total
-    assert sum(each["balance_due"] for each in bills) == total - DEPOSITS * DEPOSIT
+    charges = call("GET", f"{event}/statement")["charges"]
+    assert [charges[part] for part in PARTS] == [for_meals, 0, PRICE * QUANTITY * EXTRAS, 0]
+    check_sums([each["share"] for each in bills])
+    for field, amount in charges.items():
+        assert sum(each["share"][field] for each in bills) == amount
+    assert sum(each["balance_due"] for each in bills) == charges["total"] - DEPOSITS * DEPOSIT
+    assert len(bills[0]["discounts"]) == DISCOUNTS
 
 
 servers = [
