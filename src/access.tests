@@ -35,6 +35,12 @@ fn set_up_family(name: Str) -> Customer {
     .post("{path}/discounts", "\{\"name\":\"{name} gift\",\"part\":\"meals\",\"amount\":5}")
   _ = party.bill(ann)
 
+  // The test can't always guess where a page ends. A second page of events needs a second event.
+  _ = staff().post("/events", body)
+  for list in ["/events", "{path}/servings"] {
+    _ = ann.client.get("{list}?after={ann.client.get("{list}?limit=1").text_at("next")}")
+  }
+
   Customer {
     people: [ann.client, cy.client],
     staff: [staff()],
