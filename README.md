@@ -3,14 +3,16 @@
 An HTTP service on Postgres that settles a family's celebration at a banquet hall. Staff book the
 event and price its menu. The relatives who host it sign an order, whose meals become a guarantee at
 the cutoff. Staff record what's served and requested that evening, and each host gets a bill with
-their share, their deposits and the extras that still await approval.
+their share, after discounts, service and tax, their deposits and the extras that still await
+approval.
 
 [NOTES.md](NOTES.md) has the rules, including those that the brief left open.
 
 ## Running it
 
 Build it with `stet release`. It needs Postgres 14 or later, and creates its own tables. Several
-copies can share one database.
+copies can share one database. A build from before there were rates and discounts leaves them off
+its bills, so stop any such copy before staff enter one.
 
     export DATABASE_URL=postgres://user:password@localhost/banquets
     export ADMIN_TOKEN=$(openssl rand -hex 16)    # signs in the first member of staff
@@ -68,7 +70,7 @@ hosts is refused there.
 | `PUT …/rates` | Staff | Changes the `service_percent` and the `tax_percent`, and needs both |
 | `POST …/menu`, `DELETE …/menu/:id` | Staff | Adds a dish or a bottle, or removes one that was never used |
 | `POST …/orders` | Authorized hosts | Signs a new version of the whole order |
-| `GET …/orders/latest`, `GET …/orders/:version` | Staff, hosts | Shows a version, and who signed it |
+| `GET …/orders/latest`, `GET …/orders/:version` | Staff, hosts | Shows a version, who signed it, and its `service_percent` |
 | `POST …/servings`, `DELETE …/servings/:id` | Staff | Records or voids meals, a swap or bottles. A dish that was added after the signing can't cost more than the dearest that was ordered |
 | `POST …/extras`, `DELETE …/extras/:id` | Staff | Records or voids an extra, whose `quantity` is 1 by default |
 | `POST …/extras/:id/approve`, `POST …/extras/:id/decline` | Authorized hosts | Decides on an extra |
@@ -80,9 +82,14 @@ hosts is refused there.
 | `POST …/settle` | Staff | Makes the bills final |
 | `GET /healthz` | Anyone | Says whether the server is ready |
 
-Money has at most two decimal places, and times are RFC 3339. Accounts, events, servings and extras
-come in pages: pass a reply's `next` as `?after=`. A refusal is `{"error": "why"}`, usually with a
-`code`. Send an `Idempotency-Key` header with a write, and a retry within a day won't record it twice.
+The event's charges and each share have `meals`, `bottles`, `extras`, `top_up`, `discount`, `service`,
+`tax` and `total`. The statement and each bill also show the rates that were billed, and list the
+`discounts` that stand.
+
+Money has at most two decimal places, a rate at most three, and times are RFC 3339. Accounts, events,
+servings and extras come in pages: pass a reply's `next` as `?after=`. A refusal is
+`{"error": "why"}`, usually with a `code`. Send an `Idempotency-Key` header with a write, and a retry
+within a day won't record it twice.
 
 ## What's proved and what's tested
 
@@ -95,17 +102,31 @@ rules out a panic.
 
 - **Every statement adds up.** The meals billed are the greater of the number ordered and the number
   served. Each line's amount is its price times its count, and each part is the sum of its lines.
-  The extras that are charged are exactly those marked approved. The total is the greater of the
-  minimum spend and the sum of the meals, the bottles and those extras.
+  The extras that are charged are exactly those marked approved. With the top-up, the parts come to
+  the greater of the minimum spend and the sum of the meals, the bottles and those extras. The total
+  is those four parts, less the discount, plus service and tax.
+- **A discount stays in its part.** Each part loses what its own discounts come to, or all that it
+  costs if that's less.
+- **Service and tax are at the rates shown,** to the nearest cent, with half a cent going up. Service
+  is on the meals, bottles and extras after their discounts. Tax is on all four parts after theirs,
+  plus the service. With rates of 0 and no discounts, the event and each host pay just their parts.
+- **Service is never above the rate that was last signed.** It's at the lower of the event's rate and
+  the latest order's, or the event's if there's no order, and tax is at the event's. Any route that
+  saves an order gives it the rate that it read with the event.
 - **Meals are billed at the right price.** Each plate counts toward its own dish, at the menu's
   price, and a guest who swaps is one meal. A dish is billed for at least its plates, and never for
   more than were ordered or served. Absent guests get the cheapest dishes that were left. Matching
   the lines to the records assumes that menu ids are distinct, as a primary key ensures, and that
   each swap is of one dish for another, which is only tested.
-- **The shares add up exactly,** to the total and to each of its parts. Each host gets one, and each
-  part of it is less than a cent from what their weight calls for. Who gets an odd cent is only tested.
-- **A bill** has the host's share and the event's total. It lists all of their deposits and nobody
-  else's, and its balance is the share less those. The other hosts' deposits make no difference to it.
+- **The shares add up exactly,** to the total, each part, the discount, the service and the tax. Each
+  host gets one, and each part of it is less than a cent from what their weight calls for. What comes
+  off each part, their service and their tax are each less than a cent from what their own amounts
+  call for. Who gets an odd cent is only tested.
+- **Nobody's share is below 0,** since no host's discount on a part is more than their share of it.
+  That no part, service or tax is itself below 0 is checked on every call.
+- **A bill** has the host's share, the event's total, and the statement's rates and discounts. It
+  lists all of their deposits and nobody else's, and its balance is the share less those. The other
+  hosts' deposits make no difference to it.
 - **The guarantee never goes down.** Any route that saves an order saves the version after the one
   that it has just read. If the server's clock has reached the cutoff, no dish's count is lower.
 - **The bottles are held.** If that clock has reached the event's start, no bottle's count is lower
@@ -121,22 +142,23 @@ rules out a panic.
   its extra.
 - **A settled event is refused.** Apart from booking, a route only gets to write an event's records
   through `Scope.writable`, for an event that its transaction has locked and found unsettled. That's
-  for the functions in src/access.stet today, and a new one there could go around it.
+  for the functions in src/access.stet today, and a new one there could go around it. The rates are
+  on the event's own row, and `Clerk.set_rates` refuses a settled event too.
 - **A host is refused another's deposits** by `Viewer.deposits_of`, which only the bill calls.
 
 ### Checked by the database, on every write
 
 - Once an event is settled, its row can't be updated, and none of its hosts, menu items, orders,
-  servings, extras or deposits can be added, changed or removed. It can't be settled while an extra
-  is pending.
-- An order names a signer who is then an authorized host, and follows the last version. If it's dated
-  at or after the cutoff, it has no fewer of any dish, and at or after the start, of any bottle. It
-  and its lines are never updated or removed.
+  servings, extras, discounts or deposits can be added, changed or removed. It can't be settled while
+  an extra is pending.
+- An order names a signer who is then an authorized host, has the service rate that its event then
+  has, and follows the last version. If it's dated at or after the cutoff, it has no fewer of any
+  dish, and at or after the start, of any bottle. It and its lines are never updated or removed.
 - When a serving is recorded, its dish isn't both late and dearer than any on the latest order.
 - An extra is decided once, in the name of a host who is then authorized, and keeps its price and
   quantity.
-- A menu item never changes. A serving or a deposit can only be voided, a void is never undone, and
-  no serving, extra or deposit is removed.
+- A menu item never changes. A serving, a discount or a deposit can only be voided, a void is never
+  undone, and no serving, extra, discount or deposit is removed.
 - A deposit that isn't voided belongs to one of its event's hosts, so that host can't be dropped.
 - The admin's account has no stored token.
 
@@ -158,4 +180,4 @@ The tests run the real server on Postgres.
 - That a new release doesn't change a settled bill. Bills are worked out on each read, so
   src/database.tests pins one that the first release stored.
 - Requests that race or are retried. `test/largest_event.py` fills an event to every quota through
-  two copies of the server.
+  two copies of the server, and checks that each host's discount, service and tax are exact.
