@@ -1,9 +1,10 @@
 # Notes
 
 ## Open questions
-- Should a host name the service rate that they're signing for? An order takes the event's rate at
-  the moment of signing, so a raise just before it counts, even if the host hadn't seen it. For now,
-  the reply to the signing shows the rate.
+- Should postponing an event release its guarantee? A moved event goes by its new dates, but rules 2
+  and 9 say that what's been guaranteed or held never goes down. For now they win: the move is
+  accepted, and the order can't go below what it was. That's so even if the date that passed was a
+  typing mistake, and staff can then only make it up to the family with a discount.
 
 ## Rules that must always hold
 1. We pay for the meals we guaranteed or the meals served, whichever is more, and a guest who swaps
@@ -24,10 +25,13 @@
     dearest dish that we ordered.
 11. A host who has a deposit that stands is never dropped.
 12. We're never billed service at a higher rate than the one on the order that we last signed.
+13. Moving our event changes no amount on anybody's bill.
+14. A move that's refused changes neither date.
 
 ## Other rules
-- The order in force at the cutoff is the guarantee, from that very moment. With no signed order, the
-  guarantee is 0 and every bottle is an extra.
+- The order in force at the cutoff is the guarantee, from that very moment. If the cutoff is moved
+  into the past, it's the latest order, whenever that was signed. With no signed order, the guarantee
+  is 0 and every bottle is an extra.
 - After the cutoff, meals may be added, which raises the guarantee, but no dish's count may fall.
 - From the very moment that the event starts, an order with fewer of any bottle than the last gets 409
   `bottles_held`, even if every serving has been voided. A line that's left out counts as 0. If it
@@ -41,6 +45,8 @@
   the meals are. Service and tax don't count toward it, and a discount doesn't lower what does.
 - An event's `service_percent` and `tax_percent` are 0 unless they're given at booking. Staff may
   change them until the settlement, and have to give both. Replies show three decimal places.
+- A host needn't name the service rate when they sign. The order takes the event's rate at that
+  moment, and the reply shows it.
 - Each version of the order keeps the service rate that the event had when it was signed. Service is
   billed at the lower of the event's rate and the latest order's, or at the event's if there's no
   order. So a raise counts once a host signs again, which they can't while a serving is on record.
@@ -56,7 +62,14 @@
 - One authorized host's signature is enough. A new order has to name the version that it replaces.
 - An event may be booked with dates in the past. Its cutoff can't be after its start, and both have
   to be in the years 0 to 9999, in UTC.
-- An event can't be moved or canceled. Its dates and its minimum spend are fixed when it's booked.
+- Staff may move an event until the settlement, and have to give both dates, which are checked as at
+  booking. It keeps all of its records, even its servings, and needs no new signature. A host who
+  tries gets 403, and any other customer 404.
+- If the cutoff has passed when an event is moved, no later order may have fewer of any dish than the
+  one that was then the latest (409 `guaranteed`). If the start has passed, nor may it have fewer of
+  any bottle (409 `bottles_held`). Otherwise the event goes by its new dates. So until the new
+  cutoff its stage is `planning`, and meals that are added after the move may be taken off again.
+- An event can't be canceled, and its minimum spend is fixed when it's booked.
 - Servings and the settlement are refused until the event starts. The order can't change while any
   serving is on record. Extras, discounts and deposits may be recorded at any time before the
   settlement.
