@@ -103,7 +103,10 @@ Events is tables.Shared {
   fixed = ["starts_at", "cutoff_at", "minimum_spend"]
 }
 
-pub data Event is Json, Row {
+// Whatever the dates are, no order may have fewer of any dish than the version in
+// `dishes_floor_version`, or of any bottle than the one in `bottles_floor_version`. Each is 0 until
+// the event is moved after its cutoff, or after its start.
+pub data Event is Row {
   id: Int,
   name: Text,
   starts_at: Moment,
@@ -112,6 +115,13 @@ pub data Event is Json, Row {
   service_percent: Percent,
   tax_percent: Percent,
   settled_at: Moment?,
+  dishes_floor_version: Int = 0,
+  bottles_floor_version: Int = 0,
+}
+
+pub Event is Json {
+  skip dishes_floor_version
+  skip bottles_floor_version
 }
 
 pub fn Event.check_started(self) {

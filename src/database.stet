@@ -389,5 +389,41 @@ pub Migrations is db.Schema {
         """,
     ),
     db_rules.on_delete("discount_is_kept", "discount", "false"),
+
+    // These keep what was guaranteed or held, even if the event's dates are moved into the future.
+    db.step(
+      "add_event_floors",
+      """
+        alter table event
+          add dishes_floor_version integer not null default 0,
+          add bottles_floor_version integer not null default 0
+        """,
+    ),
+    db_rules.on_update(
+      "floors_never_go_back",
+      "event",
+      """
+        new.dishes_floor_version >= old.dishes_floor_version
+          and new.bottles_floor_version >= old.bottles_floor_version
+        """,
+    ),
+    db_rules.on_insert(
+      "order_keeps_to_the_floors",
+      "signed_order",
+      """
+        not exists (
+          select 1 from event
+          join order_line held on held.event_id = event.id
+            and held.version in (event.dishes_floor_version, event.bottles_floor_version)
+          where event.id = new.event_id
+            and held.version = (
+              select case kind
+                when 'meal' then event.dishes_floor_version else event.bottles_floor_version end
+              from menu_item where event_id = new.event_id and id = held.item_id)
+            and held.quantity > coalesce((
+              select quantity from order_line
+              where event_id = new.event_id and version = new.version and item_id = held.item_id), 0))
+        """,
+    ),
   ]
 }

@@ -24,8 +24,10 @@ pub fn may_revise(items: [Revision], now: Moment, held_from: Moment) -> Bool {
     }
   }
 
-  now < held_from or items.all(item => item.wanted >= item.signed)
+  now < held_from or lowers_none(items)
 }
+
+pub fn lowers_none(items: [Revision]) -> Bool { items.all(item => item.wanted >= item.signed) }
 
 test "the guarantee begins at the cutoff itself" {
   cutoff_at = Moment.epoch() + 1h

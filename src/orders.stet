@@ -9,7 +9,7 @@ import server/http { Created }
 import server/verbs { Verbs }
 import ./access { AuthorizedHost, Scope, User, Viewer }
 import ./common { check_room }
-import ./guarantee { Revision, may_revise }
+import ./guarantee { Revision, lowers_none, may_revise }
 import ./menu { Item, Kind }
 import ./units { Count, Percent, Price }
 
@@ -66,9 +66,18 @@ fn read_signed(edit tx: Tx, scope: Scope, signature: Signature) -> Order {
   Order { version, service_percent: signature.service_percent, lines }
 }
 
+const unsigned = Order { version: 0, service_percent: 0, lines: [] }
+
 pub fn latest(edit tx: Tx, scope: Scope) -> Order {
   signature = tx.one<Signature>("select * from {scope.orders()} order by version desc limit 1")
-    else return Order { version: 0, service_percent: 0, lines: [] }
+    else return unsigned
+  read_signed(edit tx, scope, signature)
+}
+
+fn read_version(edit tx: Tx, scope: Scope, version: Int) -> Order {
+  if version == 0 { return unsigned }
+  signature = tx.one<Signature>("select * from {scope.orders()} where version = {version}")
+    else panic("an order is never removed")
   read_signed(edit tx, scope, signature)
 }
 
@@ -107,10 +116,26 @@ fn sign(host: AuthorizedHost, edit tx: Tx, new: NewOrder) -> Created<Signature> 
     fail error.conflict("after the cutoff, no dish's count can go down", code: "guaranteed")
   }
 
+  dishes_floor = read_version(edit tx, host.scope, host.scope.event.dishes_floor_version)
+  if not lowers_none(revisions(items, :meal, dishes_floor, wanted)) {
+    fail error.conflict(
+      "the event was moved after its cutoff, so no dish's count can go below version {dishes_floor.version}'s",
+      code: "guaranteed",
+    )
+  }
+
   // Bottles may have been drunk that aren't on record yet, or whose record was voided.
   if not may_revise(revisions(items, :bottle, signed, wanted), now, host.scope.event.starts_at) {
     fail error.conflict(
       "once the event has started, no bottle's count can go down",
+      code: "bottles_held",
+    )
+  }
+
+  bottles_floor = read_version(edit tx, host.scope, host.scope.event.bottles_floor_version)
+  if not lowers_none(revisions(items, :bottle, bottles_floor, wanted)) {
+    fail error.conflict(
+      "the event was moved after its start, so no bottle's count can go below version {bottles_floor.version}'s",
       code: "bottles_held",
     )
   }

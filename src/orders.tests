@@ -3,7 +3,8 @@ import sql
 import tasks
 import server/scenarios { wait }
 import ./helpers {
-  Person, add_item, add_person, book_party, broken_rule, refusal, staff, test_keys, with_server,
+  Party, Person, add_item, add_person, book_party, broken_rule, refusal, staff, test_keys,
+  with_server,
 }
 import ./units { Money }
 
@@ -216,5 +217,55 @@ test "the database itself refuses an order at any service rate but the event's" 
     expect broken_rule([
       "insert into signed_order values (1, 1, {party.ann.id}, now(), {rate}::int)",
     ]) == if rate == 20 { "" } else { "order_has_the_events_service_rate" }
+  })
+}
+
+// Version 1 has the fewest bottles that may be ordered, and version 2 the fewest dishes.
+fn party_with_floors() -> Party {
+  party = book_party()
+  for version, (beef, wine) in [(40, 6), (30, 8), (35, 9)] {
+    _ = party.sign(party.ann, version, [(party.beef, beef), (party.wine, wine)])
+  }
+
+  expect broken_rule(["update event set dishes_floor_version = 2, bottles_floor_version = 1"]) == ""
+  party
+}
+
+test "even before the cutoff, an order can't go below its event's floors" {
+  with_server(() => {
+    party = party_with_floors()
+    (ann, beef, wine) = (party.ann, party.beef, party.wine)
+    for lines in [
+      [(beef, 29), (wine, 6)],
+      [(party.pasta, 30), (wine, 6)],
+      [(beef, 29), (wine, 5)],
+    ] {
+      expect refusal(party.sign(ann, 3, lines)) == "409 guaranteed"
+    }
+
+    expect refusal(party.sign(ann, 3, [(beef, 30), (wine, 5)])) == "409 bottles_held"
+    expect refusal(party.sign(ann, 3, [(beef, 30)])) == "409 bottles_held"
+    expect party.sign(ann, 3, [(beef, 30), (wine, 6)]).status() == 201
+    expect not party.ann.client.get(party.path).contains("floor")
+  })
+}
+
+test "the database itself refuses an order below a floor, and never lets a floor go back" {
+  with_server(() => {
+    party = party_with_floors()
+    for (beef, wine) in [(29, 6), (30, 5), (0, 6), (30, 0), (30, 6)] {
+      var statements: List<sql.Statement> = [
+        "insert into signed_order values (1, 4, {party.ann.id}, now())",
+      ]
+      for (item, count) in [(party.beef, beef), (party.wine, wine)].filter(line => line.1 > 0) {
+        statements.push("insert into order_line values (1, 4, {item}, {count})")
+      }
+
+      expect broken_rule(statements)
+        == if (beef, wine) == (30, 6) { "" } else { "order_keeps_to_the_floors" }
+    }
+
+    expect broken_rule(["update event set dishes_floor_version = 1"]) == "floors_never_go_back"
+    expect broken_rule(["update event set bottles_floor_version = 0"]) == "floors_never_go_back"
   })
 }
