@@ -100,7 +100,7 @@ pub type Events {}
 
 Events is tables.Shared {
   name = "event"
-  fixed = ["starts_at", "cutoff_at", "minimum_spend"]
+  fixed = ["minimum_spend"]
 }
 
 // Whatever the dates are, no order may have fewer of any dish than the version in
@@ -339,6 +339,36 @@ pub fn Clerk.set_rates(self, service_percent: Percent, tax_percent: Percent) -> 
 pub fn Clerk.mark_settled(self) -> sql.Statement {
   @scope.check_unsettled()
   "update {Events.rows()} set settled_at = now() where id = {@scope.event.id}"
+}
+
+// A member of staff, who moves the event. Its hosts get 403, as they do from a Clerk's routes, but
+// any other customer gets 404.
+pub check Scheduler { pub readonly scope: Scope }
+
+pub Scheduler is verbs.Caller<User> {
+  checks = ["staff"]
+
+  fn admit(take by: MaybeStaff<User>, given: InEvent, edit tx: Tx) -> Scheduler {
+    hold_token(edit tx, by.caller.id)
+    if by.staff is none {
+      _ = error.found(tx.find<Event>(visible_events(by), given.event))
+      fail error.forbidden("only staff may move an event")
+    }
+
+    Scheduler { scope: lock(edit tx, Events.rows(), given.event) }
+  }
+}
+
+pub fn Scheduler.set_dates(self, moved: Event) -> sql.Statement {
+  claim fails == (@scope.event.settled_at is not none)
+
+  @scope.check_unsettled()
+  """
+    update {Events.rows()} set starts_at = {moved.starts_at}, cutoff_at = {moved.cutoff_at},
+      dishes_floor_version = {moved.dishes_floor_version},
+      bottles_floor_version = {moved.bottles_floor_version}
+    where id = {@scope.event.id}
+    """
 }
 
 // A host who may sign the order and approve extras. Staff and the other hosts get 403.

@@ -23,6 +23,7 @@ fn set_up_family(name: Str) -> Customer {
 
   _ = party.replace_hosts(all)
   _ = party.set_rates("20", "8.875")
+  _ = party.move("2027-02-27T10:00:00Z", "2027-02-27T11:00:00Z")
   _ = party.sign(ann, 0, [(beef, 2), (wine, 1)])
   _ = party.serve(beef, 2)
   _ = party.serve(fish, 1, beef)
@@ -60,6 +61,7 @@ fn set_up_family(name: Str) -> Customer {
       "POST /events",
       "PUT /events/:event/hosts",
       "PUT /events/:event/rates",
+      "PUT /events/:event/dates",
       "POST DELETE /events/:event/menu/*",
       "POST DELETE /events/:event/servings/*",
       "POST /events/:event/extras",

@@ -124,3 +124,18 @@ test "an order from before there were rates is billed tax, but no service until 
     expect after.json_at("charges.tax") == "235.82"
   })
 }
+
+test "an event from the first release can be moved, and keeps its amounts and its guarantee" {
+  inserts: [Sql; 2] = [dinner, "update serving set voided_at = now()"]
+  test_db.run(main.main, Migrations.steps[..steps_of_first_release], inserts: inserts, () => {
+    before = staff().get("/events/1/statement").json_at("shares")
+    dates = `{"cutoff_at":"2099-09-05T18:00:00Z","starts_at":"2099-09-12T18:00:00Z"}`
+    expect staff().put("/events/1/dates", dates).status() == 204
+    expect staff().get("/events/1").text_at("starts_at") == "2099-09-12T18:00:00.000Z"
+    expect staff().get("/events/1/statement").json_at("shares") == before
+
+    nothing = `{"replaces_version":2,"lines":[]}`
+    expect refusal(with_new_token("ann", 2).client.post("/events/1/orders", nothing))
+      == "409 guaranteed"
+  })
+}

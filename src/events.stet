@@ -7,8 +7,9 @@ import server/db { Page, Tx }
 import server/http { Created, MaybeStaff }
 import server/row
 import server/verbs { Verbs }
-import ./access { Accounts, Clerk, Event, Registrar, User, Viewer }
+import ./access { Accounts, Clerk, Event, Registrar, Scheduler, User, Viewer }
 import ./hosts { Host, every_part_has_a_payer, max_hosts }
+import ./orders
 import ./units { Amount, Name, Percent, Time }
 import ./common { Added, Paging }
 
@@ -18,6 +19,7 @@ pub fn add_routes(edit router: http.Router<User>) {
   router.query("GET /events/:event", show)
   router.change("PUT /events/:event/hosts", replace_hosts)
   router.change("PUT /events/:event/rates", change_rates)
+  router.change("PUT /events/:event/dates", move)
 }
 
 data Booking is Json {
@@ -31,11 +33,7 @@ data Booking is Json {
 }
 
 fn book(registrar: Registrar, edit tx: Tx, booking: Booking) -> Created<Added> {
-  error.check(
-    booking.cutoff_at <= booking.starts_at,
-    "the cutoff can't be after the event starts",
-    code: "cutoff_after_start",
-  )
+  check_dates(booking.cutoff_at, booking.starts_at)
   check_hosts(edit tx, registrar.accounts().read_only(), booking.hosts)
 
   event = row.required(tx.execute_one<Added>("""
@@ -47,6 +45,14 @@ fn book(registrar: Registrar, edit tx: Tx, booking: Booking) -> Created<Added> {
     """))
   _ = tx.insert_all(registrar.hosts_of_new_event(event.id), booking.hosts)
   Created(event)
+}
+
+fn check_dates(cutoff_at: Time, starts_at: Time) {
+  error.check(
+    cutoff_at <= starts_at,
+    "the cutoff can't be after the event starts",
+    code: "cutoff_after_start",
+  )
 }
 
 fn check_hosts(edit tx: Tx, accounts: sql.Rows<Accounts>, all: [Host]) {
@@ -112,4 +118,21 @@ data NewRates is Json { service_percent: Percent, tax_percent: Percent }
 
 fn change_rates(clerk: Clerk, edit tx: Tx, new: NewRates) {
   tx.must_change(clerk.set_rates(new.service_percent, new.tax_percent))
+}
+
+data NewDates is Json { starts_at: Time, cutoff_at: Time }
+
+fn move(scheduler: Scheduler, edit tx: Tx, new: NewDates) {
+  check_dates(new.cutoff_at, new.starts_at)
+  version = orders.latest(edit tx, scheduler.scope).version
+  tx.must_change(scheduler.set_dates(after_move(scheduler.scope.event, new, version, Clock.now())))
+}
+
+// A date that has passed may be moved into the future. So the order that it was holding becomes a
+// floor, or the move would let a guarantee go down.
+fn after_move(event: Event, new: NewDates, latest_version: Int, now: Moment) -> Event {
+  var moved = Event { ..event, starts_at: new.starts_at, cutoff_at: new.cutoff_at }
+  if now >= event.cutoff_at { moved.dishes_floor_version = latest_version }
+  if now >= event.starts_at { moved.bottles_floor_version = latest_version }
+  moved
 }

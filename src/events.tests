@@ -2,11 +2,11 @@ import keys
 import sql
 import tasks
 import time
-import server/scenarios
+import server/scenarios { Reply }
 import server/test_db
 import ./helpers {
-  Person, add_person, book_party, booking, broken_rule, host, rates_in, refusal, staff, test_keys,
-  with_rates, with_server,
+  Party, Person, add_item, add_person, book_party, booking, broken_rule, host, rates_in, refusal,
+  staff, test_keys, with_rates, with_server,
 }
 
 with scenarios
@@ -233,5 +233,166 @@ test "a rate is from 0 to 50 with three decimal places, and a change needs staff
     expect party.set_rates("5", "5", party.ann.client).status() == 403
     expect rates_in(staff().get(party.path)) == "0.000 0.000"
     expect staff().get("/events").int_at("items.size") == 1
+  })
+}
+
+// ## Moving an event
+
+fn evening(day: Str) -> Text { "{day}T18:00:00.000Z" }
+
+fn Party.move_to(self, cutoff_day: Str, start_day: Str) -> Reply {
+  @move(evening(cutoff_day), evening(start_day))
+}
+
+fn Party.shows_dates(self, cutoff_day: Str, start_day: Str) -> Bool {
+  (shown, listed) = (@ann.client.get(@path), @ann.client.get("/events"))
+  wanted = (evening(cutoff_day), evening(start_day))
+  (shown.text_at("cutoff_at"), shown.text_at("starts_at")) == wanted
+    and (listed.text_at("items.0.cutoff_at"), listed.text_at("items.0.starts_at")) == wanted
+}
+
+fn Party.total(self) -> Text { @statement().json_at("charges.total") }
+
+// Ann and Bo share everything. She has signed for 30 beef, and he has paid 500.00.
+fn signed_party(cutoff_day: Str = "2099-06-06", start_day: Str = "2099-06-13") -> Party {
+  (ann, bo) = (add_person("ann"), add_person("bo"))
+  body = booking([host(ann, true, [1, 1, 1]), host(bo, false, [1, 1, 1])], "2500")
+    .replace("2027-03-01T10:00:00Z", evening(cutoff_day))
+    .replace("2027-03-01T11:00:00Z", evening(start_day))
+  path = "/events/{staff().post("/events", with_rates(body, "20", "10")).int_at("id")}"
+  (beef, wine) = (add_item(path, "meal", "Beef", "60"), add_item(path, "bottle", "Rioja", "35.50"))
+  party = Party { path, ann, bo, cy: bo, beef, fish: beef, pasta: beef, wine }
+  _ = party.sign(ann, 0, [(beef, 30)])
+  _ = party.deposit(bo, "500")
+  expect party.total() == "3146.00" and party.bill(bo).json_at("balance_due") == "1073.00"
+  party
+}
+
+fn Party.papers(self) -> List<Text> {
+  order = staff().get("{@path}/orders/latest")
+  [order, @statement(), @bill(@ann), @bill(@bo)].map(reply => reply.body)
+}
+
+test "a postponed event keeps its order and its bills, and the hosts can still change the order" {
+  with_server(() => {
+    (party, other) = (signed_party(), signed_party())
+    before = party.papers()
+    for _ in 0..2 {
+      expect party.move_to("2099-09-05", "2099-09-12").status() == 204
+      expect party.shows_dates("2099-09-05", "2099-09-12") and party.papers() == before
+    }
+
+    expect other.shows_dates("2099-06-06", "2099-06-13")
+    expect party.sign(party.ann, 1, [(party.beef, 25)]).int_at("version") == 2
+    expect party.total() == "3080.00"
+  })
+}
+
+test "a cutoff that's moved into the past makes the latest order the guarantee" {
+  with_server(() => {
+    party = signed_party()
+    expect party.move_to("2020-06-06", "2099-06-13").status() == 204
+    expect party.statement().text_at("stage") == "guaranteed" and party.total() == "3146.00"
+    expect refusal(party.sign(party.ann, 1, [(party.beef, 29)])) == "409 guaranteed"
+    expect party.sign(party.ann, 1, [(party.beef, 31)]).status() == 201
+    expect refusal(party.serve(party.beef, 1)) == "409 not_started"
+  })
+}
+
+test "an event that's moved into the past can be served and settled, and then can't be moved" {
+  with_server(() => {
+    party = signed_party()
+    expect party.move_to("2020-06-06", "2020-06-13").status() == 204
+    expect party.serve(party.beef, 27).status() == 201
+    expect staff().post("{party.path}/settle", "").status() == 204 and party.total() == "3146.00"
+    expect refusal(party.move_to("2020-06-06", "2020-06-14")) == "409 settled"
+    expect party.shows_dates("2020-06-06", "2020-06-13")
+  })
+}
+
+test "the start can be moved after the cutoff has passed" {
+  with_server(() => {
+    party = signed_party("2020-06-06")
+    expect party.move_to("2020-06-06", "2099-09-12").status() == 204
+    expect party.bill(party.bo).json_at("balance_due") == "1073.00"
+  })
+}
+
+test "a move isn't a signature for a raise in the service rate" {
+  with_server(() => {
+    party = signed_party()
+    _ = party.set_rates("22", "10")
+    expect party.move_to("2099-09-05", "2099-09-12").status() == 204
+    expect rates_in(party.statement()) == "20.000 10.000" and party.total() == "3146.00"
+  })
+}
+
+test "a move needs staff and two dates that make sense, and otherwise changes neither" {
+  with_server(() => {
+    (party, stranger) = (signed_party(), add_person("dee"))
+    (cutoff_at, starts_at) = (evening("2099-09-05"), evening("2099-09-12"))
+    expect refusal(party.move_to("2099-06-14", "2099-06-13")) == "400 cutoff_after_start"
+    for (field, day) in [("cutoff_at", "2099-06-01"), ("starts_at", "2099-09-12")] {
+      expect staff().put("{party.path}/dates", "\{\"{field}\":\"{evening(day)}\"}").status() == 400
+    }
+
+    for bad in ["next June", "9999-12-31T23:00:00-04:00"] {
+      expect party.move(cutoff_at, bad).status() == 400
+    }
+
+    expect party.move("0000-01-01T00:00:00+01:00", starts_at).status() == 400
+    for (caller, status) in [(party.ann, 403), (party.bo, 403), (stranger, 404)] {
+      expect party.move(cutoff_at, starts_at, caller.client).status() == status
+    }
+
+    missing = Party { ..party, path: "/events/99" }
+    expect missing.move(cutoff_at, starts_at).status() == 404
+    expect missing.move(cutoff_at, starts_at, stranger.client).body
+      == party.move(cutoff_at, starts_at, stranger.client).body
+    expect party.shows_dates("2099-06-06", "2099-06-13")
+    expect party.move_to("2099-06-13", "2099-06-13").status() == 204
+  })
+}
+
+test "a guarantee outlasts any number of postponements, but meals added since can be taken off" {
+  with_server(() => {
+    party = signed_party("2020-06-06")
+    (ann, beef) = (party.ann, party.beef)
+    expect party.move_to("2099-09-05", "2099-09-12").status() == 204
+    expect party.statement().text_at("stage") == "planning"
+    expect refusal(party.sign(ann, 1, [(beef, 29)])) == "409 guaranteed"
+    expect party.sign(ann, 1, [(beef, 35), (party.wine, 6)]).status() == 201
+
+    expect party.move_to("2099-10-05", "2099-10-12").status() == 204
+    expect refusal(party.sign(ann, 2, [(beef, 29)])) == "409 guaranteed"
+    expect party.sign(ann, 2, [(beef, 30)]).status() == 201
+  })
+}
+
+test "an event that had started keeps its servings and holds its bottles when it's postponed" {
+  with_server(() => {
+    party = signed_party("2020-06-06", "2020-06-13")
+    (ann, beef, wine) = (party.ann, party.beef, party.wine)
+    _ = party.sign(ann, 1, [(beef, 30), (wine, 6)])
+    opened = party.serve(wine, 7)
+    before = party.papers()
+    expect party.move_to("2020-06-06", "2099-09-12").status() == 204 and party.papers() == before
+    expect refusal(party.serve(wine, 1)) == "409 not_started"
+    expect refusal(staff().post("{party.path}/settle", "")) == "409 not_started"
+    expect refusal(party.sign(ann, 2, [(beef, 30), (wine, 8)])) == "409 order_closed"
+
+    expect party.void_serving(opened).status() == 204
+    expect refusal(party.sign(ann, 2, [(beef, 30), (wine, 5)])) == "409 bottles_held"
+    expect party.sign(ann, 2, [(beef, 30), (wine, 8)]).status() == 201
+  })
+}
+
+test "an event that was booked in the past by mistake holds nothing if nobody had signed" {
+  with_server(() => {
+    party = book_party()
+    _ = party.move_to("2020-06-06", "2020-06-13")
+    expect party.move_to("2099-06-06", "2099-06-13").status() == 204
+    _ = party.sign(party.ann, 0, [(party.beef, 30), (party.wine, 6)])
+    expect party.sign(party.ann, 1, []).status() == 201
   })
 }

@@ -154,6 +154,10 @@ pub fn Party.set_rates(self, service: Str, tax: Str, clerk: TestClient = staff()
   clerk.put("{@path}/rates", "\{\"service_percent\":{service},\"tax_percent\":{tax}}")
 }
 
+pub fn Party.move(self, cutoff_at: Str, starts_at: Str, clerk: TestClient = staff()) -> Reply {
+  clerk.put("{@path}/dates", "\{\"cutoff_at\":\"{cutoff_at}\",\"starts_at\":\"{starts_at}\"}")
+}
+
 // Returns the service and tax rates that an event, a statement or a bill shows.
 pub fn rates_in(reply: Reply) -> Text {
   "{reply.json_at("service_percent")} {reply.json_at("tax_percent")}"

@@ -49,6 +49,7 @@ test "nothing changes a settled bill" {
       staff().delete("{party.path}/deposits/{deposit}"),
       party.replace_hosts([host(party.ann, true, [1, 1, 1])]),
       party.set_rates("20", "10"),
+      party.move("2099-06-06T18:00:00Z", "2099-06-13T18:00:00Z"),
       party.discount("meals", "1"),
       party.void_discount(discount),
       staff().post("{party.path}/menu", `{"kind":"meal","name":"Soup","price":8}`),
