@@ -425,5 +425,18 @@ pub Migrations is db.Schema {
               where event_id = new.event_id and version = new.version and item_id = held.item_id), 0))
         """,
     ),
+
+    // The server goes by its own clock, so an honest move can break this if that's a little behind.
+    db_rules.on_update(
+      "move_keeps_what_was_held",
+      "event",
+      """
+        (new.cutoff_at = old.cutoff_at or now() < old.cutoff_at or not exists (
+          select 1 from signed_order where event_id = new.id and version > new.dishes_floor_version))
+        and (new.starts_at = old.starts_at or now() < old.starts_at or not exists (
+          select 1 from signed_order where event_id = new.id and version > new.bottles_floor_version))
+        """,
+      message: "the cutoff or the start has only just passed, so try again",
+    ),
   ]
 }

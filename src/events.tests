@@ -396,3 +396,65 @@ test "an event that was booked in the past by mistake holds nothing if nobody ha
     expect party.sign(party.ann, 1, []).status() == 201
   })
 }
+
+test "the database itself refuses to move a date that has passed without setting its floor" {
+  with_server(() => {
+    _ = signed_party("2020-06-06", "2020-06-13")
+    careless: sql.Statement = each(
+      "update event set starts_at = '2099-01-01', dishes_floor_version = 1",
+      "update event set cutoff_at = '2020-06-07', bottles_floor_version = 1",
+    )
+    expect broken_rule([careless]) == "the cutoff or the start has only just passed, so try again"
+    expect broken_rule(["update event set starts_at = '2099-01-01', bottles_floor_version = 1"])
+      == ""
+    expect broken_rule(["update event set cutoff_at = '2099-01-01', dishes_floor_version = 1"])
+      == ""
+  })
+}
+
+test "of an order and a move that race, each goes by what the other left" {
+  with_server(() => {
+    is_postponed = each(true, false)
+    party = signed_party(if is_postponed { "2020-06-06" } else { "2099-06-06" })
+    (mover, guests) = (each(0..2), each(29, 31))
+    statuses = tasks.map_index(2, i => if i == mover {
+      party.move_to(if is_postponed { "2099-09-05" } else { "2020-06-06" }, "2099-09-12").status()
+    } else {
+      party.sign(party.ann, 1, [(party.beef, guests)]).status()
+    })
+
+    signed = statuses[1 - mover]
+    expect statuses[mover] == 204
+    expect if guests == 31 {
+      signed == 201
+    } else if is_postponed {
+      signed == 409
+    } else {
+      signed is 201 | 409
+    }
+
+    version = if signed == 201 { 2 } else { 1 }
+    fewest = if signed == 201 and not is_postponed { guests } else { 30 }
+    expect refusal(party.sign(party.ann, version, [(party.beef, fewest - 1)])) == "409 guaranteed"
+  })
+}
+
+test "a move that races with the settlement never leaves a settled event in the future" {
+  with_server(() => {
+    party = signed_party("2020-06-06", "2020-06-13")
+    mover = each(0..2)
+    replies = tasks.map_index(2, i => if i == mover {
+      party.move_to("2099-09-05", "2099-09-12")
+    } else {
+      staff().post("{party.path}/settle", "")
+    })
+
+    (moved, settled) = (replies[mover], replies[1 - mover])
+    if moved.status() == 204 {
+      expect refusal(settled) == "409 not_started" and party.shows_dates("2099-09-05", "2099-09-12")
+    } else {
+      expect refusal(moved) == "409 settled" and settled.status() == 204
+      expect party.shows_dates("2020-06-06", "2020-06-13")
+    }
+  })
+}
