@@ -1,6 +1,7 @@
 // Plays generated evenings on the real server, beside a plain model of the rules in NOTES.md. The
 // proofs stop at the SQL, so this is what checks that the right rows are written and read.
 import keys
+import time
 import server/scenarios { Reply, wait }
 import ./helpers {
   Party, Person, party_at_dinner, book_party, rates_in, staff, test_keys, with_server,
@@ -21,12 +22,18 @@ const part_names: List<Text> = ["meals", "bottles", "extras", "top_up"]
 const percents: [Percent; 4] = [0, 8.875, 20, 50]
 const discount_amounts: [Money; 3] = [0.05, 33.34, 250]
 
+// The event is booked with the middle two as its cutoff and its start. The last is never reached.
+const dates: List<Text> = [
+  "2020-06-06T18:00:00Z", "2027-03-01T10:00:00Z", "2027-03-01T11:00:00Z", "2099-06-13T18:00:00Z",
+]
+
 type Item = Int where 0 <= it <= 3
 type Dish = Int where 0 <= it <= 2
 type Few = Int where 1 <= it <= 3
 type Ordered = Int where 0 <= it <= 3
 type PartIndex = Int where 0 <= it <= 3
 type RateIndex = Int where 0 <= it <= 3
+type DateIndex = Int where 0 <= it <= 3
 type Sibling = Int where 0 <= it <= 2  // Ann, Bo, and Cy, who isn't authorized.
 type Pick = Int where 0 <= it <= 5     // Chooses one of the records, counting back from the latest.
 
@@ -46,18 +53,23 @@ type Step =
   | set_rates(service: RateIndex, tax: RateIndex)
   | discount(PartIndex, Few)
   | void_discount(Pick)
+  | move(cutoff: DateIndex, start: DateIndex)
 
 data Served { id: Int, item: Int, quantity: Int, replaces: Int?, beyond_order: Int }
 data Requested { id: Int, cost: Money, serving_id: Int?, is_approved: Bool? = none }
 data Paid { id: Int, payer: Int, amount: Money }
 data Given { id: Int, part: Int, amount: Money }
 
+// The phases go by the dates that were booked, whether or not the event has been moved.
 type Phase = planning | guaranteed | dinner | settled
 
 data Model {
   phase: Phase = :planning,
   version: Int = 0,
   order: List<Int> = [0, 0, 0, 0],
+  held: List<Int> = [0, 0, 0, 0],
+  cutoff: Int = 1,
+  start: Int = 2,
   duck_id: Int? = none,
   is_duck_late: Bool = false,
   servings: List<Served> = [],
@@ -81,6 +93,17 @@ fn on_tables(servings: [Served]) -> List<Int>? {
   }
 
   all
+}
+
+fn Model.has_passed(self, date: Int) -> Bool { date <= min(Int(@phase), 2) }
+
+// What's on the order while its date has passed is held for good.
+fn Model.hold_order(edit self) {
+  for item, count in @order {
+    if @has_passed(if item == wine { @start } else { @cutoff }) {
+      @held[item] = max(@held[item], count)
+    }
+  }
 }
 
 // Whether the servings could have been recorded just as they are.
@@ -129,7 +152,7 @@ fn Model.serve(edit self, party: Party, item: Int, quantity: Few, replaces: Int?
   is_too_dear = item == duck
     and @is_duck_late
     and every dish in 0..3 { @order[dish] == 0 or prices[dish] < prices[duck] }
-  if not @accepts(reply, @phase == :dinner and has_plate and not is_too_dear) { return }
+  if not @accepts(reply, @has_passed(@start) and has_plate and not is_too_dear) { return }
 
   left = max(@order[wine] - @on_tables().count(each => each == wine), 0)
   beyond_order = if item == wine { max(quantity - left, 0) } else { 0 }
@@ -146,12 +169,13 @@ fn position(size: Int, pick: Pick) -> Int? {
 }
 
 fn Model.play(edit self, party: Party, step: Step) {
+  @hold_order()
   match step {
     :sign(signer, counts) => {
       lines = List.filled_by(4, item => (party.item_id(item), Int(counts[item])))
       reply = party.sign(party.sibling(signer), @version, lines.filter(line => line.1 > 0))
-      keeps_guarantee = @phase == :planning or every dish in 0..3 { counts[dish] >= @order[dish] }
-      keeps_wine = @phase is :planning | :guaranteed or counts[wine] >= @order[wine]
+      keeps_guarantee = every dish in 0..3 { counts[dish] >= @held[dish] }
+      keeps_wine = counts[wine] >= @held[wine]
       if @accepts(reply, signer != 2 and keeps_guarantee and keeps_wine and @servings.is_empty()) {
         @version += 1
         @order = lines.map(line => line.1)
@@ -232,6 +256,10 @@ fn Model.play(edit self, party: Party, step: Step) {
       reply = staff().delete("{party.path}/discounts/{@discounts[at].id}")
       if @accepts(reply) { _ = @discounts.remove(at) }
     }
+    :move(cutoff, start) => if @accepts(party.move(dates[cutoff], dates[start]), cutoff <= start) {
+      @cutoff = cutoff
+      @start = start
+    }
   }
 }
 
@@ -310,10 +338,19 @@ fn Model.check_bills(self, party: Party) {
   }
 }
 
+fn Model.check_dates(self, party: Party) {
+  shown = party.cy.client.get(party.path)
+  expect time.parse(shown.text_at("cutoff_at")) == time.parse(dates[@cutoff])
+  expect time.parse(shown.text_at("starts_at")) == time.parse(dates[@start])
+  stage = if @has_passed(@cutoff) { "guaranteed" } else { "planning" }
+  expect party.statement().text_at("stage") == if @phase == :settled { "settled" } else { stage }
+}
+
 fn Model.play_phase(edit self, party: Party, phase: Phase, steps: [Step]) {
   @phase = phase
   for step in steps { @play(party, step) }
   @check_bills(party)
+  @check_dates(party)
 }
 
 test "the server agrees with a plain model, from the first order until after the settlement" (
@@ -349,7 +386,36 @@ test "the server agrees with a plain model, from the first order until after the
       extra.is_approved = true
     }
 
+    if not model.has_passed(model.start) { model.play(party, :move(1, 2)) }
     expect staff().post("{party.path}/settle", "").status() == 204
     model.play_phase(party, :settled, afterward)
+  })
+}
+
+// A random order is usually refused once anything is held, so these are one away from the last.
+data Round { dates: [DateIndex; 2], changes: [(Item, Bool); 2] }
+
+test "the server agrees with the model on which orders may follow any series of moves" (
+  rounds: [[Round; 4]; 3],
+) {
+  set_time_limit(5m)
+  with_server(() => {
+    party = book_party("{minimum_spend}")
+    var model = Model {}
+    model.play(party, :sign(0, [2, 2, 2, 2]))
+    for at, phase in [Phase.planning, :guaranteed, :dinner] {
+      for round in rounds[at] {
+        [a, b] = round.dates
+        model.play_phase(party, phase, [:move(min(a, b), max(a, b))])
+        for (item, is_raised) in round.changes {
+          var counts = copy model.order
+          counts[item] += if is_raised { 1 } else { -1 }
+          if not 0 <= counts[item] <= 3 { continue }
+          model.play(party, :sign(0, [counts[0], counts[1], counts[2], counts[3]]))
+        }
+      }
+
+      wait(1h)
+    }
   })
 }
