@@ -131,6 +131,14 @@ fn move(scheduler: Scheduler, edit tx: Tx, new: NewDates) {
 // A date that has passed may be moved into the future. So the order that it was holding becomes a
 // floor, or the move would let a guarantee go down.
 fn after_move(event: Event, new: NewDates, latest_version: Int, now: Moment) -> Event {
+  claim result == Event {
+    ..event,
+    starts_at: new.starts_at,
+    cutoff_at: new.cutoff_at,
+    dishes_floor_version: result.dishes_floor_version,
+    bottles_floor_version: result.bottles_floor_version,
+  }
+
   var moved = Event { ..event, starts_at: new.starts_at, cutoff_at: new.cutoff_at }
   if now >= event.cutoff_at { moved.dishes_floor_version = latest_version }
   if now >= event.starts_at { moved.bottles_floor_version = latest_version }

@@ -51,6 +51,48 @@ claim before orders.save(_, host, order, signed_at) inside db.change {
     })
 }
 
+// Whatever the dates are, it has no fewer of any dish or bottle than the event's floors do.
+claim before orders.save(_, host, order, _) inside db.change {
+  last menu.items(_, menu_scope) returned items
+    and menu_scope.event.id == host.scope.event.id
+    and any orders.read_version(_, scope, version) returned floor {
+      scope.event.id == host.scope.event.id
+        and version == host.scope.event.dishes_floor_version
+        and every item in items {
+          if item.kind == :meal { order.quantity_of(item) >= floor.quantity_of(item) }
+        }
+    }
+    and any orders.read_version(_, scope, version) returned floor {
+      scope.event.id == host.scope.event.id
+        and version == host.scope.event.bottles_floor_version
+        and every item in items {
+          if item.kind == :bottle { order.quantity_of(item) >= floor.quantity_of(item) }
+        }
+    }
+}
+
+// If the clock has reached a date, a move makes the order that its transaction has just read that
+// date's floor. Otherwise the floor stays as it was.
+claim before access.Scheduler.set_dates(scheduler, moved) inside db.change {
+  any access.lock returned locked { locked.event == scheduler.scope.event }
+    and moved.cutoff_at <= moved.starts_at
+    and last Clock.now returned now
+    and last orders.latest(_, scope) returned signed
+    and scope.event == scheduler.scope.event
+    and moved.dishes_floor_version
+      == (if now < scope.event.cutoff_at {
+        scope.event.dishes_floor_version
+      } else {
+        signed.version
+      })
+    and moved.bottles_floor_version
+      == (if now < scope.event.starts_at {
+        scope.event.bottles_floor_version
+      } else {
+        signed.version
+      })
+}
+
 // It's saved with the service rate of the event that its transaction has locked.
 claim before orders.save(_, host, order, _) inside db.change {
   order.service_percent == host.scope.event.service_percent

@@ -238,6 +238,17 @@ fn draw_up(records: Records, stage: Stage) -> Statement uses nothing {
   }
 }
 
+// Nothing that a move changes, the stage included, makes a difference to anybody's amounts.
+pub proof fn moving_changes_no_amount(records: Records, moved: Event, was: Stage, stage: Stage) {
+  require moved.minimum_spend == records.event.minimum_spend
+  require moved.service_percent == records.event.service_percent
+  require moved.tax_percent == records.event.tax_percent
+  claim if draw_up(records, was) returns one
+      and draw_up(Records { ..records, event: moved }, stage) returns other {
+    one.charges == other.charges and one.shares == other.shares
+  }
+}
+
 pub fn work_out(edit tx: Tx, scope: Scope) -> Statement {
   draw_up(read_all(edit tx, scope), stage_of(scope.event, Clock.now()))
 }
