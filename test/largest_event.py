@@ -89,13 +89,16 @@ def check_largest_event():
          "bottles_weight": 1, "extras_weight": n}
         for n, id in enumerate(ids)
     ]
-    past = "2020-01-01T18:00:00Z"
+    past, future = "2020-01-01T18:00:00Z", "9999-12-31T18:00:00Z"
     booking = {"name": name, "starts_at": past, "cutoff_at": past, "minimum_spend": 100_000_000}
     event = f"/events/{post('/events', {**booking, 'hosts': hosts})['id']}"
     call("PUT", f"{event}/hosts", {"hosts": hosts[::-1]}, status=204)
 
     def set_rates(service, tax):
         call("PUT", f"{event}/rates", {"service_percent": service, "tax_percent": tax}, status=204)
+
+    def move(to, status=204, copy=0):
+        call("PUT", f"{event}/dates", {"starts_at": to, "cutoff_at": to}, status=status, copy=copy)
 
     set_rates(50, 50)
     dishes = fill(f"{event}/menu", ITEMS, lambda n: {"kind": "meal", "name": name, "price": PRICE})
@@ -104,6 +107,13 @@ def check_largest_event():
         order = {"replaces_version": version, "lines": lines}
         post(f"{event}/orders", order, token=tokens[0], status=201 if version < VERSIONS else 409)
 
+        # The later half of the versions are compared with floors of the largest size.
+        if version == VERSIONS // 2:
+            move(future, copy=1)
+            fewer = {"replaces_version": version + 1, "lines": lines[1:]}
+            assert post(f"{event}/orders", fewer, token=tokens[0], status=409)["code"] == "guaranteed"
+
+    move(past)
     set_rates(0, 0)
     servings = fill(f"{event}/servings", SERVINGS, lambda n: lines[n % ITEMS])
 
@@ -128,9 +138,14 @@ def check_largest_event():
     set_rates(SERVICE, TAX)
     fill(f"{event}/discounts", DISCOUNTS,
          lambda n: {"name": name, "part": PARTS[n % len(PARTS)], "amount": DISCOUNT})
+    unmoved = at_once(HOSTS, bill)
+    at_once(16, lambda n: move(future if n % 4 < 2 else past, copy=n))
+    move(past)
     post(f"{event}/settle", status=204)
+    move(future, status=409)
 
     bills = at_once(HOSTS, bill)
+    assert bills == [{**each, "stage": "settled"} for each in unmoved]
     charges = call("GET", f"{event}/statement")["charges"]
     assert [charges[part] for part in PARTS] == [for_meals, 0, PRICE * QUANTITY * EXTRAS, 0]
     check_sums([each["share"] for each in bills])
