@@ -407,22 +407,37 @@ pub Migrations is db.Schema {
           and new.bottles_floor_version >= old.bottles_floor_version
         """,
     ),
-    db_rules.on_insert(
+
+    // This isn't from db_rules, which would watch each line of every order, and so slow the signing
+    // on events that were never moved. The lock makes an order and a move take turns.
+    db.step(
       "order_keeps_to_the_floors",
-      "signed_order",
       """
-        not exists (
-          select 1 from event
-          join order_line held on held.event_id = event.id
-            and held.version in (event.dishes_floor_version, event.bottles_floor_version)
-          where event.id = new.event_id
-            and held.version = (
-              select case kind
-                when 'meal' then event.dishes_floor_version else event.bottles_floor_version end
-              from menu_item where event_id = new.event_id and id = held.item_id)
-            and held.quantity > coalesce((
-              select quantity from order_line
-              where event_id = new.event_id and version = new.version and item_id = held.item_id), 0))
+        create function refuse_if_below_floor() returns trigger language plpgsql as $$
+        declare
+          dishes integer;
+          bottles integer;
+        begin
+          select dishes_floor_version, bottles_floor_version into dishes, bottles
+            from event where id = new.event_id for share;
+          if dishes = 0 and bottles = 0 then return null; end if;
+          if exists (
+            select 1 from menu_item item
+            where item.event_id = new.event_id
+              and (
+                select quantity from order_line
+                where event_id = new.event_id and item_id = item.id
+                  and version = case item.kind when 'meal' then dishes else bottles end)
+              > coalesce((
+                select quantity from order_line
+                where event_id = new.event_id and item_id = item.id and version = new.version), 0))
+          then
+            raise exception 'the order is below a floor';
+          end if;
+          return null;
+        end $$;
+        create constraint trigger order_keeps_to_the_floors after insert on signed_order
+          deferrable initially deferred for each row execute function refuse_if_below_floor()
         """,
     ),
 

@@ -261,8 +261,7 @@ test "the database itself refuses an order below a floor, and never lets a floor
         statements.push("insert into order_line values (1, 4, {item}, {count})")
       }
 
-      expect broken_rule(statements)
-        == if (beef, wine) == (30, 6) { "" } else { "order_keeps_to_the_floors" }
+      expect broken_rule(statements) == if (beef, wine) == (30, 6) { "" } else { "it failed" }
     }
 
     expect broken_rule(["update event set dishes_floor_version = 1"]) == "floors_never_go_back"
