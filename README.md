@@ -12,7 +12,8 @@ approval.
 
 Build it with `stet release`. It needs Postgres 14 or later, and creates its own tables. Several
 copies can share one database. A build from before there were rates and discounts leaves them off
-its bills, so stop any such copy before staff enter one.
+its bills, so stop any such copy before staff enter one. One from before events could be moved
+answers 500, and not 409, to an order that's below what was held at a move.
 
     export DATABASE_URL=postgres://user:password@localhost/banquets
     export ADMIN_TOKEN=$(openssl rand -hex 16)    # signs in the first member of staff
@@ -67,6 +68,7 @@ hosts is refused there.
 | `POST /events` | Staff | Books an event, whose `service_percent` and `tax_percent` are 0 by default |
 | `GET /events`, `GET …` | Staff, hosts | Lists the caller's events, or shows one with its hosts |
 | `PUT …/hosts` | Staff | Replaces the `hosts`, with their weights and authority |
+| `PUT …/dates` | Staff | Moves the event, and needs both `starts_at` and `cutoff_at`. What was already guaranteed or held stays so |
 | `PUT …/rates` | Staff | Changes the `service_percent` and the `tax_percent`, and needs both |
 | `POST …/menu`, `DELETE …/menu/:id` | Staff | Adds a dish or a bottle, or removes one that was never used |
 | `POST …/orders` | Authorized hosts | Signs a new version of the whole order |
@@ -131,6 +133,12 @@ rules out a panic.
   that it has just read. If the server's clock has reached the cutoff, no dish's count is lower.
 - **The bottles are held.** If that clock has reached the event's start, no bottle's count is lower
   either.
+- **A move releases neither.** If that clock has reached the cutoff, any route that moves the event
+  marks the order that it has just read as the floor for dishes, and if it has reached the start, for
+  bottles. Otherwise the floor stays as it was. No route saves an order that's below either floor.
+- **A move changes no amount.** The same records give the same charges and shares, whatever the dates,
+  the floors and the stage are. That a move writes nothing else, and that one which is refused
+  writes nothing, are only tested.
 - **A late dish is no dearer than the order's.** No route records a dish that's marked as added after
   the latest order, unless it's free or that order has at least one of a dish that costs as much.
   The database does the marking, which is only tested.
@@ -142,8 +150,9 @@ rules out a panic.
   its extra.
 - **A settled event is refused.** Apart from booking, a route only gets to write an event's records
   through `Scope.writable`, for an event that its transaction has locked and found unsettled. That's
-  for the functions in src/access.stet today, and a new one there could go around it. The rates are
-  on the event's own row, and `Clerk.set_rates` refuses a settled event too.
+  for the functions in src/access.stet today, and a new one there could go around it. The rates and
+  the dates are on the event's own row, and `Clerk.set_rates` and `Scheduler.set_dates` refuse a
+  settled event too.
 - **A host is refused another's deposits** by `Viewer.deposits_of`, which only the bill calls.
 
 ### Checked by the database, on every write
@@ -154,6 +163,8 @@ rules out a panic.
 - An order names a signer who is then an authorized host, has the service rate that its event then
   has, and follows the last version. If it's dated at or after the cutoff, it has no fewer of any
   dish, and at or after the start, of any bottle. It and its lines are never updated or removed.
+- A cutoff or a start that has passed, by the database's clock, can only be changed if the latest
+  order becomes its floor. A floor never goes back to an earlier version, and no order is below one.
 - When a serving is recorded, its dish isn't both late and dearer than any on the latest order.
 - An extra is decided once, in the name of a host who is then authorized, and keeps its price and
   quantity.
@@ -167,7 +178,8 @@ rules out a panic.
 The tests run the real server on Postgres.
 
 - The SQL that reads and saves the records, the JSON that's sent, and that valid requests are
-  accepted. src/main.tests plays generated evenings beside a plain model, and compares the bills.
+  accepted. src/main.tests plays generated evenings and moves beside a plain model, and compares the
+  bills, the dates and which orders are refused.
 - Who may call each route, and that families are kept apart (src/access.tests). That includes that
   the host who's named on an order or an approval is the one who sent it.
 - That a host whose deposits are all voided can be dropped, and then can't see the event
