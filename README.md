@@ -100,26 +100,30 @@ writes. So each proof below is about the values that some function is given and 
 that reads those from the database, and that saves or sends the answer, is only tested. No proof
 rules out a panic.
 
+The rules about saving an order, recording a serving, moving an event and refusing a settled one are
+proved of the functions that do those jobs today. It isn't proved that there's no way around those
+functions. The tests try today's routes, and the database makes the checks that are listed below.
+
 ### Proved
 
 - **Every statement adds up.** The meals billed are the greater of the number ordered and the number
-  served. Each line's amount is its price times its count, and each part is the sum of its lines.
-  The extras that are charged are exactly those marked approved. With the top-up, the parts come to
-  the greater of the minimum spend and the sum of the meals, the bottles and those extras. The total
-  is those four parts, less the discount, plus service and tax.
+  served. Each line's amount is its price times its count. There are four *parts*: the meals, the
+  bottles and the extras, which are each the sum of their lines, and the top-up, which is whatever
+  those three fall short of the minimum spend. The extras that are charged are exactly those marked
+  approved. The total is the four parts, less the discount, plus service and tax.
 - **A discount stays in its part.** Each part loses what its own discounts come to, or all that it
   costs if that's less.
 - **Service and tax are at the rates shown,** to the nearest cent, with half a cent going up. Service
   is on the meals, bottles and extras after their discounts. Tax is on all four parts after theirs,
   plus the service. With rates of 0 and no discounts, the event and each host pay just their parts.
 - **Service is never above the rate that was last signed.** It's at the lower of the event's rate and
-  the latest order's, or the event's if there's no order, and tax is at the event's. Any route that
-  saves an order gives it the rate that it read with the event.
+  the latest order's, or the event's if there's no order, and tax is at the event's. A new order
+  takes the event's rate.
 - **Meals are billed at the right price.** Each plate counts toward its own dish, at the menu's
   price, and a guest who swaps is one meal. A dish is billed for at least its plates, and never for
-  more than were ordered or served. Absent guests get the cheapest dishes that were left. Matching
-  the lines to the records assumes that menu ids are distinct, as a primary key ensures, and that
-  each swap is of one dish for another, which is only tested.
+  more than were ordered or served. Absent guests get the cheapest dishes that were left. This
+  assumes that menu ids are distinct, as a primary key ensures. That a new swap is of one dish for
+  another, and replaces no more plates than were served, is only tested.
 - **The shares add up exactly,** to the total, each part, the discount, the service and the tax. Each
   host gets one, and each part of it is less than a cent from what their weight calls for. What comes
   off each part, their service and their tax are each less than a cent from what their own amounts
@@ -129,31 +133,28 @@ rules out a panic.
 - **A bill** has the host's share, the event's total, and the statement's rates and discounts. It
   lists all of their deposits and nobody else's, and its balance is the share less those. The other
   hosts' deposits make no difference to it.
-- **The guarantee never goes down.** Any route that saves an order saves the version after the one
-  that it has just read. If the server's clock has reached the cutoff, no dish's count is lower.
-- **The bottles are held.** If that clock has reached the event's start, no bottle's count is lower
-  either.
-- **A move releases neither.** If that clock has reached the cutoff, any route that moves the event
-  marks the order that it has just read as the floor for dishes, and if it has reached the start, for
-  bottles. Otherwise the floor stays as it was. No route saves an order that's below either floor.
+- **The guarantee never goes down.** A new order is the version after the latest. From the cutoff, by
+  the server's clock, it has no fewer of any dish than that one.
+- **The bottles are held.** From the event's start, it has no fewer of any bottle either.
+- **A move releases neither.** If the cutoff has passed when the event is moved, the latest order
+  becomes the *floor* for dishes, and if the start has passed, for bottles. Otherwise the floor stays
+  as it was. No new order has fewer of any item than its floor, whatever the dates are.
 - **A move changes no amount.** The same records give the same charges and shares, whatever the dates,
   the floors and the stage are. That a move writes nothing else, and that one which is refused
   writes nothing, are only tested.
-- **A late dish is no dearer than the order's.** No route records a dish that's marked as added after
-  the latest order, unless it's free or that order has at least one of a dish that costs as much.
+- **A late dish is no dearer than the order's.** A dish that's marked as added after the latest order
+  is only recorded if it's free, or if that order has at least one of a dish that costs as much.
   The database does the marking, which is only tested.
-- **Each bottle is billed once.** If every bottle was billed under the order or set aside, and never
-  both, that's still so after more are recorded. Those set aside become one extra at the menu's
-  price. A void is only accepted if it's still so by what's read afterward, and leaves no dish below
-  0, so those two are checked on every call. No order is saved once a serving has been found.
-  Counting the bottles that are already on record is only tested, and so is that a void also voids
-  its extra.
-- **A settled event is refused.** Apart from booking, a route only gets to write an event's records
-  through `Scope.writable`, for an event that its transaction has locked and found unsettled. That's
-  for the functions in src/access.stet today, and a new one there could go around it. The rates and
-  the dates are on the event's own row, and `Clerk.set_rates` and `Scheduler.set_dates` refuse a
-  settled event too.
-- **A host is refused another's deposits** by `Viewer.deposits_of`, which only the bill calls.
+- **Each bottle is counted once,** under the order or as an extra, and never both. Newly opened bottles
+  beyond the order become one extra at the menu's price, and the order can't change while a serving
+  is on record. Every void is checked, and is refused if it would leave a bottle miscounted or its
+  dish below 0 plates. Counting the bottles that are already on record is only tested, and so is that
+  a void also voids its extra.
+- **A settled event is refused** by the functions that change its rates and its dates, and by the one
+  that lets a route write its other records. For the dates and those records, the event is locked
+  first, so it can't be settled in between.
+- **A host is refused another's deposits** by the function that reads them for a bill. Working out who
+  the caller is, and whether they're staff, is only tested.
 
 ### Checked by the database, on every write
 
