@@ -139,3 +139,43 @@ test "an event from the first release can be moved, and keeps its amounts and it
       == "409 guaranteed"
   })
 }
+
+const steps_before_shortfalls = 48
+
+// Two events, each with an order for 100 beef, and servings of 80 beef and 20 child's plates. The
+// first is settled.
+const cheap_dinners: Sql = """
+  insert into account (name, role) values ('Ann', 'customer'), ('Bo', 'customer');
+  insert into event (name, starts_at, cutoff_at, minimum_spend, service_percent, tax_percent)
+    select 'Anniversary', '2020-06-13T18:00Z', '2020-06-06T18:00Z', 2500, 20, 10
+    from generate_series(1, 2);
+  insert into host values (1, 2, true, 1, 1, 1), (1, 3, false, 1, 1, 1),
+    (2, 2, true, 1, 1, 1), (2, 3, false, 1, 1, 1);
+  insert into menu_item (event_id, kind, name, price) values
+    (1, 'meal', 'Beef', 60), (1, 'meal', 'Child''s plate', 15),
+    (2, 'meal', 'Beef', 60), (2, 'meal', 'Child''s plate', 15);
+  insert into signed_order values (1, 1, 2, '2020-05-01T12:00Z', 20), (2, 1, 2, '2020-05-01T12:00Z', 20);
+  insert into order_line values (1, 1, 1, 100), (2, 1, 3, 100);
+  insert into serving (event_id, item_id, quantity, beyond_order) values
+    (1, 1, 80, 0), (1, 2, 20, 0), (2, 3, 80, 0), (2, 4, 20, 0);
+  update event set settled_at = '2020-06-14T09:00Z' where id = 1
+  """
+
+fn amounts_of(event: Int) -> List<Text> {
+  statement = staff().get("/events/{event}/statement")
+  paths: [Str; 3] = ["charges.meals", "guarantee_shortfall", "charges.total"]
+  paths.map(path => statement.json_at(path))
+}
+
+test "an event from before there were shortfalls is billed one, unless it was already settled" {
+  steps = Migrations.steps[..steps_before_shortfalls]
+  test_db.run(main.main, steps, inserts: [cheap_dinners], () => {
+    expect staff().get("/events/2/bills/3").json_at("event_total") == "7920.00"
+    expect staff().post("/events/2/settle", "").status() == 204
+    expect amounts_of(2) == ["6000.00", "900.00", "7920.00"]
+
+    expect refusal(staff().post("/events/1/settle", "")) == "409 settled"
+    expect amounts_of(1) == ["5100.00", "0.00", "6732.00"]
+    expect staff().get("/events/1/bills/3").json_at("share.total") == "3366.00"
+  })
+}

@@ -5,8 +5,8 @@ import time
 import server/scenarios { Reply }
 import server/test_db
 import ./helpers {
-  Party, Person, add_item, add_person, book_party, booking, broken_rule, host, rates_in, refusal,
-  staff, test_keys, with_rates, with_server,
+  Party, Person, add_person, book_for_two, book_party, booking, broken_rule, evening, host,
+  rates_in, refusal, staff, test_keys, with_rates, with_server,
 }
 
 with scenarios
@@ -238,8 +238,6 @@ test "a rate is from 0 to 50 with three decimal places, and a change needs staff
 
 // ## Moving an event
 
-fn evening(day: Str) -> Text { "{day}T18:00:00.000Z" }
-
 fn Party.move_to(self, cutoff_day: Str, start_day: Str) -> Reply {
   @move(evening(cutoff_day), evening(start_day))
 }
@@ -253,18 +251,12 @@ fn Party.shows_dates(self, cutoff_day: Str, start_day: Str) -> Bool {
 
 fn Party.total(self) -> Text { @statement().json_at("charges.total") }
 
-// Ann and Bo share everything. She has signed for 30 beef, and he has paid 500.00.
+// Ann has signed for 30 beef, and Bo has paid 500.00.
 fn signed_party(cutoff_day: Str = "2099-06-06", start_day: Str = "2099-06-13") -> Party {
-  (ann, bo) = (add_person("ann"), add_person("bo"))
-  body = booking([host(ann, true, [1, 1, 1]), host(bo, false, [1, 1, 1])], "2500")
-    .replace("2027-03-01T10:00:00Z", evening(cutoff_day))
-    .replace("2027-03-01T11:00:00Z", evening(start_day))
-  path = "/events/{staff().post("/events", with_rates(body, "20", "10")).int_at("id")}"
-  (beef, wine) = (add_item(path, "meal", "Beef", "60"), add_item(path, "bottle", "Rioja", "35.50"))
-  party = Party { path, ann, bo, cy: bo, beef, fish: beef, pasta: beef, wine }
-  _ = party.sign(ann, 0, [(beef, 30)])
-  _ = party.deposit(bo, "500")
-  expect party.total() == "3146.00" and party.bill(bo).json_at("balance_due") == "1073.00"
+  party = book_for_two(cutoff_day, start_day)
+  _ = party.sign(party.ann, 0, [(party.beef, 30)])
+  _ = party.deposit(party.bo, "500")
+  expect party.total() == "3146.00" and party.bill(party.bo).json_at("balance_due") == "1073.00"
   party
 }
 

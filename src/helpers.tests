@@ -94,6 +94,21 @@ pub fn book_party(minimum_spend: Str = "0") -> Party {
   Party { path, ann, bo, cy, beef, fish, pasta, wine }
 }
 
+pub fn evening(day: Str) -> Text { "{day}T18:00:00.000Z" }
+
+// Ann and Bo share everything, and only she is authorized. The minimum spend is 2,500.00, service
+// is 20 percent and tax is 10.
+pub fn book_for_two(cutoff_day: Str = "2020-06-06", start_day: Str = "2020-06-13") -> Party {
+  (ann, bo) = (add_person("ann"), add_person("bo"))
+  body = booking([host(ann, true, [1, 1, 1]), host(bo, false, [1, 1, 1])], "2500")
+    .replace("2027-03-01T10:00:00Z", evening(cutoff_day))
+    .replace("2027-03-01T11:00:00Z", evening(start_day))
+  path = "/events/{staff().post("/events", with_rates(body, "20", "10")).int_at("id")}"
+  (beef, fish) = (add_item(path, "meal", "Beef", "60"), add_item(path, "meal", "Fish", "50"))
+  wine = add_item(path, "bottle", "Rioja", "35.50")
+  Party { path, ann, bo, cy: bo, beef, fish, pasta: beef, wine }
+}
+
 // Each line is an item's id and a quantity.
 pub fn Party.sign(self, signer: Person, replaces_version: Int, lines: [(Int, Int)]) -> Reply {
   objects = lines.map(((item, quantity)) => "\{\"item_id\":{item},\"quantity\":{quantity}}")

@@ -1,6 +1,7 @@
 import keys
 import server/scenarios { wait }
-import ./helpers { Party, book_party, party_at_dinner, staff, test_keys, with_server }
+import ./helpers { Party, book_for_two, book_party, party_at_dinner, staff, test_keys, with_server }
+import ./units { Money }
 
 with scenarios
 with Keys, keys.KeyChecks = test_keys()
@@ -72,5 +73,48 @@ test "extras and bottles beyond the order are charged only while they're approve
 
     _ = staff().delete(wine)
     expect total(party) == "2033.00"
+  })
+}
+
+// Returns what the lines of meals come to, the shortfall, the meals and the total.
+fn meal_amounts(party: Party) -> List<Text> {
+  statement = party.statement()
+  lines = List.filled_by(statement.int_at("meals.size"), i => {
+    Money.read(statement.json_at("meals.{i}.amount")) else panic("it should be an amount")
+  })
+
+  paths: [Str; 3] = ["guarantee_shortfall", "charges.meals", "charges.total"]
+  ["{lines.sum()}"] + paths.map(path => statement.json_at(path))
+}
+
+test "cheaper plates don't take the meals below what was ordered" {
+  with_server(() => {
+    party = book_for_two()
+    childs_plate = party.add_dish("Child's plate", "15")
+    _ = party.sign(party.ann, 0, [(party.beef, 100)])
+    _ = party.serve(party.beef, 80)
+    expect total(party) == "7920.00"
+
+    _ = party.serve(childs_plate, 20)
+    expect total(party) == "7920.00" and party.bill(party.bo).json_at("share.total") == "3960.00"
+    expect party.statement().int_at("meal_counts.billed") == 100
+    expect meal_amounts(party) == ["5100.00", "900.00", "6000.00", "7920.00"]
+
+    _ = party.serve(party.beef, 20)
+    expect meal_amounts(party) == ["6300.00", "0.00", "6300.00", "8316.00"]
+  })
+}
+
+test "nor do swaps, and the shortfall counts toward the minimum spend" {
+  with_server(() => {
+    party = book_for_two()
+    _ = party.sign(party.ann, 0, [(party.beef, 30)])
+    _ = party.serve(party.beef, 30)
+    _ = party.serve(party.fish, 2, party.beef)
+    expect party.statement().json_at("charges.top_up") == "700.00"
+    expect meal_amounts(party) == ["1780.00", "20.00", "1800.00", "3146.00"]
+
+    _ = party.serve(party.fish, 1)
+    expect meal_amounts(party) == ["1830.00", "0.00", "1830.00", "3152.60"]
   })
 }
