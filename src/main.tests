@@ -119,8 +119,8 @@ fn Model.allows(self, servings: [Served]) -> Bool {
 
 fn Model.on_tables(self) -> List<Int> { on_tables(@servings) else panic("it was allowed") }
 
-// Returns what the meals, the bottles and the extras cost.
-fn Model.costs(self) -> [Money; 3] {
+// Returns what the meals that are billed cost, each at its own dish's price.
+fn Model.cost_of_plates(self) -> Money {
   var meals = @on_tables().filter(item => item != wine)
   for cheapest in [2, 1, 0] {
     while meals.size < @order[..wine].sum()
@@ -129,9 +129,16 @@ fn Model.costs(self) -> [Money; 3] {
     }
   }
 
+  meals.sum(dish => prices[dish])
+}
+
+// Returns what the meals, the bottles and the extras cost.
+fn Model.costs(self) -> [Money; 3] {
+  signed_for = List.filled_by(3, dish => prices[dish] * @order[dish]).sum()
+  meals = max(@cost_of_plates(), signed_for)
   bottles = min(@on_tables().count(item => item == wine), @order[wine])
   approved = @extras.filter(extra => extra.is_approved == true)
-  [meals.sum(dish => prices[dish]), prices[wine] * bottles, approved.sum(extra => extra.cost)]
+  [meals, prices[wine] * bottles, approved.sum(extra => extra.cost)]
 }
 
 fn Party.sibling(self, at: Int) -> Person { [@ann, @bo, @cy][at] }

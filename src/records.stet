@@ -61,6 +61,11 @@ pub spec fn Records.guarantee(self) -> Int {
   @menu.sum(item => if item.kind == :meal { @order.quantity_of(item) } else { 0 })
 }
 
+// What the latest order's dishes come to at their prices.
+pub spec fn Records.cost_of_guarantee(self) -> Money {
+  @menu.sum(item => if item.kind == :meal { item.price * @order.quantity_of(item) } else { 0 })
+}
+
 pub spec fn Records.guests(self) -> Int {
   @servings.sum(serving => if is_dish(@menu, serving.item_id) { guests_fed(serving) } else { 0 })
 }

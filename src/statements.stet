@@ -158,6 +158,9 @@ fn draw_up(records: Records, stage: Stage) -> Statement uses nothing {
   claim result.meal_counts.ordered == records.guarantee()
   claim if records.are_valid() { result.meal_counts.served == records.guests() }
 
+  // Whatever is served or swapped, the hall gets what the dishes that were signed for come to.
+  claim if records.event.settled_at is none { result.charges.meals >= records.cost_of_guarantee() }
+
   claim if records.are_valid() { result.charges.bottles == records.cost_of_bottles() }
 
   // No absent guest is billed for a dish while a cheaper one was left over.
