@@ -27,6 +27,8 @@
 12. We're never billed service at a higher rate than the one on the order that we last signed.
 13. Moving our event changes no amount on anybody's bill.
 14. A move that's refused changes neither date.
+15. Before any discount, our meals never come to less than the dishes that we last signed for, unless
+    we were settled before this rule.
 
 ## Other rules
 - The order in force at the cutoff is the guarantee, from that very moment. If the cutoff is moved
@@ -36,9 +38,12 @@
 - From the very moment that the event starts, an order with fewer of any bottle than the last gets 409
   `bottles_held`, even if every serving has been voided. A line that's left out counts as 0. If it
   also lowers a dish it gets `guaranteed`, and while a serving is on record, `order_closed`.
-- A swapped dish costs the price of the one that the guest ended up with, whether that's more or less.
+- A swap is billed on the line of the dish that the guest ended up with, whether that's dearer or not.
 - A guaranteed meal that nobody ate costs the price of a dish that was ordered and not served. If
   swaps leave a choice of those, the cheapest are billed first.
+- What the lines of meals fall short of the latest order's dishes, at their prices, is the statement's
+  `guarantee_shortfall`. It's part of `meals`, and so of the minimum spend, the shares, the discounts,
+  the service and the tax. It's 0.00 on an event that was settled by a build which billed none.
 - The order says how many bottles may be opened, and only those that are opened are charged. Any
   beyond it are an extra, and are shared as the extras are, even if one host pays for the other wine.
 - Meals, bottles and approved extras count toward the minimum spend, and the shortfall is shared as

@@ -13,7 +13,8 @@ approval.
 Build it with `stet release`. It needs Postgres 14 or later, and creates its own tables. Several
 copies can share one database. A build from before there were rates and discounts leaves them off
 its bills, so stop any such copy before staff enter one. One from before events could be moved
-answers 500, and not 409, to an order that's below what was held at a move.
+answers 500, and not 409, to an order that's below what was held at a move. One from before
+there were shortfalls leaves them off too, and an event that it settles is never billed one.
 
     export DATABASE_URL=postgres://user:password@localhost/banquets
     export ADMIN_TOKEN=$(openssl rand -hex 16)    # signs in the first member of staff
@@ -86,7 +87,7 @@ hosts is refused there.
 
 The event's charges and each share have `meals`, `bottles`, `extras`, `top_up`, `discount`, `service`,
 `tax` and `total`. The statement and each bill also show the rates that were billed, and list the
-`discounts` that stand.
+`discounts` that stand. The statement's `guarantee_shortfall` is the part of `meals` that's on no line.
 
 Money has at most two decimal places, a rate at most three, and times are RFC 3339. Accounts, events,
 servings and extras come in pages: pass a reply's `next` as `?after=`. A refusal is
@@ -108,9 +109,13 @@ functions. The tests try today's routes, and the database makes the checks that 
 
 - **Every statement adds up.** The meals billed are the greater of the number ordered and the number
   served. Each line's amount is its price times its count. There are four *parts*: the meals, the
-  bottles and the extras, which are each the sum of their lines, and the top-up, which is whatever
-  those three fall short of the minimum spend. The extras that are charged are exactly those marked
-  approved. The total is the four parts, less the discount, plus service and tax.
+  bottles and the extras, which are each the sum of their lines, plus any shortfall for the meals,
+  and the top-up, which is whatever those three fall short of the minimum spend. The extras that are
+  charged are exactly those marked approved. The total is the four parts, less the discount, plus
+  service and tax.
+- **The guarantee keeps its value.** Before discounts, the meals come to at least the latest order's
+  dishes at their prices, and to exactly that if there's a shortfall. An event that's marked as
+  settled before this rule has no shortfall. The settlement does the marking, which is only tested.
 - **A discount stays in its part.** Each part loses what its own discounts come to, or all that it
   costs if that's less.
 - **Service and tax are at the rates shown,** to the nearest cent, with half a cent going up. Service
@@ -191,6 +196,6 @@ The tests run the real server on Postgres.
   src/deposits.tests plays a scene with and without one, and tries every route. It doesn't compare
   how long replies take.
 - That a new release doesn't change a settled bill. Bills are worked out on each read, so
-  src/database.tests pins one that the first release stored.
+  src/database.tests pins one that the first release stored, and one from just before shortfalls.
 - Requests that race or are retried. `test/largest_event.py` fills an event to every quota through
   two copies of the server, and checks that each host's discount, service and tax are exact.

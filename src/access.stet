@@ -117,12 +117,17 @@ pub data Event is Row {
   settled_at: Moment?,
   dishes_floor_version: Int = 0,
   bottles_floor_version: Int = 0,
+  settled_by_shortfall_rule: Bool = false,
 }
 
 pub Event is Json {
   skip dishes_floor_version
   skip bottles_floor_version
+  skip settled_by_shortfall_rule
 }
+
+// An event that was settled before there were shortfalls keeps its amounts.
+pub fn Event.bills_shortfall(self) -> Bool { @settled_at is none or @settled_by_shortfall_rule }
 
 pub fn Event.check_started(self) {
   if Clock.now() < @starts_at {
@@ -338,7 +343,10 @@ pub fn Clerk.set_rates(self, service_percent: Percent, tax_percent: Percent) -> 
 
 pub fn Clerk.mark_settled(self) -> sql.Statement {
   @scope.check_unsettled()
-  "update {Events.rows()} set settled_at = now() where id = {@scope.event.id}"
+  """
+    update {Events.rows()} set settled_at = now(), settled_by_shortfall_rule = true
+    where id = {@scope.event.id}
+    """
 }
 
 // A member of staff, who moves the event. Its hosts get 403, as they do from a Clerk's routes, but

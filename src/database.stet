@@ -453,5 +453,11 @@ pub Migrations is db.Schema {
         """,
       message: "the cutoff or the start has only just passed, so try again",
     ),
+
+    // The settlement sets this, so it's false if that was made by a build which bills no shortfall.
+    db.step(
+      "add_event_settled_by_shortfall_rule",
+      "alter table event add settled_by_shortfall_rule boolean not null default false",
+    ),
   ]
 }

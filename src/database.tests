@@ -66,7 +66,7 @@ test "a bill that the first release settled is still the same" {
 test "a deposit from the first release is still voided by its id" {
   test_db.run(main.main, Migrations.steps[..steps_of_first_release], inserts: [dinner], () => {
     expect staff().delete("/events/1/deposits/1").status() == 204
-    expect staff().get("/events/1/bills/2").json_at("balance_due") == "1363.93"
+    expect staff().get("/events/1/bills/2").json_at("balance_due") == "1366.59"
   })
 }
 

@@ -329,6 +329,7 @@ fn Model.check_bills(self, party: Party) {
     expect bills.sum(bill => money_at(bill, "share.{part}")) == @costs()[at]
   }
 
+  expect money_at(party.statement(), "guarantee_shortfall") == @costs()[0] - @cost_of_plates()
   expect bills.sum(bill => money_at(bill, "share.top_up")) == max(minimum_spend - @costs().sum(), 0)
   @check_sums(bills)
 

@@ -26,8 +26,14 @@ pub fn Parts.less(self, off: Parts) -> Parts {
   Parts(@meals - off.meals, @bottles - off.bottles, @extras - off.extras, @top_up - off.top_up)
 }
 
-pub fn for_event(meals: [Line], bottles: [Line], extras: [Extra], minimum_spend: Amount) -> Parts {
-  claim result.meals == meals.sum(line => line.amount)
+pub fn for_event(
+  meals: [Line],
+  shortfall: Cost,
+  bottles: [Line],
+  extras: [Extra],
+  minimum_spend: Amount,
+) -> Parts {
+  claim result.meals == meals.sum(line => line.amount) + shortfall
   claim result.bottles == bottles.sum(line => line.amount)
   claim result.extras
     == extras.sum(extra => if extra.status == :approved { extra.price * extra.quantity } else { 0 })
@@ -36,7 +42,7 @@ pub fn for_event(meals: [Line], bottles: [Line], extras: [Extra], minimum_spend:
   // The minimum spend never takes money off, and adds none for a family that has reached it.
   claim result.top_up >= 0 and (result.top_up == 0 or result.total() == minimum_spend)
 
-  for_meals = meals.sum(line => line.amount)
+  for_meals = meals.sum(line => line.amount) + shortfall
   for_bottles = bottles.sum(line => line.amount)
   for_extras = extras.filter(extra => extra.status == :approved).sum(extra => extra.amount())
   top_up = max(minimum_spend - (for_meals + for_bottles + for_extras), 0)

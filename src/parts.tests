@@ -11,10 +11,10 @@ fn host(meals_weight: Weight, bottles_weight: Weight, extras_weight: Weight) -> 
 
 test "only approved extras are charged, and only they count toward the minimum" {
   all = [extra(10, :approved), extra(100, :pending), extra(1000, :declined)]
-  expect for_event([], [], all, 0) == Parts(0, 0, 20, 0)
-  expect for_event([], [], all, 20) == Parts(0, 0, 20, 0)
-  expect for_event([], [], all, 20.01) == Parts(0, 0, 20, 0.01)
-  expect for_event([], [], [], 500).total() == 500
+  expect for_event([], 0, [], all, 0) == Parts(0, 0, 20, 0)
+  expect for_event([], 0, [], all, 20) == Parts(0, 0, 20, 0)
+  expect for_event([], 0, [], all, 20.01) == Parts(0, 0, 20, 0.01)
+  expect for_event([], 0, [], [], 500).total() == 500
 }
 
 test "each part is shared by its own weights, and the odd cents go to the earliest" {

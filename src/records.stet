@@ -91,6 +91,8 @@ pub spec fn Records.add_up_to(self, all: [Tally]) -> Bool {
 pub fn Records.tallies(self) -> List<Tally> {
   claim if @are_valid() { @add_up_to(result) }
   claim result.filter(tally => tally.item.kind == :meal).sum(dish => dish.ordered) == @guarantee()
+  claim result.filter(tally => tally.item.kind == :meal).sum(dish => dish.item.price * dish.ordered)
+    == @cost_of_guarantee()
   claim if @are_valid() {
     result.filter(tally => tally.item.kind == :meal).sum(dish => dish.served) == @guests()
   }

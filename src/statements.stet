@@ -13,8 +13,8 @@ import ./menu { Kind }
 import ./parts { is_fair_share }
 import ./rates { Rates }
 import ./records { Records, read_all }
-import ./tallies { Line, Tally, bill_bottles, bill_meals, net_served }
-import ./units { Amount, Money, Percent, Price }
+import ./tallies { Line, Tally, bill_bottles, bill_meals, net_served, shortfall_of }
+import ./units { Amount, Cost, Money, Percent, Price }
 
 pub fn add_routes(edit router: http.Router<User>) {
   router.query("GET /events/:event/statement", show)
@@ -61,6 +61,7 @@ pub type Statement {
   pub readonly stage: Stage,
   meal_counts: MealCounts,
   meals: List<ItemLine>,
+  guarantee_shortfall: Cost,
   bottles: List<ItemLine>,
   approved_extras: List<Extra>,
   pub readonly pending_extras: List<Extra>,
@@ -83,9 +84,9 @@ pub type Statement {
   claim every line in @bottles {
     line.billed == min(line.ordered, line.served) and line.amount == line.price * line.billed
   }
-  // The parts have nothing that isn't on a line, apart from what it takes to reach the minimum
-  // spend.
-  claim @charges.meals == @meals.sum(line => line.amount)
+  // The parts have nothing that isn't on a line, apart from what it takes to reach the guarantee's
+  // cost and the minimum spend.
+  claim @charges.meals == @meals.sum(line => line.amount) + @guarantee_shortfall
   claim @charges.bottles == @bottles.sum(line => line.amount)
   claim @charges.extras == @approved_extras.sum(extra => extra.price * extra.quantity)
   claim every extra in @approved_extras { extra.status == :approved }
@@ -159,7 +160,14 @@ fn draw_up(records: Records, stage: Stage) -> Statement uses nothing {
   claim if records.are_valid() { result.meal_counts.served == records.guests() }
 
   // Whatever is served or swapped, the hall gets what the dishes that were signed for come to.
-  claim if records.event.settled_at is none { result.charges.meals >= records.cost_of_guarantee() }
+  claim if records.event.settled_at is none or records.event.settled_by_shortfall_rule {
+    result.charges.meals >= records.cost_of_guarantee()
+  } else {
+    result.guarantee_shortfall == 0
+  }
+
+  // A shortfall never takes the family past that.
+  claim result.guarantee_shortfall == 0 or result.charges.meals == records.cost_of_guarantee()
 
   claim if records.are_valid() { result.charges.bottles == records.cost_of_bottles() }
 
@@ -207,14 +215,16 @@ fn draw_up(records: Records, stage: Stage) -> Statement uses nothing {
   }
 
   all = records.tallies()
-  meals = bill_meals(all.filter(tally => tally.item.kind == :meal))
+  dishes = all.filter(tally => tally.item.kind == :meal)
+  meals = bill_meals(dishes)
   bottles = bill_bottles(all.filter(tally => tally.item.kind == :bottle))
   proof if records.are_valid() {
     lines_agree(records, all, meals, :meal)
     lines_agree(records, all, bottles, :bottle)
   }
 
-  costs = parts.for_event(meals, bottles, records.extras, records.event.minimum_spend)
+  shortfall: Cost = if records.event.bills_shortfall() { shortfall_of(meals, dishes) } else { 0 }
+  costs = parts.for_event(meals, shortfall, bottles, records.extras, records.event.minimum_spend)
   billed = rates.to_bill(records.event, records.order)
   whole = charges.for_event(costs, records.discounts, billed)
   shares = charges.share_out(whole, records.hosts)
@@ -226,6 +236,7 @@ fn draw_up(records: Records, stage: Stage) -> Statement uses nothing {
       billed: meals.sum(line => line.billed),
     },
     meals: item_lines(meals),
+    guarantee_shortfall: shortfall,
     bottles: item_lines(bottles),
     approved_extras: records.extras.filter(extra => extra.status == :approved),
     pending_extras: records.extras.filter(extra => extra.status == :pending),
@@ -246,6 +257,7 @@ pub proof fn moving_changes_no_amount(records: Records, moved: Event, was: Stage
   require moved.minimum_spend == records.event.minimum_spend
   require moved.service_percent == records.event.service_percent
   require moved.tax_percent == records.event.tax_percent
+  require moved.bills_shortfall() == records.event.bills_shortfall()
   claim if draw_up(records, was) returns one
       and draw_up(Records { ..records, event: moved }, stage) returns other {
     one.charges == other.charges and one.shares == other.shares

@@ -38,10 +38,11 @@ test "fewer come than were guaranteed, some swap, and the minimum isn't reached"
     statement = party.statement()
     expect statement.json_at("meal_counts") == `{"ordered":30,"served":26,"billed":30}`
     expect List.filled_by(3, i => statement.int_at("meals.{i}.billed")) == [2, 10, 18]
+    expect statement.json_at("guarantee_shortfall") == "40.00"
     expect statement.json_at("bottles.0")
       == `{"item_id":4,"name":"Rioja","price":35.50,"ordered":6,"served":5,"billed":5,"amount":177.50}`
     expect statement.json_at("charges")
-      == `{"meals":1660.00,"bottles":177.50,"extras":0.00,"top_up":162.50,`
+      == `{"meals":1700.00,"bottles":177.50,"extras":0.00,"top_up":122.50,`
         + `"discount":0.00,"service":0.00,"tax":0.00,"total":2000.00}`
     expect shares(party) == ["785.01", "607.50", "607.49"]
   })

@@ -2,7 +2,7 @@
 import json { Json }
 import sql { Row }
 import ./menu { Item }
-import ./units { Count, Money, Quantity }
+import ./units { Cost, Count, Money, Quantity }
 
 // Some plates or bottles of one item. In a swap, they take the place of as many plates of the dish
 // that `replaces_item_id` names, which have already been recorded.
@@ -167,6 +167,11 @@ pub fn bill_meals(dishes: [Tally]) -> List<Line> {
   }
 
   lines
+}
+
+// Returns how far the lines fall short of the dishes that were ordered, at their prices.
+pub fn shortfall_of(lines: [Line], dishes: [Tally]) -> Cost {
+  max(dishes.sum(dish => dish.item.price * dish.ordered) - lines.sum(line => line.amount), 0)
 }
 
 // Whether the bottles that were opened are exactly those that `bill_bottles` bills under the order,
