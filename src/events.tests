@@ -238,8 +238,8 @@ test "a rate is from 0 to 50 with three decimal places, and a change needs staff
 
 // ## Moving an event
 
-fn Party.move_to(self, cutoff_day: Str, start_day: Str) -> Reply {
-  @move(evening(cutoff_day), evening(start_day))
+fn Party.move_to(self, cutoff_day: Str, start_day: Str, allow_past: Bool? = none) -> Reply {
+  @move(evening(cutoff_day), evening(start_day), allow_past: allow_past)
 }
 
 fn Party.shows_dates(self, cutoff_day: Str, start_day: Str) -> Bool {
@@ -250,6 +250,8 @@ fn Party.shows_dates(self, cutoff_day: Str, start_day: Str) -> Bool {
 }
 
 fn Party.total(self) -> Text { @statement().json_at("charges.total") }
+
+fn Party.guaranteed(self) -> Int { @statement().int_at("meal_counts.guaranteed") }
 
 // Ann has signed for 30 beef, and Bo has paid 500.00.
 fn signed_party(cutoff_day: Str = "2099-06-06", start_day: Str = "2099-06-13") -> Party {
@@ -277,6 +279,36 @@ test "a postponed event keeps its order and its bills, and the hosts can still c
     expect other.shows_dates("2099-06-06", "2099-06-13")
     expect party.sign(party.ann, 1, [(party.beef, 25)]).int_at("version") == 2
     expect party.total() == "3080.00"
+  })
+}
+
+test "a mistyped year doesn't bind the family, since staff have to allow a move into the past" {
+  with_server(() => {
+    party = book_for_two("2099-06-06", "2099-06-13")
+    _ = party.sign(party.ann, 0, [(party.beef, 100)])
+    expect refusal(party.move_to("2020-06-06", "2099-06-13")) == "409 past_date"
+    expect refusal(party.move_to("2020-06-06", "2099-06-13", allow_past: false)) == "409 past_date"
+    expect party.shows_dates("2099-06-06", "2099-06-13") and party.guaranteed() == 0
+
+    expect party.sign(party.ann, 1, [(party.beef, 30)]).status() == 201
+    expect party.total() == "3146.00"
+    expect party.move_to("2020-06-06", "2099-06-13", allow_past: true).status() == 204
+    expect party.guaranteed() == 30
+  })
+}
+
+test "a date that has passed moves freely, and the statement shows the meals that a move holds" {
+  with_server(() => {
+    party = signed_party("2020-06-06")
+    expect party.move_to("2020-06-07", "2099-06-13").status() == 204
+    expect refusal(party.move_to("2020-06-07", "2020-06-13")) == "409 past_date"
+    expect refusal(party.move_to("2020-06-14", "2020-06-13")) == "400 cutoff_after_start"
+    expect party.move_to("2099-06-06", "2099-06-13").status() == 204
+    expect party.statement().text_at("stage") == "planning"
+
+    expect party.sign(party.ann, 1, [(party.beef, 35)]).status() == 201
+    expect party.statement().int_at("meal_counts.ordered") == 35 and party.guaranteed() == 30
+    expect refusal(party.sign(party.ann, 2, [(party.beef, 29)])) == "409 guaranteed"
   })
 }
 
