@@ -120,9 +120,17 @@ fn change_rates(clerk: Clerk, edit tx: Tx, new: NewRates) {
   tx.must_change(clerk.set_rates(new.service_percent, new.tax_percent))
 }
 
-data NewDates is Json { starts_at: Time, cutoff_at: Time }
+data NewDates is Json { starts_at: Time, cutoff_at: Time, allow_past: Bool = false }
 
 fn move(scheduler: Scheduler, edit tx: Tx, new: NewDates) {
+  // A date that's still to come stays so, unless staff allow the past.
+  claim before Scheduler.set_dates(_, moved) {
+    new.allow_past
+      or (last Clock.now returned now
+        and (scheduler.scope.event.cutoff_at <= now or now < moved.cutoff_at)
+        and (scheduler.scope.event.starts_at <= now or now < moved.starts_at))
+  }
+
   check_dates(new.cutoff_at, new.starts_at)
   version = orders.latest(edit tx, scheduler.scope).version
   tx.must_change(scheduler.set_dates(after_move(scheduler.scope.event, new, version, Clock.now())))

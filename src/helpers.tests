@@ -169,7 +169,13 @@ pub fn Party.set_rates(self, service: Str, tax: Str, clerk: TestClient = staff()
   clerk.put("{@path}/rates", "\{\"service_percent\":{service},\"tax_percent\":{tax}}")
 }
 
-pub fn Party.move(self, cutoff_at: Str, starts_at: Str, clerk: TestClient = staff(), allow_past: Bool? = none) -> Reply {
+pub fn Party.move(
+  self,
+  cutoff_at: Str,
+  starts_at: Str,
+  clerk: TestClient = staff(),
+  allow_past: Bool? = none,
+) -> Reply {
   word = if allow_past is some(given) { ",\"allow_past\":{given}" } else { "" }
   clerk.put("{@path}/dates", "\{\"cutoff_at\":\"{cutoff_at}\",\"starts_at\":\"{starts_at}\"{word}}")
 }

@@ -93,7 +93,11 @@ claim before access.Scheduler.set_dates(scheduler, moved) inside db.change {
       })
 }
 
-// It's saved with the service rate of the event that its transaction has locked.
+// The claims on `move` say which dates it may set. A Registrar's events would be a way around them.
+claim never uses access.Scheduler.set_dates except [events.move]
+claim never uses access.Registrar.events except [events.book]
+
+// An order is saved with the service rate of the event that its transaction has locked.
 claim before orders.save(_, host, order, _) inside db.change {
   order.service_percent == host.scope.event.service_percent
 }

@@ -4,7 +4,7 @@ import keys
 import time
 import server/scenarios { Reply, wait }
 import ./helpers {
-  Party, Person, party_at_dinner, book_party, rates_in, staff, test_keys, with_server,
+  Party, Person, party_at_dinner, book_party, rates_in, refusal, staff, test_keys, with_server,
 }
 import ./units { Money, Percent }
 
@@ -53,7 +53,7 @@ type Step =
   | set_rates(service: RateIndex, tax: RateIndex)
   | discount(PartIndex, Few)
   | void_discount(Pick)
-  | move(cutoff: DateIndex, start: DateIndex)
+  | move(cutoff: DateIndex, start: DateIndex, allow_past: Bool)
 
 data Served { id: Int, item: Int, quantity: Int, replaces: Int?, beyond_order: Int }
 data Requested { id: Int, cost: Money, serving_id: Int?, is_approved: Bool? = none }
@@ -171,6 +171,16 @@ fn Model.serve(edit self, party: Party, item: Int, quantity: Few, replaces: Int?
   }
 }
 
+fn Model.refusal_of_move(self, cutoff: Int, start: Int, allow_past: Bool) -> Text? {
+  if cutoff > start { return "400 cutoff_after_start" }
+  if @phase == :settled { return "409 settled" }
+  for (from, to) in [(@cutoff, cutoff), (@start, start)] {
+    if not @has_passed(from) and @has_passed(to) and not allow_past { return "409 past_date" }
+  }
+
+  none
+}
+
 fn position(size: Int, pick: Pick) -> Int? {
   if size > 0 { size - 1 - pick % size } else { none }
 }
@@ -263,7 +273,14 @@ fn Model.play(edit self, party: Party, step: Step) {
       reply = staff().delete("{party.path}/discounts/{@discounts[at].id}")
       if @accepts(reply) { _ = @discounts.remove(at) }
     }
-    :move(cutoff, start) => if @accepts(party.move(dates[cutoff], dates[start]), cutoff <= start) {
+    :move(cutoff, start, allow_past) => {
+      reply = party.move(dates[cutoff], dates[start], allow_past: allow_past)
+      if @refusal_of_move(cutoff, start, allow_past) is some(expected) {
+        expect refusal(reply) == expected
+        return
+      }
+
+      expect reply.status() == 204
       @cutoff = cutoff
       @start = start
     }
@@ -352,6 +369,8 @@ fn Model.check_dates(self, party: Party) {
   expect time.parse(shown.text_at("starts_at")) == time.parse(dates[@start])
   stage = if @has_passed(@cutoff) { "guaranteed" } else { "planning" }
   expect party.statement().text_at("stage") == if @phase == :settled { "settled" } else { stage }
+  guaranteed = if @has_passed(@cutoff) { @order[..wine].sum() } else { @held[..wine].sum() }
+  expect party.statement().int_at("meal_counts.guaranteed") == guaranteed
 }
 
 fn Model.play_phase(edit self, party: Party, phase: Phase, steps: [Step]) {
@@ -394,7 +413,7 @@ test "the server agrees with a plain model, from the first order until after the
       extra.is_approved = true
     }
 
-    if not model.has_passed(model.start) { model.play(party, :move(1, 2)) }
+    if not model.has_passed(model.start) { model.play(party, :move(1, 2, true)) }
     expect staff().post("{party.path}/settle", "").status() == 204
     model.play_phase(party, :settled, afterward)
   })
@@ -414,7 +433,10 @@ test "the server agrees with the model on which orders may follow any series of 
     for at, phase in [Phase.planning, :guaranteed, :dinner] {
       for round in rounds[at] {
         [a, b] = round.dates
-        model.play_phase(party, phase, [:move(min(a, b), max(a, b))])
+        for allow_past in [false, true] {
+          model.play_phase(party, phase, [:move(min(a, b), max(a, b), allow_past)])
+        }
+
         for (item, is_raised) in round.changes {
           var counts = copy model.order
           counts[item] += if is_raised { 1 } else { -1 }
