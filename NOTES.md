@@ -1,15 +1,13 @@
 # Notes
 
 ## Open questions
-- Should postponing an event release its guarantee? A moved event goes by its new dates, but rules 2
-  and 9 say that what's been guaranteed or held never goes down. For now they win: the move is
-  accepted, and the order can't go below what it was. That's so even if the date that passed was a
-  typing mistake, and staff can then only make it up to the family with a discount.
+None.
 
 ## Rules that must always hold
 1. We pay for the meals we guaranteed or the meals served, whichever is more, and a guest who swaps
    a dish is still one meal.
-2. Once the cutoff has passed, the guarantee never goes down.
+2. Once the cutoff has passed, the guarantee never goes down. Postponing doesn't release it, and
+   staff can't. They put a mistaken count or price right with a discount.
 3. We're never charged for an extra, or for a bottle beyond our order, unless one of our authorized
    hosts approved it.
 4. Before discounts, service and tax, the total is what we spent or the minimum spend, whichever is
@@ -29,6 +27,7 @@
 14. A move that's refused changes neither date.
 15. Before any discount, our meals never come to less than the dishes that we last signed for, unless
     we were settled before this rule.
+16. A move never puts a future date into the past unless staff allow it.
 
 ## Other rules
 - The order in force at the cutoff is the guarantee, from that very moment. If the cutoff is moved
@@ -70,6 +69,10 @@
 - Staff may move an event until the settlement, and have to give both dates, which are checked as at
   booking. It keeps all of its records, even its servings, and needs no new signature. A host who
   tries gets 403, and any other customer 404.
+- A move that takes either date from the future to the present or the past gets 409 `past_date`,
+  unless it gives `"allow_past": true`. A date that has already passed needs no such word.
+- The statement's `meal_counts.guaranteed` is all of the latest order's meals from the cutoff. Before
+  it, it's those that an earlier move holds, or 0.
 - If the cutoff has passed when an event is moved, no later order may have fewer of any dish than the
   one that was then the latest (409 `guaranteed`). If the start has passed, nor may it have fewer of
   any bottle (409 `bottles_held`). Otherwise the event goes by its new dates. So until the new
@@ -85,7 +88,8 @@
   order has at least one, or 0.00 if it has none. Otherwise it gets 409 `unsigned_price`, and the
   difference can be asked for as an extra. Any other dish needs no approval, even if it wasn't
   ordered. No dish is late while there's no signed order, and nor is one stored before this rule.
-- A menu item's price never changes. To correct one, staff add another item.
+- A menu item's price never changes. To correct one, staff add another item, or give a discount if
+  the dish is already guaranteed.
 - The first decision on an extra stands, even if that host later loses their authority. Staff can
   still void the extra. Voiding the extra for bottles beyond the order gives them away.
 - A serving can't be voided while a later swap, or later bottles beyond the order, depend on it.

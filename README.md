@@ -69,7 +69,7 @@ hosts is refused there.
 | `POST /events` | Staff | Books an event, whose `service_percent` and `tax_percent` are 0 by default |
 | `GET /events`, `GET …` | Staff, hosts | Lists the caller's events, or shows one with its hosts |
 | `PUT …/hosts` | Staff | Replaces the `hosts`, with their weights and authority |
-| `PUT …/dates` | Staff | Moves the event, and needs both `starts_at` and `cutoff_at`. What was already guaranteed or held stays so |
+| `PUT …/dates` | Staff | Moves the event, and needs both `starts_at` and `cutoff_at`. What was already guaranteed or held stays so. To take a future date into the past, it also needs `"allow_past": true` |
 | `PUT …/rates` | Staff | Changes the `service_percent` and the `tax_percent`, and needs both |
 | `POST …/menu`, `DELETE …/menu/:id` | Staff | Adds a dish or a bottle, or removes one that was never used |
 | `POST …/orders` | Authorized hosts | Signs a new version of the whole order |
@@ -144,6 +144,8 @@ functions. The tests try today's routes, and the database makes the checks that 
 - **A move releases neither.** If the cutoff has passed when the event is moved, the latest order
   becomes the *floor* for dishes, and if the start has passed, for bottles. Otherwise the floor stays
   as it was. No new order has fewer of any item than its floor, whatever the dates are.
+- **A date only moves into the past if staff allow it.** Without `allow_past`, a cutoff or a start
+  that's still to come, by the server's clock, is still to come after the move.
 - **A move changes no amount.** The same records give the same charges and shares, whatever the dates,
   the floors and the stage are. That a move writes nothing else, and that one which is refused
   writes nothing, are only tested.
@@ -185,7 +187,7 @@ The tests run the real server on Postgres.
 
 - The SQL that reads and saves the records, the JSON that's sent, and that valid requests are
   accepted. src/main.tests plays generated evenings and moves beside a plain model, and compares the
-  bills, the dates and which orders are refused.
+  bills, the dates, the meals that are shown as guaranteed, and which orders and moves are refused.
 - Who may call each route, and that families are kept apart (src/access.tests). That includes that
   the host who's named on an order or an approval is the one who sent it.
 - That a host whose deposits are all voided can be dropped, and then can't see the event

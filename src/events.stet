@@ -133,7 +133,16 @@ fn move(scheduler: Scheduler, edit tx: Tx, new: NewDates) {
 
   check_dates(new.cutoff_at, new.starts_at)
   version = orders.latest(edit tx, scheduler.scope).version
-  tx.must_change(scheduler.set_dates(after_move(scheduler.scope.event, new, version, Clock.now())))
+  (event, now) = (scheduler.scope.event, Clock.now())
+  goes_into_past = new.cutoff_at <= now < event.cutoff_at or new.starts_at <= now < event.starts_at
+  if goes_into_past and not new.allow_past {
+    fail error.conflict(
+      "that puts a future date into the past, which holds the order for good, so it needs allow_past",
+      code: "past_date",
+    )
+  }
+
+  tx.must_change(scheduler.set_dates(after_move(event, new, version, now)))
 }
 
 // A date that has passed may be moved into the future. So the order that it was holding becomes a

@@ -315,7 +315,7 @@ test "a date that has passed moves freely, and the statement shows the meals tha
 test "a cutoff that's moved into the past makes the latest order the guarantee" {
   with_server(() => {
     party = signed_party()
-    expect party.move_to("2020-06-06", "2099-06-13").status() == 204
+    expect party.move_to("2020-06-06", "2099-06-13", allow_past: true).status() == 204
     expect party.statement().text_at("stage") == "guaranteed" and party.total() == "3146.00"
     expect refusal(party.sign(party.ann, 1, [(party.beef, 29)])) == "409 guaranteed"
     expect party.sign(party.ann, 1, [(party.beef, 31)]).status() == 201
@@ -326,7 +326,7 @@ test "a cutoff that's moved into the past makes the latest order the guarantee" 
 test "an event that's moved into the past can be served and settled, and then can't be moved" {
   with_server(() => {
     party = signed_party()
-    expect party.move_to("2020-06-06", "2020-06-13").status() == 204
+    expect party.move_to("2020-06-06", "2020-06-13", allow_past: true).status() == 204
     expect party.serve(party.beef, 27).status() == 201
     expect staff().post("{party.path}/settle", "").status() == 204 and party.total() == "3146.00"
     expect refusal(party.move_to("2020-06-06", "2020-06-14")) == "409 settled"
@@ -414,7 +414,7 @@ test "an event that had started keeps its servings and holds its bottles when it
 test "an event that was booked in the past by mistake holds nothing if nobody had signed" {
   with_server(() => {
     party = book_party()
-    _ = party.move_to("2020-06-06", "2020-06-13")
+    expect party.move_to("2020-06-06", "2020-06-13", allow_past: true).status() == 204
     expect party.move_to("2099-06-06", "2099-06-13").status() == 204
     _ = party.sign(party.ann, 0, [(party.beef, 30), (party.wine, 6)])
     expect party.sign(party.ann, 1, []).status() == 201
@@ -442,7 +442,8 @@ test "of an order and a move that race, each goes by what the other left" {
     party = signed_party(if is_postponed { "2020-06-06" } else { "2099-06-06" })
     (mover, guests) = (each(0..2), each(29, 31))
     statuses = tasks.map_index(2, i => if i == mover {
-      party.move_to(if is_postponed { "2099-09-05" } else { "2020-06-06" }, "2099-09-12").status()
+      cutoff_day = if is_postponed { "2099-09-05" } else { "2020-06-06" }
+      party.move_to(cutoff_day, "2099-09-12", allow_past: not is_postponed).status()
     } else {
       party.sign(party.ann, 1, [(party.beef, guests)]).status()
     })

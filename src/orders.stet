@@ -37,6 +37,10 @@ pub fn Order.quantity_of(self, item: Item) -> Count {
   @lines.first_where(line => line.item_id == item.id)?.quantity else 0
 }
 
+pub fn Order.guests(self, items: [Item]) -> Int {
+  items.filter(item => item.kind == :meal).sum(dish => @quantity_of(dish))
+}
+
 // Returns the price of the dearest dish of which the order has at least one, or else 0.
 pub fn Order.dearest_dish(self, items: [Item]) -> Price {
   claim every item in items {
@@ -74,7 +78,7 @@ pub fn latest(edit tx: Tx, scope: Scope) -> Order {
   read_signed(edit tx, scope, signature)
 }
 
-fn read_version(edit tx: Tx, scope: Scope, version: Int) -> Order {
+pub fn read_version(edit tx: Tx, scope: Scope, version: Int) -> Order {
   if version == 0 { return unsigned }
   signature = tx.one<Signature>("select * from {scope.orders()} where version = {version}")
     else panic("an order is never removed")
@@ -177,8 +181,7 @@ fn show(viewer: Viewer, edit tx: Tx, version: Int) -> SignedOrder {
     tx.one<Signature>("select * from {viewer.scope.orders()} where version = {version}")
   )
   order = read_signed(edit tx, viewer.scope, signature)
-  dishes = menu.items(edit tx, viewer.scope).filter(item => item.kind == :meal)
-  guests = dishes.sum(dish => order.quantity_of(dish))
+  guests = order.guests(menu.items(edit tx, viewer.scope))
   SignedOrder { signature: format.Flat(signature), guests, lines: order.lines }
 }
 

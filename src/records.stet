@@ -17,6 +17,7 @@ pub data Records {
   hosts: List<Host>,
   menu: List<Item>,
   order: Order,
+  dishes_floor: Order,
   servings: List<Serving>,
   extras: List<Extra>,
   discounts: List<Discount>,
@@ -28,6 +29,7 @@ pub fn read_all(edit tx: Tx, scope: Scope) -> Records {
     hosts: tx.all<Host>("select * from {scope.hosts()} order by account_id"),
     menu: menu.items(edit tx, scope),
     order: orders.latest(edit tx, scope),
+    dishes_floor: orders.read_version(edit tx, scope, scope.event.dishes_floor_version),
     servings: tx.all<Serving>("select item_id, quantity, replaces_item_id from {scope.servings()}"),
     extras: tx.all<Extra>("select * from {scope.extras()} order by id"),
     discounts: tx.all<Discount>("select * from {scope.discounts()} order by id"),

@@ -10,6 +10,7 @@ import ./discounts { Discount, is_taken_off }
 import ./extras { Extra }
 import ./guarantee { is_guaranteed }
 import ./menu { Kind }
+import ./orders { Order }
 import ./parts { is_fair_share }
 import ./rates { Rates }
 import ./records { Records, read_all }
@@ -53,7 +54,8 @@ fn item_lines(lines: [Line]) -> List<ItemLine> {
   })
 }
 
-pub data MealCounts is Json { ordered: Int, served: Int, billed: Int }
+// `guaranteed` is the meals that no later order may take off.
+pub data MealCounts is Json { ordered: Int, guaranteed: Int, served: Int, billed: Int }
 pub data Share is Json { account_id: Int, charges: Charges }
 
 // These claims say that a statement adds up, so they hold for any that's sent.
@@ -228,10 +230,12 @@ fn draw_up(records: Records, stage: Stage) -> Statement uses nothing {
   billed = rates.to_bill(records.event, records.order)
   whole = charges.for_event(costs, records.discounts, billed)
   shares = charges.share_out(whole, records.hosts)
+  binding = if stage == :planning { records.dishes_floor } else { records.order }
   Statement {
     stage,
     meal_counts: MealCounts {
       ordered: meals.sum(line => line.tally.ordered),
+      guaranteed: binding.guests(records.menu),
       served: meals.sum(line => line.tally.served),
       billed: meals.sum(line => line.billed),
     },
@@ -253,13 +257,19 @@ fn draw_up(records: Records, stage: Stage) -> Statement uses nothing {
 }
 
 // Nothing that a move changes, the stage included, makes a difference to anybody's amounts.
-pub proof fn moving_changes_no_amount(records: Records, moved: Event, was: Stage, stage: Stage) {
+pub proof fn moving_changes_no_amount(
+  records: Records,
+  moved: Event,
+  dishes_floor: Order,
+  was: Stage,
+  stage: Stage,
+) {
   require moved.minimum_spend == records.event.minimum_spend
   require moved.service_percent == records.event.service_percent
   require moved.tax_percent == records.event.tax_percent
   require moved.bills_shortfall() == records.event.bills_shortfall()
   claim if draw_up(records, was) returns one
-      and draw_up(Records { ..records, event: moved }, stage) returns other {
+      and draw_up(Records { ..records, event: moved, dishes_floor }, stage) returns other {
     one.charges == other.charges and one.shares == other.shares
   }
 }

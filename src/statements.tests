@@ -36,7 +36,8 @@ test "fewer come than were guaranteed, some swap, and the minimum isn't reached"
 
     // The 4 absent guests are billed for the 2 fish that were left, and then 2 beef.
     statement = party.statement()
-    expect statement.json_at("meal_counts") == `{"ordered":30,"served":26,"billed":30}`
+    expect statement.json_at("meal_counts")
+      == `{"ordered":30,"guaranteed":30,"served":26,"billed":30}`
     expect List.filled_by(3, i => statement.int_at("meals.{i}.billed")) == [2, 10, 18]
     expect statement.json_at("guarantee_shortfall") == "40.00"
     expect statement.json_at("bottles.0")

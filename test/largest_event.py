@@ -98,7 +98,8 @@ def check_largest_event():
         call("PUT", f"{event}/rates", {"service_percent": service, "tax_percent": tax}, status=204)
 
     def move(to, status=204, copy=0):
-        call("PUT", f"{event}/dates", {"starts_at": to, "cutoff_at": to}, status=status, copy=copy)
+        dates = {"starts_at": to, "cutoff_at": to, "allow_past": to == past}
+        return call("PUT", f"{event}/dates", dates, status=status, copy=copy)
 
     set_rates(50, 50)
     dishes = fill(f"{event}/menu", ITEMS, lambda n: {"kind": "meal", "name": name, "price": PRICE})
@@ -113,6 +114,8 @@ def check_largest_event():
             fewer = {"replaces_version": version + 1, "lines": lines[1:]}
             assert post(f"{event}/orders", fewer, token=tokens[0], status=409)["code"] == "guaranteed"
 
+    counts = call("GET", f"{event}/statement")["meal_counts"]
+    assert counts["guaranteed"] == ITEMS * QUANTITY
     move(past)
     set_rates(0, 0)
     servings = fill(f"{event}/servings", SERVINGS, lambda n: lines[n % ITEMS])
