@@ -393,6 +393,23 @@ test "a guarantee outlasts any number of postponements, but meals added since ca
   })
 }
 
+test "an event can't be postponed until its servings are voided" {
+  with_server(() => {
+    party = signed_party("2020-06-06", "2020-06-13")
+    served = party.serve(party.beef, 27)
+    refused = party.move_to("2099-06-06", "2099-06-13")
+    expect refusal(refused) == "409 servings_recorded"
+    expect refused.text_at("error").contains("void them first")
+    expect refusal(party.move_to("2099-06-14", "2099-06-13")) == "400 cutoff_after_start"
+    expect party.shows_dates("2020-06-06", "2020-06-13") and party.total() == "3146.00"
+
+    expect party.move_to("2020-06-06", "2020-06-14").status() == 204 and party.total() == "3146.00"
+    expect party.void_serving(served).status() == 204 and party.total() == "3146.00"
+    expect party.move_to("2099-06-06", "2099-06-13").status() == 204 and party.total() == "3146.00"
+    expect party.sign(party.ann, 1, [(party.beef, 31)]).status() == 201
+  })
+}
+
 test "an event that had started keeps its servings and holds its bottles when it's postponed" {
   with_server(() => {
     party = signed_party("2020-06-06", "2020-06-13")
