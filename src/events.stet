@@ -131,6 +131,14 @@ fn move(scheduler: Scheduler, edit tx: Tx, new: NewDates) {
         and (scheduler.scope.event.starts_at <= now or now < moved.starts_at))
   }
 
+  // An event that's left to start in the future has no serving from another evening.
+  claim before Scheduler.set_dates(_, moved) {
+    last Clock.now returned now
+      and (moved.starts_at <= now
+        or last orders.has_begun_serving(_, scope) returned false
+          and scope.event == scheduler.scope.event)
+  }
+
   check_dates(new.cutoff_at, new.starts_at)
   version = orders.latest(edit tx, scheduler.scope).version
   (event, now) = (scheduler.scope.event, Clock.now())

@@ -500,3 +500,23 @@ test "a move that races with the settlement never leaves a settled event in the 
     }
   })
 }
+
+test "of a serving and a postponement that race, just one gets through" {
+  with_server(() => {
+    party = signed_party("2020-06-06", "2020-06-13")
+    (mover, item) = (each(0..2), each(party.beef, party.wine))
+    replies = tasks.map_index(2, i => if i == mover {
+      party.move_to("2099-09-05", "2099-09-12")
+    } else {
+      party.serve(item, 27)
+    })
+
+    (moved, served) = (replies[mover], replies[1 - mover])
+    if moved.status() == 204 {
+      expect refusal(served) == "409 not_started" and party.shows_dates("2099-09-05", "2099-09-12")
+    } else {
+      expect refusal(moved) == "409 servings_recorded" and served.status() == 201
+      expect party.shows_dates("2020-06-06", "2020-06-13")
+    }
+  })
+}

@@ -178,6 +178,7 @@ fn Model.refusal_of_move(self, cutoff: Int, start: Int, allow_past: Bool) -> Tex
     if not @has_passed(from) and @has_passed(to) and not allow_past { return "409 past_date" }
   }
 
+  if not @has_passed(start) and not @servings.is_empty() { return "409 servings_recorded" }
   none
 }
 
@@ -413,6 +414,8 @@ test "the server agrees with a plain model, from the first order until after the
       extra.is_approved = true
     }
 
+    // A drawn step is seldom a postponement, so one is tried on whatever the evening has left.
+    model.play_phase(party, :dinner, [:move(model.cutoff, 3, false)])
     if not model.has_passed(model.start) { model.play(party, :move(1, 2, true)) }
     expect staff().post("{party.path}/settle", "").status() == 204
     model.play_phase(party, :settled, afterward)
