@@ -27,7 +27,8 @@ None.
 14. A move that's refused changes neither date.
 15. Before any discount, our meals never come to less than the dishes that we last signed for, unless
     we were settled before this rule.
-16. A move never puts a future date into the past unless staff allow it.
+16. A move never puts a future date into the past unless staff allow it, nor a start into the future
+    while a serving is on record.
 
 ## Other rules
 - The order in force at the cutoff is the guarantee, from that very moment. If the cutoff is moved
@@ -67,10 +68,12 @@ None.
 - An event may be booked with dates in the past. Its cutoff can't be after its start, and both have
   to be in the years 0 to 9999, in UTC.
 - Staff may move an event until the settlement, and have to give both dates, which are checked as at
-  booking. It keeps all of its records, even its servings, and needs no new signature. A host who
-  tries gets 403, and any other customer 404.
+  booking. It keeps all of its records, and needs no new signature. A host who tries gets 403, and
+  any other customer 404.
 - A move that takes either date from the future to the present or the past gets 409 `past_date`,
   unless it gives `"allow_past": true`. A date that has already passed needs no such word.
+- While any serving is on record, a move whose start is in the future gets 409 `servings_recorded`,
+  even if the start was there already. A move's 400s come first, then `settled`, then `past_date`.
 - The statement's `meal_counts.guaranteed` is all of the latest order's meals from the cutoff. Before
   it, it's those that an earlier move holds, or 0.
 - If the cutoff has passed when an event is moved, no later order may have fewer of any dish than the

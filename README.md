@@ -69,7 +69,7 @@ hosts is refused there.
 | `POST /events` | Staff | Books an event, whose `service_percent` and `tax_percent` are 0 by default |
 | `GET /events`, `GET …` | Staff, hosts | Lists the caller's events, or shows one with its hosts |
 | `PUT …/hosts` | Staff | Replaces the `hosts`, with their weights and authority |
-| `PUT …/dates` | Staff | Moves the event, and needs both `starts_at` and `cutoff_at`. What was already guaranteed or held stays so. To take a future date into the past, it also needs `"allow_past": true` |
+| `PUT …/dates` | Staff | Moves the event, and needs both `starts_at` and `cutoff_at`. What was already guaranteed or held stays so. To take a future date into the past, it also needs `"allow_past": true`. Any servings have to be voided before it can start in the future |
 | `PUT …/rates` | Staff | Changes the `service_percent` and the `tax_percent`, and needs both |
 | `POST …/menu`, `DELETE …/menu/:id` | Staff | Adds a dish or a bottle, or removes one that was never used |
 | `POST …/orders` | Authorized hosts | Signs a new version of the whole order |
@@ -146,6 +146,8 @@ functions. The tests try today's routes, and the database makes the checks that 
   as it was. No new order has fewer of any item than its floor, whatever the dates are.
 - **A date only moves into the past if staff allow it.** Without `allow_past`, a cutoff or a start
   that's still to come, by the server's clock, is still to come after the move.
+- **A postponed event has no servings.** A move only sets a start in the future after it has looked
+  for the event's servings and found none. Finding them is only tested.
 - **A move changes no amount.** The same records give the same charges and shares, whatever the dates,
   the floors and the stage are. That a move writes nothing else, and that one which is refused
   writes nothing, are only tested.

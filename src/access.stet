@@ -292,7 +292,7 @@ fn lock(edit tx: Tx, events: sql.Writable<Events, sql.Everyone>, id: Int) -> Sco
   Scope { event: error.found(tx.one<Event>("select * from {events} where id = {id} for update")) }
 }
 
-fn Scope.check_unsettled(self) {
+pub fn Scope.check_unsettled(self) {
   if @event.settled_at is not none { fail error.conflict("the event is settled", code: "settled") }
 }
 

@@ -179,3 +179,28 @@ test "an event from before there were shortfalls is billed one, unless it was al
     expect staff().get("/events/1/bills/3").json_at("share.total") == "3366.00"
   })
 }
+
+test "an event that an earlier release postponed with its servings has to have them voided" {
+  postponed: Sql = """
+    update event set cutoff_at = '2099-06-06T18:00Z', starts_at = '2099-06-13T18:00Z',
+      dishes_floor_version = 1, bottles_floor_version = 1
+    where id = 2
+    """
+  inserts: [Sql; 2] = [cheap_dinners, postponed]
+  test_db.run(main.main, Migrations.steps[..steps_before_shortfalls], inserts: inserts, () => {
+    ann = with_new_token("ann", 2).client
+    order = `{"replaces_version":1,"lines":[{"item_id":3,"quantity":101}]}`
+    dates = `{"cutoff_at":"2099-06-07T18:00:00Z","starts_at":"2099-06-13T18:00:00Z"}`
+    expect ann.get("/events/2/statement").int_at("meal_counts.guaranteed") == 100
+    expect refusal(ann.post("/events/2/orders", order)) == "409 order_closed"
+    expect refusal(staff().put("/events/2/dates", dates.replace("2099-06-07", "2020-06-07")))
+      == "409 past_date"
+    for id in [3, 4] {
+      expect refusal(staff().put("/events/2/dates", dates)) == "409 servings_recorded"
+      expect staff().delete("/events/2/servings/{id}").status() == 204
+    }
+
+    expect staff().put("/events/2/dates", dates).status() == 204
+    expect ann.post("/events/2/orders", order).status() == 201
+  })
+}

@@ -120,28 +120,19 @@ fn change_rates(clerk: Clerk, edit tx: Tx, new: NewRates) {
   tx.must_change(clerk.set_rates(new.service_percent, new.tax_percent))
 }
 
-data NewDates is Json { starts_at: Time, cutoff_at: Time, allow_past: Bool = false }
+pub data NewDates is Json { starts_at: Time, cutoff_at: Time, allow_past: Bool = false }
 
 fn move(scheduler: Scheduler, edit tx: Tx, new: NewDates) {
-  // A date that's still to come stays so, unless staff allow the past.
-  claim before Scheduler.set_dates(_, moved) {
-    new.allow_past
-      or (last Clock.now returned now
-        and (scheduler.scope.event.cutoff_at <= now or now < moved.cutoff_at)
-        and (scheduler.scope.event.starts_at <= now or now < moved.starts_at))
-  }
-
-  // An event that's left to start in the future has no serving from another evening.
-  claim before Scheduler.set_dates(_, moved) {
-    last Clock.now returned now
-      and (moved.starts_at <= now
-        or last orders.has_begun_serving(_, scope) returned false
-          and scope.event == scheduler.scope.event)
-  }
-
   check_dates(new.cutoff_at, new.starts_at)
+  scheduler.scope.check_unsettled()
   version = orders.latest(edit tx, scheduler.scope).version
+  has_servings = orders.has_begun_serving(edit tx, scheduler.scope)
   (event, now) = (scheduler.scope.event, Clock.now())
+  check_move(event, new, has_servings, now)
+  tx.must_change(scheduler.set_dates(after_move(event, new, version, now)))
+}
+
+fn check_move(event: Event, new: NewDates, has_servings: Bool, now: Moment) {
   goes_into_past = new.cutoff_at <= now < event.cutoff_at or new.starts_at <= now < event.starts_at
   if goes_into_past and not new.allow_past {
     fail error.conflict(
@@ -150,7 +141,12 @@ fn move(scheduler: Scheduler, edit tx: Tx, new: NewDates) {
     )
   }
 
-  tx.must_change(scheduler.set_dates(after_move(event, new, version, now)))
+  if has_servings and now < new.starts_at {
+    fail error.conflict(
+      "an event with servings on record can't start in the future, so void them first",
+      code: "servings_recorded",
+    )
+  }
 }
 
 // A date that has passed may be moved into the future. So the order that it was holding becomes a

@@ -410,19 +410,19 @@ test "an event can't be postponed until its servings are voided" {
   })
 }
 
-test "an event that had started keeps its servings and holds its bottles when it's postponed" {
+test "an event that had started holds its bottles when it's postponed" {
   with_server(() => {
     party = signed_party("2020-06-06", "2020-06-13")
     (ann, beef, wine) = (party.ann, party.beef, party.wine)
     _ = party.sign(ann, 1, [(beef, 30), (wine, 6)])
     opened = party.serve(wine, 7)
+    expect refusal(party.move_to("2020-06-06", "2099-09-12")) == "409 servings_recorded"
+    expect party.void_serving(opened).status() == 204
+
     before = party.papers()
     expect party.move_to("2020-06-06", "2099-09-12").status() == 204 and party.papers() == before
     expect refusal(party.serve(wine, 1)) == "409 not_started"
     expect refusal(staff().post("{party.path}/settle", "")) == "409 not_started"
-    expect refusal(party.sign(ann, 2, [(beef, 30), (wine, 8)])) == "409 order_closed"
-
-    expect party.void_serving(opened).status() == 204
     expect refusal(party.sign(ann, 2, [(beef, 30), (wine, 5)])) == "409 bottles_held"
     expect party.sign(ann, 2, [(beef, 30), (wine, 8)]).status() == 201
   })

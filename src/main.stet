@@ -93,8 +93,25 @@ claim before access.Scheduler.set_dates(scheduler, moved) inside db.change {
       })
 }
 
-// The claims on `move` say which dates it may set. A Registrar's events would be a way around them.
-claim never uses access.Scheduler.set_dates except [events.move]
+// An event that's left to start in the future has no serving from another evening.
+claim before access.Scheduler.set_dates(scheduler, moved) inside db.change {
+  last Clock.now returned now
+    and if now < moved.starts_at {
+      last orders.has_begun_serving(_, scope) returned false
+        and scope.event == scheduler.scope.event
+    }
+}
+
+// A date that's still to come stays so, unless the request allows the past.
+claim before access.Scheduler.set_dates(scheduler, moved) inside db.change {
+  last Clock.now returned now
+    and if moved.cutoff_at <= now < scheduler.scope.event.cutoff_at
+        or moved.starts_at <= now < scheduler.scope.event.starts_at {
+          any http.has_read<events.NewDates>(_, _, asked) returned _ { asked.allow_past }
+        }
+}
+
+// These rows would be a way around `set_dates`.
 claim never uses access.Registrar.events except [events.book]
 
 // An order is saved with the service rate of the event that its transaction has locked.

@@ -153,7 +153,7 @@ fn revisions(items: [Item], kind: Kind, signed: Order, wanted: Order) -> List<Re
     .map(item => Revision { signed: signed.quantity_of(item), wanted: wanted.quantity_of(item) })
 }
 
-fn has_begun_serving(edit tx: Tx, scope: Scope) -> Bool {
+pub fn has_begun_serving(edit tx: Tx, scope: Scope) -> Bool {
   tx.one<Int>("select id from {scope.servings()} limit 1") is not none
 }
 

@@ -89,7 +89,7 @@ def check_largest_event():
          "bottles_weight": 1, "extras_weight": n}
         for n, id in enumerate(ids)
     ]
-    past, future = "2020-01-01T18:00:00Z", "9999-12-31T18:00:00Z"
+    earlier, past, future = "2019-01-01T18:00:00Z", "2020-01-01T18:00:00Z", "9999-12-31T18:00:00Z"
     booking = {"name": name, "starts_at": past, "cutoff_at": past, "minimum_spend": 100_000_000}
     event = f"/events/{post('/events', {**booking, 'hosts': hosts})['id']}"
     call("PUT", f"{event}/hosts", {"hosts": hosts[::-1]}, status=204)
@@ -116,6 +116,7 @@ def check_largest_event():
 
     counts = call("GET", f"{event}/statement")["meal_counts"]
     assert counts["guaranteed"] == ITEMS * QUANTITY
+    at_once(16, lambda n: move(future if n % 4 < 2 else past, copy=n))
     move(past)
     set_rates(0, 0)
     servings = fill(f"{event}/servings", SERVINGS, lambda n: lines[n % ITEMS])
@@ -142,10 +143,10 @@ def check_largest_event():
     fill(f"{event}/discounts", DISCOUNTS,
          lambda n: {"name": name, "part": PARTS[n % len(PARTS)], "amount": DISCOUNT})
     unmoved = at_once(HOSTS, bill)
-    at_once(16, lambda n: move(future if n % 4 < 2 else past, copy=n))
-    move(past)
+    at_once(16, lambda n: move(past if n % 4 < 2 else earlier, copy=n))
+    assert move(future, status=409)["code"] == "servings_recorded"
     post(f"{event}/settle", status=204)
-    move(future, status=409)
+    assert move(future, status=409)["code"] == "settled"
 
     bills = at_once(HOSTS, bill)
     assert bills == [{**each, "stage": "settled"} for each in unmoved]
