@@ -1,7 +1,7 @@
 import keys
 import tasks
 import server/scenarios { wait }
-import ./helpers { book_party, refusal, staff, test_keys, with_server }
+import ./helpers { Party, book_for_two, book_party, refusal, staff, test_keys, with_server }
 
 with scenarios
 with Keys, keys.KeyChecks = test_keys()
@@ -22,6 +22,43 @@ test "the statement and each bill list the discounts that stand, oldest first" {
         == `[{"id":1,"name":"Goodwill","part":"top_up","amount":100000000.00},`
           + `{"id":3,"name":"Goodwill","part":"bottles","amount":0.01}]`
     }
+  })
+}
+
+// Returns each discount's amount and what it took off, which the statement and Bo's bill agree on.
+fn listed(party: Party) -> List<Text> {
+  bill = party.bill(party.bo)
+  expect party.statement().json_at("discounts") == bill.json_at("discounts")
+  List.filled_by(bill.int_at("discounts.size"), i => {
+    "{bill.json_at("discounts.{i}.taken_off")} of {bill.json_at("discounts.{i}.amount")}"
+  })
+}
+
+test "each discount shows what it really took off, and a part's are used oldest first" {
+  with_server(() => {
+    party = book_for_two()
+    _ = party.sign(party.ann, 0, [(party.beef, 30)])
+    for amount in ["500", "300"] { _ = party.discount("top_up", amount) }
+    expect listed(party) == ["500.00 of 500.00", "200.00 of 300.00"]
+    expect party.statement().json_at("charges.discount") == "700.00"
+    expect party.statement().json_at("charges.total") == "2376.00"
+
+    _ = party.serve(party.beef, 42)
+    expect listed(party) == ["0.00 of 500.00", "0.00 of 300.00"]
+    expect party.statement().json_at("charges.total") == "3326.40"
+  })
+}
+
+test "a discount can come off a shortfall, and a settled event shows that too" {
+  with_server(() => {
+    party = book_for_two()
+    _ = party.sign(party.ann, 0, [(party.beef, 30)])
+    _ = party.serve(party.fish, 30)
+    mistake = party.discount("meals", "1000")
+    for part in ["meals", "bottles", "meals"] { _ = party.discount(part, "1000") }
+    _ = party.void_discount(mistake)
+    expect staff().post("{party.path}/settle", "").status() == 204
+    expect listed(party) == ["1000.00 of 1000.00", "0.00 of 1000.00", "800.00 of 1000.00"]
   })
 }
 
