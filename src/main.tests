@@ -317,6 +317,18 @@ fn levy(rate: Percent, owed: [Int]) -> List<Int> {
 
 fn added(these: [Int], those: [Int]) -> List<Int> { List.filled_by(3, at => these[at] + those[at]) }
 
+// One part's discounts are used oldest first, until its cents run out.
+fn Model.check_taken_off(self, bills: [Reply], part: Int, cents: Int) {
+  var left = cents
+  for at, given in @discounts {
+    if given.part != part { continue }
+    used = min(given.amount.units, left)
+    left -= used
+    expect cents_at(bills, "discounts.{at}.amount") == List.filled(3, given.amount.units)
+    expect cents_at(bills, "discounts.{at}.taken_off") == List.filled(3, used)
+  }
+}
+
 // Goes from each host's share of the four parts to their share of the total.
 fn Model.check_sums(self, bills: [Reply]) {
   var off = List.filled(3, 0), owed = List.filled(3, 0), service = List.filled(3, 0)
@@ -326,6 +338,7 @@ fn Model.check_sums(self, bills: [Reply]) {
     own = cents_at(bills, "share.{name}")
     offered = @discounts.filter(each => each.part == part).sum(each => each.amount.units)
     taken = hand_out(min(offered, own.sum()), own)
+    @check_taken_off(bills, part, own.sum())
     off = added(off, taken)
     owed = added(owed, List.filled_by(3, at => own[at] - taken[at]))
   }

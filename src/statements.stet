@@ -94,6 +94,8 @@ pub type Statement {
   claim every extra in @approved_extras { extra.status == :approved }
   claim @charges.meals + @charges.bottles + @charges.extras + @charges.top_up
     == max(@charges.meals + @charges.bottles + @charges.extras, @minimum_spend)
+  // What the listed discounts say that they took off is what came off.
+  claim @discounts.sum(discount => discount.amount) == @charges.discount
   // The shares add up to the total, and so does each part of them.
   claim @shares.sum(share => share.charges.total) == @charges.total
   claim @shares.sum(share => share.charges.meals) == @charges.meals
