@@ -29,6 +29,7 @@ None.
     we were settled before this rule.
 16. A move never puts a future date into the past unless staff allow it, nor a start into the future
     while a serving is on record.
+17. What the listed discounts took off adds up to the event's discount, to the cent.
 
 ## Other rules
 - The order in force at the cutoff is the guarantee, from that very moment. If the cutoff is moved
@@ -58,7 +59,8 @@ None.
   Tax is always at the event's rate. Events and orders from before there were rates have rates of 0.
 - A discount comes off one part: `meals`, `bottles`, `extras` or `top_up`. It needs no approval. A
   part's discounts together take off no more than that part comes to when it's read, and the rest
-  never moves to another part. Those that stand are listed oldest first, at their recorded amounts.
+  never moves to another part. Those that stand are listed oldest first, with their recorded `amount`
+  and what they've `taken_off` the whole event. A part's are used oldest first, until it runs out.
 - Service is on the meals, bottles and approved extras, after their discounts. Tax is on all four
   parts after their discounts, plus the service. Each is rounded once for the whole event, to the
   nearest cent, and half a cent goes up. The total is the four parts, less the discount, plus both.

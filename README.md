@@ -87,7 +87,8 @@ hosts is refused there.
 
 The event's charges and each share have `meals`, `bottles`, `extras`, `top_up`, `discount`, `service`,
 `tax` and `total`. The statement and each bill also show the rates that were billed, and list the
-`discounts` that stand. The statement's `guarantee_shortfall` is the part of `meals` that's on no line.
+`discounts` that stand, each with its `amount` and what it has really `taken_off`. The statement's
+`guarantee_shortfall` is the part of `meals` that's on no line.
 
 Money has at most two decimal places, a rate at most three, and times are RFC 3339. Accounts, events,
 servings and extras come in pages: pass a reply's `next` as `?after=`. A refusal is
@@ -118,6 +119,9 @@ functions. The tests try today's routes, and the database makes the checks that 
   settled before this rule has no shortfall. The settlement does the marking, which is only tested.
 - **A discount stays in its part.** Each part loses what its own discounts come to, or all that it
   costs if that's less.
+- **Each discount shows what it took off,** which is all that it can of what those before it have
+  left of its part. Together they come to the event's discount. That they're read oldest first is
+  only tested.
 - **Service and tax are at the rates shown,** to the nearest cent, with half a cent going up. Service
   is on the meals, bottles and extras after their discounts. Tax is on all four parts after theirs,
   plus the service. With rates of 0 and no discounts, the event and each host pay just their parts.

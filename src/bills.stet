@@ -7,7 +7,7 @@ import server/verbs { Verbs }
 import ./access { User, Viewer }
 import ./charges { Charges }
 import ./deposits { Deposit }
-import ./discounts { Discount }
+import ./discounts { Applied }
 import ./extras { Extra }
 import ./statements { Stage, Statement }
 import ./units { Money, Percent }
@@ -21,7 +21,7 @@ pub fn add_routes(edit router: http.Router<User>) {
 data Bill is Json {
   account_id: Int,
   stage: Stage,
-  discounts: List<Discount>,
+  discounts: List<Applied>,
   service_percent: Percent,
   tax_percent: Percent,
   event_total: Money,

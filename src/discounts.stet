@@ -1,4 +1,5 @@
 // Staff take an amount off one part of an event's cost.
+import format
 import json { Json }
 import sql { Row }
 import server/db { Tx }
@@ -50,6 +51,49 @@ pub fn taken_off(costs: Parts, discounts: [Discount]) -> Parts {
     extras: off_part(costs.extras, :extras, discounts),
     top_up: off_part(costs.top_up, :top_up, discounts),
   }
+}
+
+// A discount as it's listed, with what it really took off the whole event.
+pub data Applied is Json { discount: format.Flat<Discount>, taken_off: Cost }
+
+fn cost_of(costs: Parts, part: Part) -> Cost {
+  match part {
+    :meals => costs.meals
+    :bottles => costs.bottles
+    :extras => costs.extras
+    :top_up => costs.top_up
+  }
+}
+
+// Whether each discount is listed, and takes off all that it can of what the older ones have left.
+pub spec fn are_used_in_order(listed: [Applied], costs: Parts, discounts: [Discount]) -> Bool {
+  listed.size == discounts.size and every i, discount in discounts {
+    left = max(cost_of(costs, discount.part) - offered(discounts[..i], discount.part), 0)
+    listed[i].discount.value == discount and listed[i].taken_off == min(discount.amount, left)
+  }
+}
+
+spec fn all_taken_off(costs: Parts, discounts: [Discount]) -> Money {
+  min(costs.meals, offered(discounts, :meals))
+    + min(costs.bottles, offered(discounts, :bottles))
+    + min(costs.extras, offered(discounts, :extras))
+    + min(costs.top_up, offered(discounts, :top_up))
+}
+
+pub fn itemize(costs: Parts, discounts: [Discount]) -> List<Applied> {
+  claim are_used_in_order(result, costs, discounts)
+  claim result.sum(applied => applied.taken_off) == all_taken_off(costs, discounts)
+
+  var listed = List<Applied>()
+  for at, discount in discounts {
+    invariant listed.sum(applied => applied.taken_off) == all_taken_off(costs, discounts[..at])
+
+    cost = cost_of(costs, discount.part)
+    left = cost - off_part(cost, discount.part, discounts[..at])
+    listed.push(Applied { discount: format.Flat(discount), taken_off: min(discount.amount, left) })
+  }
+
+  listed
 }
 
 data NewDiscount is Json { name: Name, part: Part, amount: Payment }

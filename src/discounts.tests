@@ -19,8 +19,8 @@ test "the statement and each bill list the discounts that stand, oldest first" {
 
     for reply in [party.statement(), party.bill(party.ann), party.bill(party.cy)] {
       expect reply.json_at("discounts")
-        == `[{"id":1,"name":"Goodwill","part":"top_up","amount":100000000.00},`
-          + `{"id":3,"name":"Goodwill","part":"bottles","amount":0.01}]`
+        == `[{"id":1,"name":"Goodwill","part":"top_up","amount":100000000.00,"taken_off":0.00},`
+          + `{"id":3,"name":"Goodwill","part":"bottles","amount":0.01,"taken_off":0.00}]`
     }
   })
 }

@@ -6,7 +6,7 @@ import server/http
 import server/verbs { Verbs }
 import ./access { Event, Scope, User, Viewer }
 import ./charges { Charges }
-import ./discounts { Discount, is_taken_off }
+import ./discounts { Applied, are_used_in_order, is_taken_off }
 import ./extras { Extra }
 import ./guarantee { is_guaranteed }
 import ./menu { Kind }
@@ -68,7 +68,7 @@ pub type Statement {
   approved_extras: List<Extra>,
   pub readonly pending_extras: List<Extra>,
   minimum_spend: Amount,
-  pub readonly discounts: List<Discount>,
+  pub readonly discounts: List<Applied>,
   pub readonly service_percent: Percent,
   pub readonly tax_percent: Percent,
   pub readonly charges: Charges,
@@ -95,7 +95,7 @@ pub type Statement {
   claim @charges.meals + @charges.bottles + @charges.extras + @charges.top_up
     == max(@charges.meals + @charges.bottles + @charges.extras, @minimum_spend)
   // What the listed discounts say that they took off is what came off.
-  claim @discounts.sum(discount => discount.amount) == @charges.discount
+  claim @discounts.sum(applied => applied.taken_off) == @charges.discount
   // The shares add up to the total, and so does each part of them.
   claim @shares.sum(share => share.charges.total) == @charges.total
   claim @shares.sum(share => share.charges.meals) == @charges.meals
@@ -150,7 +150,7 @@ proof fn lines_agree(records: Records, all: [Tally], lines: [Line], kind: Kind) 
 fn draw_up(records: Records, stage: Stage) -> Statement uses nothing {
   claim result.stage == stage
   claim result.minimum_spend == records.event.minimum_spend
-  claim result.discounts == records.discounts
+  claim are_used_in_order(result.discounts, result.charges.parts(), records.discounts)
   claim is_taken_off(result.charges.off, result.charges.parts(), records.discounts)
   claim result.approved_extras == records.extras.filter(extra => extra.status == :approved)
   claim result.pending_extras == records.extras.filter(extra => extra.status == :pending)
@@ -247,7 +247,7 @@ fn draw_up(records: Records, stage: Stage) -> Statement uses nothing {
     approved_extras: records.extras.filter(extra => extra.status == :approved),
     pending_extras: records.extras.filter(extra => extra.status == :pending),
     minimum_spend: records.event.minimum_spend,
-    discounts: records.discounts,
+    discounts: discounts.itemize(costs, records.discounts),
     service_percent: billed.service_percent,
     tax_percent: billed.tax_percent,
     charges: whole,

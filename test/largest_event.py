@@ -157,6 +157,7 @@ def check_largest_event():
         assert sum(each["share"][field] for each in bills) == amount
     assert sum(each["balance_due"] for each in bills) == charges["total"] - DEPOSITS * DEPOSIT
     assert len(bills[0]["discounts"]) == DISCOUNTS
+    assert sum(each["taken_off"] for each in bills[0]["discounts"]) == charges["discount"]
 
 
 servers = [
