@@ -1,8 +1,10 @@
 import keys
 import sql
-import server/scenarios
+import server/scenarios { anonymous, becomes_true, set_peer }
 import server/test_db
-import ./helpers { add_item, rates_in, refusal, staff, test_keys, with_new_token, with_token }
+import ./helpers {
+  add_item, rates_in, refusal, staff, test_keys, with_new_token, with_server, with_token,
+}
 import ./main
 
 with scenarios
@@ -202,5 +204,19 @@ test "an event that an earlier release postponed with its servings has to have t
 
     expect staff().put("/events/2/dates", dates).status() == 204
     expect ann.post("/events/2/orders", order).status() == 201
+  })
+}
+
+fn health() -> Int { anonymous().get("/healthz").status() }
+
+test "the health check fails while the database is stopped, and passes once it's back" {
+  with_server(() => {
+    expect health() == 200
+    set_peer("sql", :down)
+    expect staff().get("/events").status() == 503
+    expect becomes_true(15s, () => health() == 503)
+
+    set_peer("sql", :ok)
+    expect becomes_true(15s, () => health() == 200)
   })
 }
