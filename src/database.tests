@@ -1,6 +1,6 @@
 import keys
 import sql
-import server/scenarios { anonymous, becomes_true, set_peer }
+import server/scenarios { PeerResponse, anonymous, becomes_true, set_peer, wait }
 import server/test_db
 import ./helpers {
   add_item, rates_in, refusal, staff, test_keys, with_new_token, with_server, with_token,
@@ -218,5 +218,24 @@ test "the health check fails while the database is stopped, and passes once it's
 
     set_peer("sql", :ok)
     expect becomes_true(15s, () => health() == 200)
+  })
+}
+
+test "however the database is lost, and for however long, each health check says so promptly" {
+  set_time_limit(120s)
+  with_server(() => {
+    (fault, gap) = (each(PeerResponse.down, :stall, :drop), each(1s, 10m))
+    for _outage in 0..2 {
+      expect staff().get("/events").status() == 200 and health() == 200
+      set_peer("sql", fault)
+      for _ in 0..3 {
+        wait(gap)
+        asked_at = Clock.monotonic()
+        expect health() == 503 and Clock.monotonic() - asked_at < 5s
+      }
+
+      set_peer("sql", :ok)
+      expect becomes_true(15s, () => health() == 200)
+    }
   })
 }
