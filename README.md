@@ -83,7 +83,7 @@ hosts is refused there.
 | `GET …/statement` | Staff, hosts | Compares the evening with the order, and shows every share |
 | `GET …/bills/:account_id` | Staff, that host | Shows one host's bill |
 | `POST …/settle` | Staff | Makes the bills final |
-| `GET /healthz` | Anyone | Says whether the server is ready |
+| `GET /healthz` | Anyone | Says whether the server is ready. It's 503 while the database can't be reached, or takes over 2 s to answer |
 
 The event's charges and each share have `meals`, `bottles`, `extras`, `top_up`, `discount`, `service`,
 `tax` and `total`. The statement and each bill also show the rates that were billed, and list the
@@ -205,5 +205,7 @@ The tests run the real server on Postgres.
   how long replies take.
 - That a new release doesn't change a settled bill. Bills are worked out on each read, so
   src/database.tests pins one that the first release stored, and one from just before shortfalls.
+- That `/healthz` fails while the database is stopped, silent or dropping connections, and passes
+  once it's back (src/database.tests).
 - Requests that race or are retried. `test/largest_event.py` fills an event to every quota through
   two copies of the server, and checks that each host's discount, service and tax are exact.

@@ -236,6 +236,10 @@ test "however the database is lost, and for however long, each health check says
 
       set_peer("sql", :ok)
       expect becomes_true(15s, () => health() == 200)
+
+      // Each of the server's cores reuses its last answer for 250 ms.
+      wait(1s)
+      for _ in 0..8 { expect health() == 200 }
     }
   })
 }

@@ -163,7 +163,7 @@ fn add_routes(edit router: http.Router<User>) {
   discounts.add_routes(edit router)
   bills.add_routes(edit router)
   settlement.add_routes(edit router)
-  router.health("/healthz", () => true)
+  router.health("/healthz", database.is_reachable)
 }
 
 // HOSTS lists the names that the server answers to, and DATABASE_URL names the database.
