@@ -93,7 +93,7 @@ The event's charges and each share have `meals`, `bottles`, `extras`, `top_up`, 
 Money has at most two decimal places, a rate at most three, and times are RFC 3339. Accounts, events,
 servings and extras come in pages: pass a reply's `next` as `?after=`. A refusal is
 `{"error": "why"}`, usually with a `code`. Send an `Idempotency-Key` header with a write, and a retry
-within a day won't record it twice.
+within a day won't record it twice. Making a token is the exception: each retry makes a new one.
 
 ## What's proved and what's tested
 
@@ -115,8 +115,9 @@ functions. The tests try today's routes, and the database makes the checks that 
   charged are exactly those marked approved. The total is the four parts, less the discount, plus
   service and tax.
 - **The guarantee keeps its value.** Before discounts, the meals come to at least the latest order's
-  dishes at their prices, and to exactly that if there's a shortfall. An event that's marked as
-  settled before this rule has no shortfall. The settlement does the marking, which is only tested.
+  dishes at their prices, and to exactly that if there's a shortfall. The exception is an event
+  that an earlier build settled, which has no shortfall. Telling those apart, by a mark that the
+  settlement now leaves, is only tested.
 - **A discount stays in its part.** Each part loses what its own discounts come to, or all that it
   costs if that's less.
 - **Each discount shows what it took off,** which is all that it can of what those before it have

@@ -1,5 +1,8 @@
 # Reviews
 
+The owner has answered questions 1 to 11 below. The behavior in 1, 3, 4, 5 and 11 has been changed,
+and the rest stands. NOTES.md and README.md have today's rules.
+
 ## 2027-01-09, at 836efd0
 
 **No bug found.**
