@@ -1,11 +1,5 @@
 # Notes
 
-## Open questions
-- Should a cheaper plate ever lower the bill? It still can, though never below the guarantee, if a
-  dearer dish was served too. With 100 Beef at 60.00 signed for and 10 Lobster at 100.00 served, the
-  meals are 6,400.00. Then 20 child's plates at 15.00 take the place of absent guests' Beef, and the
-  meals are 6,000.00. For now that stands, since only the signed order is promised.
-
 ## Rules that must always hold
 1. We pay for the meals we guaranteed or the meals served, whichever is more, and a guest who swaps
    a dish is still one meal.
@@ -48,6 +42,8 @@
 - What the lines of meals fall short of the latest order's dishes, at their prices, is the statement's
   `guarantee_shortfall`. It's part of `meals`, and so of the minimum spend, the shares, the discounts,
   the service and the tax. It's 0.00 on an event that was settled by a build which billed none.
+- A cheaper plate may lower meals that are above the order's value, as far as that value and no
+  further.
 - The order says how many bottles may be opened, and only those that are opened are charged. Any
   beyond it are an extra, and are shared as the extras are, even if one host pays for the other wine.
 - Meals, bottles and approved extras count toward the minimum spend, and the top-up is shared as
