@@ -3,25 +3,24 @@ import server/access_test { Customer }
 import server/request_search
 import server/scenarios
 import server/test_db
-import ./helpers { Party, add_item, add_person, booking, host, staff, test_keys, with_server }
+import ./helpers { Party, Terms, book, booking, staff, test_keys, with_server }
 
 with scenarios
 with Keys, keys.KeyChecks = test_keys()
 
-// Books an event that has already started. The first host is authorized, and the second isn't.
+// Books an event that has already started. Only Ann is authorized.
 fn set_up_family(name: Str) -> Customer {
-  (ann, cy) = (add_person("{name} ann"), add_person("{name} cy"))
-  all = [host(ann, true, [1, 1, 1]), host(cy, false, [1, 0, 1])]
-  body = booking(all, "100", name).replace("2027-03-01", "2027-02-28")
-  id = staff().post("/events", body).int_at("id")
-  path = "/events/{id}"
-  beef = add_item(path, "meal", "{name} beef", "60")
-  fish = add_item(path, "meal", "{name} fish", "50")
-  pasta = add_item(path, "meal", "{name} pasta", "40")
-  wine = add_item(path, "bottle", "{name} wine", "35.50")
-  party = Party { path, ann, bo: ann, cy, beef, fish, pasta, wine }
+  terms = Terms {
+    name,
+    cutoff_at: "2027-02-28T10:00:00Z",
+    starts_at: "2027-02-28T11:00:00Z",
+    minimum_spend: "100",
+  }
 
-  _ = party.replace_hosts(all)
+  party = book([[1, 1, 1], [1, 0, 1], [1, 0, 1]], terms, prefix: "{name} ")
+  Party { path, hosts, ann, cy, beef, fish, wine, .. } = party
+
+  _ = party.replace_hosts(hosts)
   _ = party.set_rates("20", "8.875")
   _ = party.move("2027-02-27T10:00:00Z", "2027-02-27T11:00:00Z")
   _ = party.sign(ann, 0, [(beef, 2), (wine, 1)])
@@ -37,7 +36,7 @@ fn set_up_family(name: Str) -> Customer {
   _ = party.bill(ann)
 
   // The test can't always guess where a page ends. A second page of events needs a second event.
-  _ = staff().post("/events", body)
+  _ = staff().post("/events", booking(hosts, terms))
   for list in ["/events", "{path}/servings"] {
     _ = ann.client.get("{list}?after={ann.client.get("{list}?limit=1").text_at("next")}")
   }

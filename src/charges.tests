@@ -1,25 +1,16 @@
 import keys
 import tasks
 import server/scenarios { wait }
-import ./helpers {
-  Party, add_item, add_person, booking, host, rates_in, staff, test_keys, with_rates, with_server,
-}
+import ./helpers { Party, Terms, book, rates_in, staff, test_keys, with_server }
 import ./units { Weight }
 
 with scenarios
 with Keys, keys.KeyChecks = test_keys()
 
-// Books an event that has started. The weights are Ann's, Bo's and Cy's, and any of them who has
-// none isn't a host. Only Ann is authorized.
 fn started(weights: [[Weight; 3]], minimum_spend: Str, service: Str, tax: Str) -> Party {
-  people = ["ann", "bo", "cy"].map(name => add_person(name))
-  all = List.filled_by(weights.size, i => host(people[i], i == 0, weights[i]))
-  id = staff().post("/events", with_rates(booking(all, minimum_spend), service, tax)).int_at("id")
-  path = "/events/{id}"
-  beef = add_item(path, "meal", "Beef", "60")
-  wine = add_item(path, "bottle", "Rioja", "35.50")
+  party = book(weights, Terms { minimum_spend, service_percent: service, tax_percent: tax })
   wait(2h)
-  Party { path, ann: people[0], bo: people[1], cy: people[2], beef, fish: beef, pasta: beef, wine }
+  party
 }
 
 // Meals are 4,200.00, bottles 1,065.00 and the top-up 735.00.

@@ -5,8 +5,8 @@ import time
 import server/scenarios { Reply }
 import server/test_db
 import ./helpers {
-  Party, Person, add_person, book_for_two, book_party, booking, broken_rule, evening, host,
-  rates_in, refusal, staff, test_keys, with_rates, with_server,
+  Party, Person, Terms, add_person, book_for_two, book_party, booking, broken_rule, evening, host,
+  rates_in, refusal, staff, test_keys, with_server,
 }
 
 with scenarios
@@ -41,13 +41,13 @@ test "a booking is refused unless its terms make sense" {
       (booking([pays_all, host(waiter, true, [0, 0, 0])]), "bad_host"),
       (booking([Host { ..pays_all, account_id: 99 }]), "bad_host"),
       (booking(List.filled(51, pays_all)), "too_many"),
-      (booking([pays_all]).replace("T10:", "T12:"), "cutoff_after_start"),
+      (booking([pays_all], Terms { cutoff_at: "2027-03-01T12:00:00Z" }), "cutoff_after_start"),
     ] {
       expect refusal(staff().post("/events", body)) == "400 {code}"
     }
 
     for minimum_spend in ["-1", "0.001", "100000000.01"] {
-      expect staff().post("/events", booking([pays_all], minimum_spend)).status() == 400
+      expect staff().post("/events", booking([pays_all], Terms { minimum_spend })).status() == 400
     }
 
     expect ann.client.post("/events", booking([pays_all])).status() == 403
@@ -166,9 +166,7 @@ test "the database itself refuses a deposit that stands without its host, and no
 }
 
 fn booking_at(payer: Person, cutoff_at: Str, starts_at: Str) -> Text {
-  booking([host(payer, true, [1, 1, 1])])
-    .replace("2027-03-01T10:00:00Z", cutoff_at)
-    .replace("2027-03-01T11:00:00Z", starts_at)
+  booking([host(payer, true, [1, 1, 1])], Terms { cutoff_at, starts_at })
 }
 
 test "a time that an offset moves past the year 9999 is refused" {
@@ -201,15 +199,15 @@ test "a booking is accepted just if its times can be sent back in RFC 3339" (dra
 test "an event's rates are given at booking or are 0, and staff change them" {
   with_server(() => {
     party = book_party()
-    body = booking([host(party.ann, true, [1, 1, 1])])
-    other = "/events/{staff().post("/events", with_rates(body, "20", "8.875")).int_at("id")}"
+    body = booking(party.hosts, Terms { service_percent: "20", tax_percent: "8.875" })
+    other = "/events/{staff().post("/events", body).int_at("id")}"
     expect rates_in(party.cy.client.get(party.path)) == "0.000 0.000"
     expect party.set_rates("0.001", "50").status() == 204
     expect rates_in(party.cy.client.get(party.path)) == "0.001 50.000"
     expect rates_in(staff().get(other)) == "20.000 8.875"
     expect staff().get("/events").json_at("items.1.tax_percent") == "8.875"
 
-    just_tax = body.replace(`"hosts":`, `"tax_percent":7,"hosts":`)
+    just_tax = booking(party.hosts, Terms { tax_percent: "7" })
     expect rates_in(staff().get("/events/{staff().post("/events", just_tax).int_at("id")}"))
       == "0.000 7.000"
   })
@@ -218,10 +216,10 @@ test "an event's rates are given at booking or are 0, and staff change them" {
 test "a rate is from 0 to 50 with three decimal places, and a change needs staff and both rates" {
   with_server(() => {
     party = book_party()
-    body = booking([host(party.ann, true, [1, 1, 1])])
     for bad in ["50.001", "-1", "8.8755", "null"] {
       for (service, tax) in [(bad, "5"), ("5", bad)] {
-        expect staff().post("/events", with_rates(body, service, tax)).status() == 400
+        body = booking(party.hosts, Terms { service_percent: service, tax_percent: tax })
+        expect staff().post("/events", body).status() == 400
         expect party.set_rates(service, tax).status() == 400
       }
     }

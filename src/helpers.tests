@@ -52,22 +52,34 @@ pub fn host(person: Person, is_authorized: Bool, weights: [Weight; 3]) -> Host {
   }
 }
 
-// The cutoff is an hour into the scene, and the dinner starts an hour after that.
-pub fn booking(all: [Host], minimum_spend: Str = "0", name: Str = "Golden anniversary") -> Text {
+// ## Booking an event
+
+// By default the cutoff is an hour into the scene, and the dinner starts an hour after that. The
+// values are text, so that a test can send bad ones. A rate that's none is left out.
+pub data Terms {
+  name: Text = "Golden anniversary",
+  cutoff_at: Text = "2027-03-01T10:00:00Z",
+  starts_at: Text = "2027-03-01T11:00:00Z",
+  minimum_spend: Text = "0",
+  service_percent: Text? = none,
+  tax_percent: Text? = none,
+}
+
+// Returns the body of a request to book an event.
+pub fn booking(hosts: [Host], terms: Terms = Terms {}) -> Text {
+  service = terms.service_percent.map(rate => ",\"service_percent\":{rate}") else ""
+  tax = terms.tax_percent.map(rate => ",\"tax_percent\":{rate}") else ""
   """
-    \{"name":"{name}","cutoff_at":"2027-03-01T10:00:00Z","starts_at":"2027-03-01T11:00:00Z",
-    "minimum_spend":{minimum_spend},"hosts":{json.encode(all)}}
+    \{"name":"{terms.name}","cutoff_at":"{terms.cutoff_at}","starts_at":"{terms.starts_at}",
+    "minimum_spend":{terms.minimum_spend}{service}{tax},"hosts":{json.encode(hosts)}}
     """
 }
 
-// Adds the rates to a booking.
-pub fn with_rates(booking: Str, service: Str, tax: Str) -> Text {
-  booking.replace(`"hosts":`, "\"service_percent\":{service},\"tax_percent\":{tax},\"hosts\":")
-}
-
-// Three siblings share the meals and the extras, and Ann pays for the wine. Cy isn't authorized.
+// An event, three siblings and four items on its menu. `hosts` are the first one, two or three of
+// the siblings, as they were booked. Any other has an account, but is a stranger to the event.
 pub data Party {
   path: Text,
+  hosts: List<Host>,
   ann: Person,
   bo: Person,
   cy: Person,
@@ -77,37 +89,54 @@ pub data Party {
   wine: Int,
 }
 
+pub fn Party.sibling(self, at: Int) -> Person { [@ann, @bo, @cy][at] }
+
 pub fn add_item(event_path: Str, kind: Str, name: Str, price: Str) -> Int {
   body = "\{\"kind\":\"{kind}\",\"name\":\"{name}\",\"price\":{price}}"
   staff().post("{event_path}/menu", body).int_at("id")
 }
 
+// `weights` has an entry for each host, and the first `authorized` of them are authorized. The
+// people's and the items' names begin with `prefix`.
+pub fn book(weights: [[Weight; 3]], terms: Terms, authorized: Int = 1, prefix: Str = "") -> Party {
+  people = ["ann", "bo", "cy"].map(name => add_person("{prefix}{name}"))
+  hosts = List.filled_by(weights.size, i => host(people[i], i < authorized, weights[i]))
+  path = "/events/{staff().post("/events", booking(hosts, terms)).int_at("id")}"
+  beef = add_item(path, "meal", "{prefix}Beef", "60")
+  fish = add_item(path, "meal", "{prefix}Fish", "50")
+  pasta = add_item(path, "meal", "{prefix}Pasta", "40")
+  wine = add_item(path, "bottle", "{prefix}Rioja", "35.50")
+  Party { path, hosts, ann: people[0], bo: people[1], cy: people[2], beef, fish, pasta, wine }
+}
+
+// Three siblings share the meals and the extras, and Ann pays for the wine. Cy isn't authorized.
 pub fn book_party(minimum_spend: Str = "0") -> Party {
-  (ann, bo, cy) = (add_person("ann"), add_person("bo"), add_person("cy"))
-  all = [host(ann, true, [1, 1, 1]), host(bo, true, [1, 0, 1]), host(cy, false, [1, 0, 1])]
-  id = staff().post("/events", booking(all, minimum_spend)).int_at("id")
-  path = "/events/{id}"
-  beef = add_item(path, "meal", "Beef", "60")
-  fish = add_item(path, "meal", "Fish", "50")
-  pasta = add_item(path, "meal", "Pasta", "40")
-  wine = add_item(path, "bottle", "Rioja", "35.50")
-  Party { path, ann, bo, cy, beef, fish, pasta, wine }
+  book([[1, 1, 1], [1, 0, 1], [1, 0, 1]], Terms { minimum_spend }, authorized: 2)
 }
 
 pub fn evening(day: Str) -> Text { "{day}T18:00:00.000Z" }
 
-// Ann and Bo share everything, and only she is authorized. The minimum spend is 2,500.00, service
-// is 20 percent and tax is 10.
+// Ann and Bo share everything, and only she is authorized.
 pub fn book_for_two(cutoff_day: Str = "2020-06-06", start_day: Str = "2020-06-13") -> Party {
-  (ann, bo) = (add_person("ann"), add_person("bo"))
-  body = booking([host(ann, true, [1, 1, 1]), host(bo, false, [1, 1, 1])], "2500")
-    .replace("2027-03-01T10:00:00Z", evening(cutoff_day))
-    .replace("2027-03-01T11:00:00Z", evening(start_day))
-  path = "/events/{staff().post("/events", with_rates(body, "20", "10")).int_at("id")}"
-  (beef, fish) = (add_item(path, "meal", "Beef", "60"), add_item(path, "meal", "Fish", "50"))
-  wine = add_item(path, "bottle", "Rioja", "35.50")
-  Party { path, ann, bo, cy: bo, beef, fish, pasta: beef, wine }
+  book([[1, 1, 1], [1, 1, 1]], Terms {
+    cutoff_at: evening(cutoff_day),
+    starts_at: evening(start_day),
+    minimum_spend: "2500",
+    service_percent: "20",
+    tax_percent: "10",
+  })
 }
+
+// The hosts have ordered 20 beef, 10 fish and 6 bottles, which cost 1,913.00, and dinner has begun.
+pub fn party_at_dinner(minimum_spend: Str = "0") -> Party {
+  party = book_party(minimum_spend)
+  lines = [(party.beef, 20), (party.fish, 10), (party.wine, 6)]
+  expect party.sign(party.ann, 0, lines).status() == 201
+  wait(2h)
+  party
+}
+
+// ## Requests about an event
 
 // Each line is an item's id and a quantity.
 pub fn Party.sign(self, signer: Person, replaces_version: Int, lines: [(Int, Int)]) -> Reply {
@@ -133,16 +162,8 @@ pub fn Party.void_serving(self, recorded: Reply) -> Reply {
 
 pub fn Party.add_dish(self, name: Str, price: Str) -> Int { add_item(@path, "meal", name, price) }
 
-// The hosts have ordered 20 beef, 10 fish and 6 bottles, which cost 1,913.00, and dinner has begun.
-pub fn party_at_dinner(minimum_spend: Str = "0") -> Party {
-  party = book_party(minimum_spend)
-  lines = [(party.beef, 20), (party.fish, 10), (party.wine, 6)]
-  expect party.sign(party.ann, 0, lines).status() == 201
-  wait(2h)
-  party
-}
-
-pub fn Party.statement(self) -> Reply { @cy.client.get("{@path}/statement") }
+// The last host reads it. Unless Ann is the only one, that's a host who isn't authorized.
+pub fn Party.statement(self) -> Reply { @sibling(@hosts.size - 1).client.get("{@path}/statement") }
 
 pub fn Party.deposit(self, payer: Person, amount: Str, clerk: TestClient = staff()) -> Reply {
   clerk.post("{@path}/deposits", "\{\"account_id\":{payer.id},\"amount\":{amount}}")

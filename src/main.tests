@@ -141,8 +141,6 @@ fn Model.costs(self) -> [Money; 3] {
   [meals, prices[wine] * bottles, approved.sum(extra => extra.cost)]
 }
 
-fn Party.sibling(self, at: Int) -> Person { [@ann, @bo, @cy][at] }
-
 fn Party.item_id(self, at: Int) -> Int { [@beef, @fish, @pasta, @wine][at] }
 
 // Expects the change to be accepted just if it's allowed and the event isn't settled.
