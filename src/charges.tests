@@ -21,21 +21,6 @@ fn the_dinner() -> Party {
   party
 }
 
-// Returns these amounts of the whole event's charges.
-fn Party.charged(self, names: [Str]) -> List<Text> {
-  statement = staff().get("{@path}/statement")
-  names.map(name => statement.json_at("charges.{name}"))
-}
-
-// Returns each host's share of one amount.
-fn Party.shares_of(self, name: Str) -> List<Text> {
-  statement = staff().get("{@path}/statement")
-  List.filled_by(
-    statement.int_at("shares.size"),
-    i => statement.json_at("shares.{i}.charges.{name}"),
-  )
-}
-
 fn Party.approve(self, extra: Str) {
   expect @ann.client.post("{extra}/approve", "").status() == 204
 }
@@ -69,11 +54,11 @@ test "a raise in service only counts once a host signs again, but a cut or a tax
       expect rates_in(staff().get(party.path)) == "{asked} 10.000"
       expect rates_in(staff().get("{party.path}/statement")) == "{billed} 10.000"
       expect rates_in(party.bill(party.ann)) == "{billed} 10.000"
-      expect party.charged(["total"]) == [total]
+      expect party.total() == total
     }
 
     _ = party.sign(party.ann, 1, [(party.beef, 30)])
-    expect party.charged(["total"]) == ["2415.60"]
+    expect party.total() == "2415.60"
     expect staff().get("{party.path}/orders/1").json_at("service_percent") == "20.000"
     expect staff().get("{party.path}/orders/2").json_at("service_percent") == "22.000"
   })

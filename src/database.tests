@@ -3,7 +3,8 @@ import sql
 import server/scenarios { PeerResponse, anonymous, becomes_true, set_peer, wait }
 import server/test_db
 import ./helpers {
-  add_item, rates_in, refusal, staff, test_keys, with_new_token, with_server, with_token,
+  add_item, meal_amounts, rates_in, refusal, staff, test_keys, with_new_token, with_server,
+  with_token,
 }
 import ./main
 
@@ -163,21 +164,17 @@ const cheap_dinners: Sql = """
   update event set settled_at = '2020-06-14T09:00Z' where id = 1
   """
 
-fn amounts_of(event: Int) -> List<Text> {
-  statement = staff().get("/events/{event}/statement")
-  paths: [Str; 3] = ["charges.meals", "guarantee_shortfall", "charges.total"]
-  paths.map(path => statement.json_at(path))
-}
-
 test "an event from before there were shortfalls is billed one, unless it was already settled" {
   steps = Migrations.steps[..steps_before_shortfalls]
   test_db.run(main.main, steps, inserts: [cheap_dinners], () => {
     expect staff().get("/events/2/bills/3").json_at("event_total") == "7920.00"
     expect staff().post("/events/2/settle", "").status() == 204
-    expect amounts_of(2) == ["6000.00", "900.00", "7920.00"]
+    expect meal_amounts(staff().get("/events/2/statement"))
+      == ["5100.00", "900.00", "6000.00", "7920.00"]
 
     expect refusal(staff().post("/events/1/settle", "")) == "409 settled"
-    expect amounts_of(1) == ["5100.00", "0.00", "6732.00"]
+    expect meal_amounts(staff().get("/events/1/statement"))
+      == ["5100.00", "0.00", "5100.00", "6732.00"]
     expect staff().get("/events/1/bills/3").json_at("share.total") == "3366.00"
   })
 }

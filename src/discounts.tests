@@ -40,12 +40,11 @@ test "each discount shows what it really took off, and a part's are used oldest 
     _ = party.sign(party.ann, 0, [(party.beef, 30)])
     for amount in ["500", "300"] { _ = party.discount("top_up", amount) }
     expect listed(party) == ["500.00 of 500.00", "200.00 of 300.00"]
-    expect party.statement().json_at("charges.discount") == "700.00"
-    expect party.statement().json_at("charges.total") == "2376.00"
+    expect party.charged(["discount", "total"]) == ["700.00", "2376.00"]
 
     _ = party.serve(party.beef, 42)
     expect listed(party) == ["0.00 of 500.00", "0.00 of 300.00"]
-    expect party.statement().json_at("charges.total") == "3326.40"
+    expect party.total() == "3326.40"
   })
 }
 
@@ -57,7 +56,7 @@ test "a discount can come off a shortfall, and a settled event shows that too" {
     mistake = party.discount("meals", "1000")
     for part in ["meals", "bottles", "meals"] { _ = party.discount(part, "1000") }
     _ = party.void_discount(mistake)
-    expect staff().post("{party.path}/settle", "").status() == 204
+    expect party.settle().status() == 204
     expect listed(party) == ["1000.00 of 1000.00", "0.00 of 1000.00", "800.00 of 1000.00"]
   })
 }
@@ -94,7 +93,7 @@ test "an event has room for 100 discounts that stand, even if staff race for the
     _ = party.void_discount(first)
     expect party.discount("meals", "1").status() == 201
     wait(2h)
-    _ = staff().post("{party.path}/settle", "")
+    _ = party.settle()
     expect refusal(party.discount("meals", "1")) == "409 settled"
   })
 }

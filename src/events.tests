@@ -247,8 +247,6 @@ fn Party.shows_dates(self, cutoff_day: Str, start_day: Str) -> Bool {
     and (listed.text_at("items.0.cutoff_at"), listed.text_at("items.0.starts_at")) == wanted
 }
 
-fn Party.total(self) -> Text { @statement().json_at("charges.total") }
-
 fn Party.guaranteed(self) -> Int { @statement().int_at("meal_counts.guaranteed") }
 
 // Ann has signed for 30 beef, and Bo has paid 500.00.
@@ -326,7 +324,7 @@ test "an event that's moved into the past can be served and settled, and then ca
     party = signed_party()
     expect party.move_to("2020-06-06", "2020-06-13", allow_past: true).status() == 204
     expect party.serve(party.beef, 27).status() == 201
-    expect staff().post("{party.path}/settle", "").status() == 204 and party.total() == "3146.00"
+    expect party.settle().status() == 204 and party.total() == "3146.00"
     expect refusal(party.move_to("2020-06-06", "2020-06-14")) == "409 settled"
     expect party.shows_dates("2020-06-06", "2020-06-13")
   })
@@ -420,7 +418,7 @@ test "an event that had started holds its bottles when it's postponed" {
     before = party.papers()
     expect party.move_to("2020-06-06", "2099-09-12").status() == 204 and party.papers() == before
     expect refusal(party.serve(wine, 1)) == "409 not_started"
-    expect refusal(staff().post("{party.path}/settle", "")) == "409 not_started"
+    expect refusal(party.settle()) == "409 not_started"
     expect refusal(party.sign(ann, 2, [(beef, 30), (wine, 5)])) == "409 bottles_held"
     expect party.sign(ann, 2, [(beef, 30), (wine, 8)]).status() == 201
   })
@@ -486,7 +484,7 @@ test "a move that races with the settlement never leaves a settled event in the 
     replies = tasks.map_index(2, i => if i == mover {
       party.move_to("2099-09-05", "2099-09-12")
     } else {
-      staff().post("{party.path}/settle", "")
+      party.settle()
     })
 
     (moved, settled) = (replies[mover], replies[1 - mover])

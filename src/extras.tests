@@ -1,9 +1,7 @@
 import keys
 import tasks
-import server/db
 import server/scenarios
-import server/test_db
-import ./helpers { book_party, refusal, staff, test_keys, with_server }
+import ./helpers { book_party, broken_rule, refusal, staff, test_keys, with_server }
 
 with scenarios
 with Keys, keys.KeyChecks = test_keys()
@@ -51,31 +49,28 @@ test "an extra that staff have voided can't be approved" {
   })
 }
 
-fn is_refused(statement: sql.Statement) -> Bool {
-  with db.Pool = db.new_pool(), db.Db = test_db.of_scene() {
-    db.transaction(tx => tx.execute(statement)) catch _ { return true }
-  }
-
-  false
-}
-
 test "the database itself refuses an approval that no authorized host gave" {
   with_server(() => {
     party = book_party()
     _ = party.request_extra("Cake", "120")
     (ann, cy) = (party.ann.id, party.cy.id)
-    expect is_refused("update extra set status = 'approved'")
-    expect is_refused("update extra set status = 'approved', decided_by = {cy}, decided_at = now()")
-    expect is_refused("""
-      insert into extra (event_id, name, price, quantity, status, decided_by, decided_at)
-      values (1, 'Band', 900, 1, 'approved', {cy}, now())
-      """)
+    expect broken_rule(["update extra set status = 'approved'"]) == "a value is invalid"
+    expect broken_rule([
+      "update extra set status = 'approved', decided_by = {cy}, decided_at = now()",
+    ]) == "extra_decided_by_authorized_host"
+    expect broken_rule([
+      """
+        insert into extra (event_id, name, price, quantity, status, decided_by, decided_at)
+        values (1, 'Band', 900, 1, 'approved', {cy}, now())
+        """,
+    ]) == "extra_starts_pending"
 
-    expect not is_refused(
-      "update extra set status = 'approved', decided_by = {ann}, decided_at = now()"
-    )
-    expect is_refused("update extra set price = 121")
-    expect is_refused("update extra set quantity = 2")
-    expect is_refused("update extra set decided_by = {party.bo.id}")
+    expect broken_rule([
+      "update extra set status = 'approved', decided_by = {ann}, decided_at = now()",
+    ]) == ""
+    expect broken_rule(["update extra set price = 121"]) == "extra_keeps_its_terms"
+    expect broken_rule(["update extra set quantity = 2"]) == "extra_keeps_its_terms"
+    expect broken_rule(["update extra set decided_by = {party.bo.id}"])
+      == "extra_decided_by_authorized_host"
   })
 }

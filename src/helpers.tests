@@ -9,7 +9,7 @@ import server/test_db
 import ./database
 import ./main
 import ./hosts { Host }
-import ./units { Quantity, Weight }
+import ./units { Money, Quantity, Weight }
 import ./tallies { Serving }
 
 const admin_token: Str = "the admin's token for tests"
@@ -162,14 +162,9 @@ pub fn Party.void_serving(self, recorded: Reply) -> Reply {
 
 pub fn Party.add_dish(self, name: Str, price: Str) -> Int { add_item(@path, "meal", name, price) }
 
-// The last host reads it. Unless Ann is the only one, that's a host who isn't authorized.
-pub fn Party.statement(self) -> Reply { @sibling(@hosts.size - 1).client.get("{@path}/statement") }
-
 pub fn Party.deposit(self, payer: Person, amount: Str, clerk: TestClient = staff()) -> Reply {
   clerk.post("{@path}/deposits", "\{\"account_id\":{payer.id},\"amount\":{amount}}")
 }
-
-pub fn Party.bill(self, payer: Person) -> Reply { payer.client.get("{@path}/bills/{payer.id}") }
 
 pub fn Party.replace_hosts(self, all: [Host]) -> Reply {
   staff().put("{@path}/hosts", "\{\"hosts\":{json.encode(all)}}")
@@ -201,10 +196,51 @@ pub fn Party.move(
   clerk.put("{@path}/dates", "\{\"cutoff_at\":\"{cutoff_at}\",\"starts_at\":\"{starts_at}\"{word}}")
 }
 
+pub fn Party.settle(self, clerk: TestClient = staff()) -> Reply { clerk.post("{@path}/settle", "") }
+
+// ## Reading what's billed
+
+// The last host reads it. Unless Ann is the only one, that's a host who isn't authorized.
+pub fn Party.statement(self) -> Reply { @sibling(@hosts.size - 1).client.get("{@path}/statement") }
+
+pub fn Party.bill(self, payer: Person) -> Reply { payer.client.get("{@path}/bills/{payer.id}") }
+
+// Returns these amounts of the whole event's charges.
+pub fn Party.charged(self, names: [Str]) -> List<Text> {
+  statement = @statement()
+  names.map(name => statement.json_at("charges.{name}"))
+}
+
+pub fn Party.total(self) -> Text { @charged(["total"])[0] }
+
+// Returns each host's share of one amount.
+pub fn Party.shares_of(self, name: Str) -> List<Text> {
+  each_at(@statement(), "shares", "charges.{name}")
+}
+
+// Returns what a statement's lines of meals come to, its shortfall, its meals and its total.
+pub fn meal_amounts(statement: Reply) -> List<Text> {
+  lines =
+    List.filled_by(statement.int_at("meals.size"), i => money_at(statement, "meals.{i}.amount"))
+  paths: [Str; 3] = ["guarantee_shortfall", "charges.meals", "charges.total"]
+  ["{lines.sum()}"] + paths.map(path => statement.json_at(path))
+}
+
+// Returns one field of each entry in a list, as JSON.
+pub fn each_at(reply: Reply, list: Str, field: Str) -> List<Text> {
+  List.filled_by(reply.int_at("{list}.size"), i => reply.json_at("{list}.{i}.{field}"))
+}
+
+pub fn money_at(reply: Reply, path: Str) -> Money {
+  Money.read(reply.json_at(path)) else panic("it should be an amount")
+}
+
 // Returns the service and tax rates that an event, a statement or a bill shows.
 pub fn rates_in(reply: Reply) -> Text {
   "{reply.json_at("service_percent")} {reply.json_at("tax_percent")}"
 }
+
+// ## Going around the server
 
 // Sends statements straight to the scene's database, in one transaction, as a route with a bug
 // might. Returns the name of the rule that refuses them, or else the error, or "" if they're saved.

@@ -4,7 +4,8 @@ import keys
 import time
 import server/scenarios { Reply, wait }
 import ./helpers {
-  Party, Person, party_at_dinner, book_party, rates_in, refusal, staff, test_keys, with_server,
+  Party, Person, party_at_dinner, book_party, money_at, rates_in, refusal, staff, test_keys,
+  with_server,
 }
 import ./units { Money, Percent }
 
@@ -286,10 +287,6 @@ fn Model.play(edit self, party: Party, step: Step) {
   }
 }
 
-fn money_at(reply: Reply, path: Str) -> Money {
-  Money.read(reply.json_at(path)) else panic("it should be an amount")
-}
-
 fn cents_at(bills: [Reply], path: Str) -> List<Int> {
   bills.map(bill => money_at(bill, path).units)
 }
@@ -428,7 +425,7 @@ test "the server agrees with a plain model, from the first order until after the
     // A drawn step is seldom a postponement, so one is tried on whatever the evening has left.
     model.play_phase(party, :dinner, [:move(model.cutoff, 3, false)])
     if not model.has_passed(model.start) { model.play(party, :move(1, 2, true)) }
-    expect staff().post("{party.path}/settle", "").status() == 204
+    expect party.settle().status() == 204
     model.play_phase(party, :settled, afterward)
   })
 }

@@ -301,7 +301,6 @@ test "whatever is opened and voided, each bottle is billed once, or awaits appro
     opened = records.sum(each => each.1)
     price: Money = 35.50
     expect extra_quantities(party).sum() == max(opened - 6, 0)
-    expect party.statement().json_at("charges.total")
-      == (price * (min(opened, 6) + approved.values().sum()) + 1700).text()
+    expect party.total() == (price * (min(opened, 6) + approved.values().sum()) + 1700).text()
   })
 }

@@ -11,19 +11,17 @@ import ./helpers {
 with scenarios
 with Keys, keys.KeyChecks = test_keys()
 
-fn try_to_settle(party: Party) -> Reply { staff().post("{party.path}/settle", "") }
-
 test "staff settle an event once it has started and no extra awaits approval" {
   with_server(() => {
     party = book_party()
     (cake, band) = (party.request_extra("Cake", "120"), party.request_extra("Band", "900"))
-    expect refusal(try_to_settle(party)) == "409 not_started"
+    expect refusal(party.settle()) == "409 not_started"
     wait(2h)
     _ = party.ann.client.post("{cake}/decline", "")
-    expect refusal(try_to_settle(party)) == "409 extras_pending"
+    expect refusal(party.settle()) == "409 extras_pending"
     _ = staff().delete(band)
-    expect party.ann.client.post("{party.path}/settle", "").status() == 403
-    expect try_to_settle(party).status() == 204
+    expect party.settle(party.ann.client).status() == 403
+    expect party.settle().status() == 204
     expect party.bill(party.cy).text_at("stage") == "settled"
     expect refusal(party.sign(party.ann, 0, [(party.beef, 1)])) == "409 settled"
   })
@@ -37,7 +35,7 @@ test "nothing changes a settled bill" {
     _ = party.ann.client.post("{cake}/approve", "")
     deposit = party.deposit(party.ann, "100").int_at("id")
     discount = party.discount("meals", "50")
-    expect try_to_settle(party).status() == 204
+    expect party.settle().status() == 204
     before = party.bill(party.ann).body
 
     for reply in [
@@ -54,7 +52,7 @@ test "nothing changes a settled bill" {
       party.void_discount(discount),
       staff().post("{party.path}/menu", `{"kind":"meal","name":"Soup","price":8}`),
       staff().delete("{party.path}/menu/{party.pasta}"),
-      try_to_settle(party),
+      party.settle(),
     ] {
       expect refusal(reply) == "409 settled"
     }
@@ -70,7 +68,7 @@ test "a record that races with the settlement is either on the final bill or ref
     party = party_at_dinner()
     settler = each(0..3)
     statuses = tasks.map_index(3, i => match (i + 3 - settler) % 3 {
-      0 => try_to_settle(party).status()
+      0 => party.settle().status()
       1 => party.serve(party.wine, 7).status()
       else => party.serve(party.beef, 40).status()
     })
@@ -124,7 +122,7 @@ test "the database itself refuses every write to an event's records, once it's s
       return
     }
 
-    expect try_to_settle(party).status() == 204
+    expect party.settle().status() == 204
     before = party.bill(party.ann).body
     for write in writes { expect broken_rule([write]) == "it failed" }
     expect broken_rule(["update event set settled_at = null"]) == "settlement_is_final"

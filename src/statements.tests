@@ -1,28 +1,22 @@
 import keys
 import server/scenarios { wait }
-import ./helpers { Party, book_for_two, book_party, party_at_dinner, staff, test_keys, with_server }
-import ./units { Money }
+import ./helpers {
+  Party, book_for_two, book_party, meal_amounts, party_at_dinner, staff, test_keys, with_server,
+}
 
 with scenarios
 with Keys, keys.KeyChecks = test_keys()
 
-fn total(party: Party) -> Text { party.statement().json_at("charges.total") }
-
-fn shares(party: Party) -> List<Text> {
-  statement = party.statement()
-  List.filled_by(3, i => statement.json_at("shares.{i}.charges.total"))
-}
-
 test "before the evening, the statement follows the latest order" {
   with_server(() => {
     party = book_party("1000")
-    expect party.statement().text_at("stage") == "planning" and total(party) == "1000.00"
-    expect shares(party) == ["333.34", "333.33", "333.33"]
+    expect party.statement().text_at("stage") == "planning" and party.total() == "1000.00"
+    expect party.shares_of("total") == ["333.34", "333.33", "333.33"]
 
     _ = party.sign(party.ann, 0, [(party.beef, 50), (party.wine, 6)])
     _ = party.sign(party.bo, 1, [(party.fish, 30), (party.wine, 6)])
     wait(1h)
-    expect party.statement().text_at("stage") == "guaranteed" and total(party) == "1500.00"
+    expect party.statement().text_at("stage") == "guaranteed" and party.total() == "1500.00"
   })
 }
 
@@ -45,7 +39,7 @@ test "fewer come than were guaranteed, some swap, and the minimum isn't reached"
     expect statement.json_at("charges")
       == `{"meals":1700.00,"bottles":177.50,"extras":0.00,"top_up":122.50,`
         + `"discount":0.00,"service":0.00,"tax":0.00,"total":2000.00}`
-    expect shares(party) == ["785.01", "607.50", "607.49"]
+    expect party.shares_of("total") == ["785.01", "607.50", "607.49"]
   })
 }
 
@@ -56,7 +50,7 @@ test "more come than were guaranteed, and a mistake is voided" {
     _ = party.serve(party.fish, 9)
     mistake = party.serve(party.fish, 90)
     expect party.void_serving(mistake).status() == 204
-    expect party.statement().int_at("meal_counts.billed") == 32 and total(party) == "1830.00"
+    expect party.statement().int_at("meal_counts.billed") == 32 and party.total() == "1830.00"
   })
 }
 
@@ -65,28 +59,17 @@ test "extras and bottles beyond the order are charged only while they're approve
     party = party_at_dinner()
     wine = "{party.path}/extras/{party.serve(party.wine, 8).int_at("extra_id")}"
     (cake, band) = (party.request_extra("Cake", "120"), party.request_extra("Band", "900"))
-    expect party.statement().int_at("pending_extras.size") == 3 and total(party) == "1913.00"
+    expect party.statement().int_at("pending_extras.size") == 3 and party.total() == "1913.00"
 
     _ = party.ann.client.post("{band}/decline", "")
     _ = party.bo.client.post("{wine}/approve", "")
-    expect party.statement().int_at("pending_extras.size") == 1 and total(party) == "1984.00"
+    expect party.statement().int_at("pending_extras.size") == 1 and party.total() == "1984.00"
     _ = party.bo.client.post("{cake}/approve", "")
-    expect party.statement().int_at("approved_extras.size") == 2 and total(party) == "2104.00"
+    expect party.statement().int_at("approved_extras.size") == 2 and party.total() == "2104.00"
 
     _ = staff().delete(wine)
-    expect total(party) == "2033.00"
+    expect party.total() == "2033.00"
   })
-}
-
-// Returns what the lines of meals come to, the shortfall, the meals and the total.
-fn meal_amounts(party: Party) -> List<Text> {
-  statement = party.statement()
-  lines = List.filled_by(statement.int_at("meals.size"), i => {
-    Money.read(statement.json_at("meals.{i}.amount")) else panic("it should be an amount")
-  })
-
-  paths: [Str; 3] = ["guarantee_shortfall", "charges.meals", "charges.total"]
-  ["{lines.sum()}"] + paths.map(path => statement.json_at(path))
 }
 
 test "cheaper plates don't take the meals below what was ordered" {
@@ -95,15 +78,15 @@ test "cheaper plates don't take the meals below what was ordered" {
     childs_plate = party.add_dish("Child's plate", "15")
     _ = party.sign(party.ann, 0, [(party.beef, 100)])
     _ = party.serve(party.beef, 80)
-    expect total(party) == "7920.00"
+    expect party.total() == "7920.00"
 
     _ = party.serve(childs_plate, 20)
-    expect total(party) == "7920.00" and party.bill(party.bo).json_at("share.total") == "3960.00"
+    expect party.total() == "7920.00" and party.bill(party.bo).json_at("share.total") == "3960.00"
     expect party.statement().int_at("meal_counts.billed") == 100
-    expect meal_amounts(party) == ["5100.00", "900.00", "6000.00", "7920.00"]
+    expect meal_amounts(party.statement()) == ["5100.00", "900.00", "6000.00", "7920.00"]
 
     _ = party.serve(party.beef, 20)
-    expect meal_amounts(party) == ["6300.00", "0.00", "6300.00", "8316.00"]
+    expect meal_amounts(party.statement()) == ["6300.00", "0.00", "6300.00", "8316.00"]
   })
 }
 
@@ -114,9 +97,9 @@ test "nor do swaps, and the shortfall counts toward the minimum spend" {
     _ = party.serve(party.beef, 30)
     _ = party.serve(party.fish, 2, party.beef)
     expect party.statement().json_at("charges.top_up") == "700.00"
-    expect meal_amounts(party) == ["1780.00", "20.00", "1800.00", "3146.00"]
+    expect meal_amounts(party.statement()) == ["1780.00", "20.00", "1800.00", "3146.00"]
 
     _ = party.serve(party.fish, 1)
-    expect meal_amounts(party) == ["1830.00", "0.00", "1830.00", "3152.60"]
+    expect meal_amounts(party.statement()) == ["1830.00", "0.00", "1830.00", "3152.60"]
   })
 }
