@@ -23,7 +23,10 @@ fn set_up_family(name: Str) -> Customer {
   _ = party.replace_hosts(hosts)
   _ = party.set_rates("20", "8.875")
   _ = party.move("2027-02-27T10:00:00Z", "2027-02-27T11:00:00Z")
-  _ = party.sign(ann, 0, [(beef, 2), (wine, 1)])
+
+  // The search can't follow the ids in an order's lines, so it needs an example that has none.
+  _ = party.sign(ann, 0, [])
+  _ = party.sign(ann, 1, [(beef, 2), (wine, 1)])
   _ = party.serve(beef, 2)
   _ = party.serve(fish, 1, beef)
   _ = party.serve(wine, 2)
