@@ -21,6 +21,17 @@ test "only staff hand out tokens, and a new token ends the last one" {
   })
 }
 
+test "a retry with the same idempotency key makes a new token, and ends the first" {
+  with_server(() => {
+    id = staff().post("/accounts", `{"name":"ann","role":"customer"}`).int_at("id")
+    clerk = staff().with_header("idempotency-key", "token for ann")
+    replies = List.filled_by(2, _ => clerk.post("/accounts/{id}/token", ""))
+    expect replies.map(reply => reply.status()) == [201, 201]
+    expect replies.map(reply => with_token("ann", reply.text_at("token")).get("/events").status())
+      == [401, 200]
+  })
+}
+
 fn listed_ids(page: Reply) -> List<Int> {
   List.filled_by(page.int_at("items.size"), i => page.int_at("items.{i}.id"))
 }

@@ -1,7 +1,7 @@
 import keys
 import tasks
 import server/scenarios
-import ./helpers { book_party, refusal, staff, test_keys, with_server }
+import ./helpers { book_for_two, book_party, refusal, staff, test_keys, with_server }
 
 with scenarios
 with Keys, keys.KeyChecks = test_keys()
@@ -27,5 +27,17 @@ test "requests that race for a menu's last place don't overfill it" {
     statuses = tasks.map_index(3, _ => staff().post(path, soup).status())
     expect statuses.sorted() == [201, 409, 409]
     expect refusal(staff().post(path, soup)) == "409 too_many"
+  })
+}
+
+test "a line of 0 or a voided serving still keeps a dish on the menu" {
+  with_server(() => {
+    party = book_for_two()
+    soup_id = party.add_dish("Soup", "8")
+    _ = party.sign(party.ann, 0, [(party.beef, 30), (party.fish, 0)])
+    expect party.void_serving(party.serve(soup_id, 1)).status() == 204
+    for (id, status) in [(party.fish, 409), (soup_id, 409), (party.pasta, 204)] {
+      expect staff().delete("{party.path}/menu/{id}").status() == status
+    }
   })
 }

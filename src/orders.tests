@@ -3,8 +3,8 @@ import sql
 import tasks
 import server/scenarios { wait }
 import ./helpers {
-  Party, Person, add_item, add_person, book_party, broken_rule, refusal, staff, test_keys,
-  with_server,
+  Party, Person, add_item, add_person, book_for_two, book_party, broken_rule, evening, refusal,
+  staff, test_keys, with_server,
 }
 import ./units { Money }
 
@@ -121,6 +121,23 @@ test "only an authorized host signs, and only for what's on their own menu" {
   })
 }
 
+test "an order with several faults is refused for its lines, a serving, its version, dishes, bottles" {
+  with_server(() => {
+    (party, other) = (book_for_two(), book_for_two())
+    (ann, beef, wine) = (party.ann, party.beef, party.wine)
+    _ = party.sign(ann, 0, [(beef, 30), (wine, 6)])
+    served = party.serve(beef, 1)
+    fewer = [(beef, 29), (wine, 5)]
+    expect refusal(party.sign(ann, 0, [(beef, 29), (wine, 5), (other.beef, 1)])) == "400 bad_item"
+    expect refusal(party.sign(ann, 0, fewer)) == "409 order_closed"
+
+    expect party.void_serving(served).status() == 204
+    expect refusal(party.sign(ann, 0, fewer)) == "409 stale_order"
+    expect refusal(party.sign(ann, 1, fewer)) == "409 guaranteed"
+    expect refusal(party.sign(ann, 1, [(beef, 30), (wine, 5)])) == "409 bottles_held"
+  })
+}
+
 test "when two siblings change the order at once, one is told to look again" {
   with_server(() => {
     party = book_party()
@@ -229,6 +246,30 @@ fn party_with_floors() -> Party {
 
   expect broken_rule(["update event set dishes_floor_version = 2, bottles_floor_version = 1"]) == ""
   party
+}
+
+// Returns why an order with one dish too few is refused, and then one with a bottle too few.
+fn reasons_for_refusing(party: Party) -> List<Text> {
+  [(29, 6), (30, 5)].map(((beef, wine)) => {
+    party.sign(party.ann, 1, [(party.beef, beef), (party.wine, wine)]).text_at("error")
+  })
+}
+
+test "a refusal says whether the order is held by a date or by a move" {
+  with_server(() => {
+    party = book_for_two()
+    _ = party.sign(party.ann, 0, [(party.beef, 30), (party.wine, 6)])
+    expect reasons_for_refusing(party) == [
+      "after the cutoff, no dish's count can go down",
+      "once the event has started, no bottle's count can go down",
+    ]
+
+    expect party.move(evening("2099-06-06"), evening("2099-06-13")).status() == 204
+    expect reasons_for_refusing(party) == [
+      "the event was moved after its cutoff, so no dish's count can go below version 1's",
+      "the event was moved after its start, so no bottle's count can go below version 1's",
+    ]
+  })
 }
 
 test "even before the cutoff, an order can't go below its event's floors" {

@@ -2,7 +2,8 @@ import keys
 import tasks
 import server/scenarios { Reply, wait }
 import ./helpers {
-  Party, add_item, book_party, broken_rule, party_at_dinner, refusal, staff, test_keys, with_server,
+  Party, add_item, book_for_two, book_party, broken_rule, each_at, party_at_dinner, refusal, staff,
+  test_keys, with_server,
 }
 import ./units { Money }
 
@@ -219,6 +220,21 @@ test "bottles beyond the order become an extra, which is voided with them" {
     expect party.void_serving(second).status() == 204
     expect party.void_serving(first).status() == 204
     expect extra_quantities(party) == []
+  })
+}
+
+test "bottles whose extra is voided are given away, and the next one is an extra by itself" {
+  with_server(() => {
+    party = book_for_two()
+    _ = party.sign(party.ann, 0, [(party.beef, 30), (party.wine, 6)])
+    extra_id = party.serve(party.wine, 8).int_at("extra_id")
+    expect staff().delete("{party.path}/extras/{extra_id}").status() == 204
+    _ = party.serve(party.wine, 1)
+
+    statement = party.statement()
+    expect statement.int_at("bottles.0.served") == 9 and statement.int_at("bottles.0.billed") == 6
+    expect each_at(statement, "pending_extras", "quantity") == ["1"]
+    expect party.charged(["bottles", "total"]) == ["213.00", "3192.86"]
   })
 }
 

@@ -1,7 +1,8 @@
 import keys
 import server/scenarios { wait }
 import ./helpers {
-  Party, book_for_two, book_party, meal_amounts, party_at_dinner, staff, test_keys, with_server,
+  Party, book_for_two, book_party, each_at, meal_amounts, party_at_dinner, staff, test_keys,
+  with_server,
 }
 
 with scenarios
@@ -101,5 +102,22 @@ test "nor do swaps, and the shortfall counts toward the minimum spend" {
 
     _ = party.serve(party.fish, 1)
     expect meal_amounts(party.statement()) == ["1830.00", "0.00", "1830.00", "3152.60"]
+  })
+}
+
+test "a cheaper plate may lower meals that are above the order's value, but only as far as that" {
+  with_server(() => {
+    party = book_for_two()
+    (lobster, childs_plate) =
+      (party.add_dish("Lobster", "100"), party.add_dish("Child's plate", "15"))
+    _ = party.sign(party.ann, 0, [(party.beef, 100)])
+    _ = party.serve(lobster, 10)
+    expect meal_amounts(party.statement()) == ["6400.00", "0.00", "6400.00", "8448.00"]
+
+    _ = party.serve(childs_plate, 20)
+    statement = party.statement()
+    expect each_at(statement, "meals", "name") == [`"Child's plate"`, `"Beef"`, `"Lobster"`]
+    expect each_at(statement, "meals", "billed") == ["20", "70", "10"]
+    expect meal_amounts(statement) == ["5500.00", "500.00", "6000.00", "7920.00"]
   })
 }
