@@ -7,9 +7,8 @@ import server/db { Page, Tx }
 import server/http { Created, MaybeStaff }
 import server/row
 import server/verbs { Verbs }
-import ./access { Accounts, Clerk, Event, Registrar, Scheduler, User, Viewer }
+import ./access { Accounts, Clerk, Event, Registrar, User, Viewer }
 import ./hosts { Host, every_part_has_a_payer, max_hosts }
-import ./orders
 import ./units { Amount, Name, Percent, Time }
 import ./common { Added, Paging }
 
@@ -19,7 +18,6 @@ pub fn add_routes(edit router: http.Router<User>) {
   router.query("GET /events/:event", show)
   router.change("PUT /events/:event/hosts", replace_hosts)
   router.change("PUT /events/:event/rates", change_rates)
-  router.change("PUT /events/:event/dates", move)
 }
 
 data Booking is Json {
@@ -47,7 +45,7 @@ fn book(registrar: Registrar, edit tx: Tx, booking: Booking) -> Created<Added> {
   Created(event)
 }
 
-fn check_dates(cutoff_at: Time, starts_at: Time) {
+pub fn check_dates(cutoff_at: Time, starts_at: Time) {
   error.check(
     cutoff_at <= starts_at,
     "the cutoff can't be after the event starts",
@@ -118,50 +116,4 @@ data NewRates is Json { service_percent: Percent, tax_percent: Percent }
 
 fn change_rates(clerk: Clerk, edit tx: Tx, new: NewRates) {
   tx.must_change(clerk.set_rates(new.service_percent, new.tax_percent))
-}
-
-pub data NewDates is Json { starts_at: Time, cutoff_at: Time, allow_past: Bool = false }
-
-fn move(scheduler: Scheduler, edit tx: Tx, new: NewDates) {
-  check_dates(new.cutoff_at, new.starts_at)
-  scheduler.scope.check_unsettled()
-  version = orders.latest(edit tx, scheduler.scope).version
-  has_servings = orders.has_begun_serving(edit tx, scheduler.scope)
-  (event, now) = (scheduler.scope.event, Clock.now())
-  check_move(event, new, has_servings, now)
-  tx.must_change(scheduler.set_dates(after_move(event, new, version, now)))
-}
-
-fn check_move(event: Event, new: NewDates, has_servings: Bool, now: Moment) {
-  goes_into_past = new.cutoff_at <= now < event.cutoff_at or new.starts_at <= now < event.starts_at
-  if goes_into_past and not new.allow_past {
-    fail error.conflict(
-      "that puts a future date into the past, which holds the order for good, so it needs allow_past",
-      code: "past_date",
-    )
-  }
-
-  if has_servings and now < new.starts_at {
-    fail error.conflict(
-      "an event with servings on record can't start in the future, so void them first",
-      code: "servings_recorded",
-    )
-  }
-}
-
-// A date that has passed may be moved into the future. So the order that it was holding becomes a
-// floor, or the move would let a guarantee go down.
-fn after_move(event: Event, new: NewDates, latest_version: Int, now: Moment) -> Event {
-  claim result == Event {
-    ..event,
-    starts_at: new.starts_at,
-    cutoff_at: new.cutoff_at,
-    dishes_floor_version: result.dishes_floor_version,
-    bottles_floor_version: result.bottles_floor_version,
-  }
-
-  var moved = Event { ..event, starts_at: new.starts_at, cutoff_at: new.cutoff_at }
-  if now >= event.cutoff_at { moved.dishes_floor_version = latest_version }
-  if now >= event.starts_at { moved.bottles_floor_version = latest_version }
-  moved
 }

@@ -13,6 +13,7 @@ import ./access { Role, User }
 import ./accounts
 import ./database
 import ./events
+import ./moves
 import ./menu
 import ./orders
 import ./extras
@@ -107,7 +108,7 @@ claim before access.Scheduler.set_dates(scheduler, moved) inside db.change {
   last Clock.now returned now
     and if moved.cutoff_at <= now < scheduler.scope.event.cutoff_at
         or moved.starts_at <= now < scheduler.scope.event.starts_at {
-          any http.has_read<events.NewDates>(_, _, asked) returned _ { asked.allow_past }
+          any http.has_read<moves.NewDates>(_, _, asked) returned _ { asked.allow_past }
         }
 }
 
@@ -154,6 +155,7 @@ claim never uses access.Viewer.deposits_of except [bills.show]
 fn add_routes(edit router: http.Router<User>) {
   accounts.add_routes(edit router)
   events.add_routes(edit router)
+  moves.add_routes(edit router)
   menu.add_routes(edit router)
   orders.add_routes(edit router)
   extras.add_routes(edit router)
