@@ -1,4 +1,4 @@
-// Staff book an event for its hosts.
+// Staff book an event for its hosts, and both can look it up.
 import error
 import format
 import json { Json }
@@ -7,8 +7,8 @@ import server/db { Page, Tx }
 import server/http { Created, MaybeStaff }
 import server/row
 import server/verbs { Verbs }
-import ./access { Accounts, Clerk, Event, Registrar, User, Viewer }
-import ./hosts { Host, every_part_has_a_payer, max_hosts }
+import ./access { Event, Registrar, User, Viewer }
+import ./hosts { Host, check_hosts }
 import ./units { Amount, Name, Percent, Time }
 import ./common { Added, Paging }
 
@@ -16,8 +16,6 @@ pub fn add_routes(edit router: http.Router<User>) {
   router.change("POST /events", book)
   router.read("GET /events", list)
   router.query("GET /events/:event", show)
-  router.change("PUT /events/:event/hosts", replace_hosts)
-  router.change("PUT /events/:event/rates", change_rates)
 }
 
 data Booking is Json {
@@ -53,31 +51,6 @@ pub fn check_dates(cutoff_at: Time, starts_at: Time) {
   )
 }
 
-fn check_hosts(edit tx: Tx, accounts: sql.Rows<Accounts>, all: [Host]) {
-  error.check(all.size <= max_hosts, "an event has at most {max_hosts} hosts", code: "too_many")
-  error.check(
-    all.any(host => host.is_authorized),
-    "at least one host has to be authorized",
-    code: "nobody_authorized",
-  )
-  error.check(
-    every_part_has_a_payer(all),
-    "meals, bottles and extras each need a host whose weight is above 0",
-    code: "part_unpaid",
-  )
-
-  // Staff can't be hosts, or they could approve the extras that they record.
-  ids = all.map(host => host.account_id)
-  customers = row.required(tx.one<Int>("""
-    select count(*) from {accounts} where id = any({ids}) and role = 'customer'
-    """))
-  error.check(
-    customers == all.size,
-    "each host has to be a different customer's account",
-    code: "bad_host",
-  )
-}
-
 fn list(user: MaybeStaff<User>, paging: Paging) -> Page<Event> {
   db.page<Event>(access.visible_events(user), "id", paging.page())
 }
@@ -92,28 +65,4 @@ fn show(viewer: Viewer, edit tx: Tx) -> EventWithHosts {
     order by host.account_id
     """)
   EventWithHosts { event: format.Flat(viewer.scope.event), hosts: named }
-}
-
-data NewHosts is Json { hosts: List<Host> }
-
-// Changes who pays what, and who's authorized. What a host has already signed or approved stands,
-// and the database refuses with 409 to drop one who has done that, or whose deposit isn't voided.
-fn replace_hosts(clerk: Clerk, edit tx: Tx, new: NewHosts) {
-  check_hosts(edit tx, clerk.accounts(), new.hosts)
-  ids = new.hosts.map(host => host.account_id)
-  tx.execute("delete from {clerk.hosts()} where account_id <> all({ids})")
-
-  kept = tx.all<Host>("select * from {clerk.scope.hosts()}")
-  for host in new.hosts {
-    match kept.first_where(each => each.account_id == host.account_id) {
-      some(before) => tx.save(clerk.hosts(), before, host)
-      none => tx.insert(clerk.hosts(), host)
-    }
-  }
-}
-
-data NewRates is Json { service_percent: Percent, tax_percent: Percent }
-
-fn change_rates(clerk: Clerk, edit tx: Tx, new: NewRates) {
-  tx.must_change(clerk.set_rates(new.service_percent, new.tax_percent))
 }

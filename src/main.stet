@@ -13,6 +13,8 @@ import ./access { Role, User }
 import ./accounts
 import ./database
 import ./events
+import ./hosts
+import ./rates
 import ./moves
 import ./menu
 import ./orders
@@ -155,6 +157,8 @@ claim never uses access.Viewer.deposits_of except [bills.show]
 fn add_routes(edit router: http.Router<User>) {
   accounts.add_routes(edit router)
   events.add_routes(edit router)
+  hosts.add_routes(edit router)
+  rates.add_routes(edit router)
   moves.add_routes(edit router)
   menu.add_routes(edit router)
   orders.add_routes(edit router)

@@ -1,7 +1,21 @@
-// The rates of service and tax that are billed, and what a rate comes to.
-import ./access { Event }
+// The rates of service and tax: how staff change them, which are billed, and what a rate comes to.
+import json { Json }
+import server/db { Tx }
+import server/http
+import server/verbs { Verbs }
+import ./access { Clerk, Event, User }
 import ./orders { Order }
 import ./units { Cost, Money, Percent }
+
+pub fn add_routes(edit router: http.Router<User>) {
+  router.change("PUT /events/:event/rates", change_rates)
+}
+
+data NewRates is Json { service_percent: Percent, tax_percent: Percent }
+
+fn change_rates(clerk: Clerk, edit tx: Tx, new: NewRates) {
+  tx.must_change(clerk.set_rates(new.service_percent, new.tax_percent))
+}
 
 pub data Rates { service_percent: Percent, tax_percent: Percent }
 
