@@ -1,14 +1,7 @@
 // The tables, and the rules that the database itself enforces.
-import tasks
 import server/db
 import server/db_rules
 import server/idempotency_sql
-
-// A database that has gone silent gives no error, so this has a time limit.
-pub fn is_reachable() -> Bool {
-  _ = tasks.limit_waits(2s, () => db.one<Int>("select 1")) catch _ { return false }
-  true
-}
 
 pub type Migrations {}
 

@@ -25,6 +25,7 @@ import ./deposits
 import ./discounts
 import ./bills
 import ./settlement
+import ./health
 
 // A route can only write to the records of an event that its own transaction has locked. So what
 // `writable` tests, that the event isn't settled, is still true at the commit.
@@ -169,7 +170,7 @@ fn add_routes(edit router: http.Router<User>) {
   discounts.add_routes(edit router)
   bills.add_routes(edit router)
   settlement.add_routes(edit router)
-  router.health("/healthz", database.is_reachable)
+  health.add_routes(edit router)
 }
 
 // HOSTS lists the names that the server answers to, and DATABASE_URL names the database.
