@@ -18,6 +18,7 @@ import ./rates
 import ./moves
 import ./menu
 import ./orders
+import ./signing
 import ./extras
 import ./servings
 import ./statements
@@ -39,7 +40,7 @@ claim never uses access.Registrar.hosts_of_new_event except [events.book]
 // An order is saved as the version after the one that its transaction has just read. If the clock
 // has reached the cutoff, it has at least as many of each dish on the menu, and if it has reached
 // the event's start, of each bottle.
-claim before orders.save(_, host, order, signed_at) inside db.change {
+claim before signing.save(_, host, order, signed_at) inside db.change {
   last Clock.now returned now
     and now == signed_at
     and last orders.latest(_, scope) returned signed
@@ -56,7 +57,7 @@ claim before orders.save(_, host, order, signed_at) inside db.change {
 }
 
 // Whatever the dates are, it has no fewer of any dish or bottle than the event's floors do.
-claim before orders.save(_, host, order, _) inside db.change {
+claim before signing.save(_, host, order, _) inside db.change {
   last menu.items(_, menu_scope) returned items
     and menu_scope.event.id == host.scope.event.id
     and any orders.read_version(_, scope, version) returned floor {
@@ -101,7 +102,7 @@ claim before access.Scheduler.set_dates(scheduler, moved) inside db.change {
 claim before access.Scheduler.set_dates(scheduler, moved) inside db.change {
   last Clock.now returned now
     and if now < moved.starts_at {
-      last orders.has_begun_serving(_, scope) returned false
+      last servings.has_begun_serving(_, scope) returned false
         and scope.event == scheduler.scope.event
     }
 }
@@ -119,19 +120,19 @@ claim before access.Scheduler.set_dates(scheduler, moved) inside db.change {
 claim never uses access.Registrar.events except [events.book]
 
 // An order is saved with the service rate of the event that its transaction has locked.
-claim before orders.save(_, host, order, _) inside db.change {
+claim before signing.save(_, host, order, _) inside db.change {
   order.service_percent == host.scope.event.service_percent
 }
 
-claim never uses access.AuthorizedHost.orders except [orders.save]
-claim never uses access.AuthorizedHost.order_lines except [orders.save]
+claim never uses access.AuthorizedHost.orders except [signing.save]
+claim never uses access.AuthorizedHost.order_lines except [signing.save]
 
 // The claims on these two say that each bottle stays billed once. That also needs the order to stay
 // as it was when the bottles were compared with it.
 claim never uses access.Clerk.servings except [servings.record, servings.void]
 
-claim before orders.save(_, host, _, _) inside db.change {
-  last orders.has_begun_serving(_, scope) returned false and scope.event.id == host.scope.event.id
+claim before signing.save(_, host, _, _) inside db.change {
+  last servings.has_begun_serving(_, scope) returned false and scope.event.id == host.scope.event.id
 }
 
 // A dish that was added after the latest order is only recorded if it's free, or if that order has
@@ -163,6 +164,7 @@ fn add_routes(edit router: http.Router<User>) {
   moves.add_routes(edit router)
   menu.add_routes(edit router)
   orders.add_routes(edit router)
+  signing.add_routes(edit router)
   extras.add_routes(edit router)
   servings.add_routes(edit router)
   statements.add_routes(edit router)

@@ -30,6 +30,17 @@ test "requests that race for a menu's last place don't overfill it" {
   })
 }
 
+test "an item can be taken off the menu only if it was never ordered" {
+  with_server(() => {
+    (party, other) = (book_party(), book_party())
+    _ = party.sign(party.ann, 0, [(party.beef, 1)])
+    expect staff().delete("{party.path}/menu/{party.beef}").status() == 409
+    expect staff().delete("{party.path}/menu/{other.fish}").status() == 404
+    expect staff().delete("{party.path}/menu/{party.fish}").status() == 204
+    expect staff().get("{party.path}/menu").int_at("items.size") == 3
+  })
+}
+
 test "a line of 0 or a voided serving still keeps a dish on the menu" {
   with_server(() => {
     party = book_for_two()

@@ -7,6 +7,7 @@ import server/verbs { Verbs }
 import ./access { Event, Scheduler, User }
 import ./events { check_dates }
 import ./orders
+import ./servings
 import ./units { Time }
 
 pub fn add_routes(edit router: http.Router<User>) {
@@ -19,7 +20,7 @@ fn move(scheduler: Scheduler, edit tx: Tx, new: NewDates) {
   check_dates(new.cutoff_at, new.starts_at)
   scheduler.scope.check_unsettled()
   version = orders.latest(edit tx, scheduler.scope).version
-  has_servings = orders.has_begun_serving(edit tx, scheduler.scope)
+  has_servings = servings.has_begun_serving(edit tx, scheduler.scope)
   (event, now) = (scheduler.scope.event, Clock.now())
   check_move(event, new, has_servings, now)
   tx.must_change(scheduler.set_dates(after_move(event, new, version, now)))

@@ -26,6 +26,10 @@ pub fn add_routes(edit router: http.Router<User>) {
 
 const max_servings = 5_000
 
+pub fn has_begun_serving(edit tx: Tx, scope: Scope) -> Bool {
+  tx.one<Int>("select id from {scope.servings()} limit 1") is not none
+}
+
 // Returns a tally for each of the menu's items of one kind.
 fn read_tallies(edit tx: Tx, scope: Scope, kind: Kind) -> List<Tally> {
   order = orders.latest(edit tx, scope)

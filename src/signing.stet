@@ -1,0 +1,104 @@
+// An authorized host signs the order, and may keep changing it. Each change is a new version.
+import error
+import json { Json }
+import sql { Row }
+import server/db { Tx }
+import server/http { Created }
+import server/verbs { Verbs }
+import ./access { AuthorizedHost, User }
+import ./common { check_room }
+import ./guarantee { Revision, lowers_none, may_revise }
+import ./menu { Item, Kind }
+import ./orders { Line, Order, Signature }
+import ./servings { has_begun_serving }
+
+pub fn add_routes(edit router: http.Router<User>) {
+  router.change("POST /events/:event/orders", sign)
+}
+
+const max_versions = 1_000
+
+// A host says which version they're replacing, so they can't undo a change that they haven't seen.
+data NewOrder is Json { replaces_version: Int, lines: List<Line> }
+data StoredLine is Row { version: Int, line: Line }
+
+fn sign(host: AuthorizedHost, edit tx: Tx, new: NewOrder) -> Created<Signature> {
+  items = menu.items(edit tx, host.scope)
+  on_menu = items.count(item => new.lines.any(line => line.item_id == item.id))
+  error.check(
+    on_menu == new.lines.size,
+    "each line has to be a different item on this event's menu",
+    code: "bad_item",
+  )
+
+  // Bottles are compared with the order as they're opened, so it can't change after that.
+  if has_begun_serving(edit tx, host.scope) {
+    fail error.conflict("staff have begun to serve", code: "order_closed")
+  }
+
+  signed = orders.latest(edit tx, host.scope)
+  if new.replaces_version != signed.version {
+    fail error.conflict("the latest order is version {signed.version}", code: "stale_order")
+  }
+
+  check_room(edit tx, host.scope.orders(), max_versions)
+  wanted = Order {
+    version: signed.version + 1,
+    service_percent: host.scope.event.service_percent,
+    lines: new.lines,
+  }
+
+  now = Clock.now()
+  if not may_revise(revisions(items, :meal, signed, wanted), now, host.scope.event.cutoff_at) {
+    fail error.conflict("after the cutoff, no dish's count can go down", code: "guaranteed")
+  }
+
+  dishes_floor = orders.read_version(edit tx, host.scope, host.scope.event.dishes_floor_version)
+  if not lowers_none(revisions(items, :meal, dishes_floor, wanted)) {
+    fail error.conflict(
+      "the event was moved after its cutoff, so no dish's count can go below version {dishes_floor.version}'s",
+      code: "guaranteed",
+    )
+  }
+
+  // Bottles may have been drunk that aren't on record yet, or whose record was voided.
+  if not may_revise(revisions(items, :bottle, signed, wanted), now, host.scope.event.starts_at) {
+    fail error.conflict(
+      "once the event has started, no bottle's count can go down",
+      code: "bottles_held",
+    )
+  }
+
+  bottles_floor = orders.read_version(edit tx, host.scope, host.scope.event.bottles_floor_version)
+  if not lowers_none(revisions(items, :bottle, bottles_floor, wanted)) {
+    fail error.conflict(
+      "the event was moved after its start, so no bottle's count can go below version {bottles_floor.version}'s",
+      code: "bottles_held",
+    )
+  }
+
+  Created(save(edit tx, host, wanted, now))
+}
+
+fn revisions(items: [Item], kind: Kind, signed: Order, wanted: Order) -> List<Revision> {
+  items
+    .filter(item => item.kind == kind)
+    .map(item => Revision { signed: signed.quantity_of(item), wanted: wanted.quantity_of(item) })
+}
+
+// The rules in main.stet say which orders may be saved.
+fn save(edit tx: Tx, host: AuthorizedHost, order: Order, signed_at: Moment) -> Signature {
+  signature = Signature {
+    version: order.version,
+    signed_by: host.account_id,
+    signed_at,
+    service_percent: order.service_percent,
+  }
+
+  tx.insert(host.orders(), signature)
+  _ = tx.insert_all(
+    host.order_lines(),
+    order.lines.map(line => StoredLine { version: order.version, line }),
+  )
+  signature
+}
