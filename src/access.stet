@@ -103,9 +103,7 @@ Events is tables.Shared {
   fixed = ["minimum_spend"]
 }
 
-// Whatever the dates are, no order may have fewer of any dish than the version in
-// `dishes_floor_version`, or of any bottle than the one in `bottles_floor_version`. Each is 0 until
-// the event is moved after its cutoff, or after its start.
+// holds.stet says what the two floors are.
 pub data Event is Row {
   id: Int,
   name: Text,

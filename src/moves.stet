@@ -1,4 +1,4 @@
-// Staff move an event to new dates.
+// Staff move an event to new dates. That releases nothing that's held (see holds.stet).
 import error
 import json { Json }
 import server/db { Tx }
@@ -6,6 +6,7 @@ import server/http
 import server/verbs { Verbs }
 import ./access { Event, Scheduler, User }
 import ./events { check_dates }
+import ./holds { on_bottles, on_dishes }
 import ./orders
 import ./servings
 import ./units { Time }
@@ -22,13 +23,8 @@ fn move(scheduler: Scheduler, edit tx: Tx, new: NewDates) {
   version = orders.latest(edit tx, scheduler.scope).version
   has_servings = servings.has_begun_serving(edit tx, scheduler.scope)
   (event, now) = (scheduler.scope.event, Clock.now())
-  check_move(event, new, has_servings, now)
-  tx.must_change(scheduler.set_dates(after_move(event, new, version, now)))
-}
-
-fn check_move(event: Event, new: NewDates, has_servings: Bool, now: Moment) {
-  goes_into_past = new.cutoff_at <= now < event.cutoff_at or new.starts_at <= now < event.starts_at
-  if goes_into_past and not new.allow_past {
+  moved = after_move(event, new, version, now)
+  if begins_a_hold(event, moved, now) and not new.allow_past {
     fail error.conflict(
       "that puts a future date into the past, which holds the order for good, so it needs allow_past",
       code: "past_date",
@@ -41,21 +37,39 @@ fn check_move(event: Event, new: NewDates, has_servings: Bool, now: Moment) {
       code: "servings_recorded",
     )
   }
+
+  tx.must_change(scheduler.set_dates(moved))
 }
 
-// A date that has passed may be moved into the future. So the order that it was holding becomes a
-// floor, or the move would let a guarantee go down.
+// What each hold has at the moment of the move becomes its floor.
 fn after_move(event: Event, new: NewDates, latest_version: Int, now: Moment) -> Event {
+  // Only the dates and the floors change, so a move changes nothing that's billed.
   claim result == Event {
     ..event,
     starts_at: new.starts_at,
     cutoff_at: new.cutoff_at,
-    dishes_floor_version: result.dishes_floor_version,
-    bottles_floor_version: result.bottles_floor_version,
+    dishes_floor_version: if now < event.cutoff_at {
+      event.dishes_floor_version
+    } else {
+      latest_version
+    },
+    bottles_floor_version: if now < event.starts_at {
+      event.bottles_floor_version
+    } else {
+      latest_version
+    },
   }
 
-  var moved = Event { ..event, starts_at: new.starts_at, cutoff_at: new.cutoff_at }
-  if now >= event.cutoff_at { moved.dishes_floor_version = latest_version }
-  if now >= event.starts_at { moved.bottles_floor_version = latest_version }
-  moved
+  Event {
+    ..event,
+    starts_at: new.starts_at,
+    cutoff_at: new.cutoff_at,
+    dishes_floor_version: on_dishes(event).held_version(latest_version, now),
+    bottles_floor_version: on_bottles(event).held_version(latest_version, now),
+  }
+}
+
+fn begins_a_hold(event: Event, moved: Event, now: Moment) -> Bool {
+  (on_dishes(moved).has_begun(now) and not on_dishes(event).has_begun(now))
+    or (on_bottles(moved).has_begun(now) and not on_bottles(event).has_begun(now))
 }

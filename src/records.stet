@@ -5,31 +5,34 @@ import server/db { Tx }
 import ./access { Event, Scope }
 import ./discounts { Discount }
 import ./extras { Extra }
+import ./holds
 import ./hosts { Host }
 import ./menu { Item }
 import ./orders { Order }
 import ./tallies { Serving, Tally, cost_within_order, count_servings, guests_fed, net_served }
 import ./units { Money }
 
-// Every host may read all of this, so it has no deposits.
+// Every host may read all of this, so it has no deposits. `order` is the latest, which is the one
+// that's billed. `guaranteed_order` is only shown, and may be an earlier one before the cutoff.
 pub data Records {
   event: Event,
   hosts: List<Host>,
   menu: List<Item>,
   order: Order,
-  dishes_floor: Order,
+  guaranteed_order: Order,
   servings: List<Serving>,
   extras: List<Extra>,
   discounts: List<Discount>,
 }
 
-pub fn read_all(edit tx: Tx, scope: Scope) -> Records {
+pub fn read_all(edit tx: Tx, scope: Scope, now: Moment) -> Records {
+  order = orders.latest(edit tx, scope)
   Records {
     event: scope.event,
     hosts: tx.all<Host>("select * from {scope.hosts()} order by account_id"),
     menu: menu.items(edit tx, scope),
-    order: orders.latest(edit tx, scope),
-    dishes_floor: orders.read_version(edit tx, scope, scope.event.dishes_floor_version),
+    order,
+    guaranteed_order: holds.guaranteed_order(edit tx, scope, order, now),
     servings: tx.all<Serving>("select item_id, quantity, replaces_item_id from {scope.servings()}"),
     extras: tx.all<Extra>("select * from {scope.extras()} order by id"),
     discounts: tx.all<Discount>("select * from {scope.discounts()} order by id"),

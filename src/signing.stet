@@ -7,8 +7,8 @@ import server/http { Created }
 import server/verbs { Verbs }
 import ./access { AuthorizedHost, User }
 import ./common { check_room }
-import ./guarantee { Revision, lowers_none, may_revise }
-import ./menu { Item, Kind }
+import ./holds
+import ./menu
 import ./orders { Line, Order, Signature }
 import ./servings { has_begun_serving }
 
@@ -49,41 +49,9 @@ fn sign(host: AuthorizedHost, edit tx: Tx, new: NewOrder) -> Created<Signature> 
   }
 
   now = Clock.now()
-  if not may_revise(revisions(items, :meal, signed, wanted), now, host.scope.event.cutoff_at) {
-    fail error.conflict("after the cutoff, no dish's count can go down", code: "guaranteed")
-  }
-
-  dishes_floor = orders.read_version(edit tx, host.scope, host.scope.event.dishes_floor_version)
-  if not lowers_none(revisions(items, :meal, dishes_floor, wanted)) {
-    fail error.conflict(
-      "the event was moved after its cutoff, so no dish's count can go below version {dishes_floor.version}'s",
-      code: "guaranteed",
-    )
-  }
-
-  // Bottles may have been drunk that aren't on record yet, or whose record was voided.
-  if not may_revise(revisions(items, :bottle, signed, wanted), now, host.scope.event.starts_at) {
-    fail error.conflict(
-      "once the event has started, no bottle's count can go down",
-      code: "bottles_held",
-    )
-  }
-
-  bottles_floor = orders.read_version(edit tx, host.scope, host.scope.event.bottles_floor_version)
-  if not lowers_none(revisions(items, :bottle, bottles_floor, wanted)) {
-    fail error.conflict(
-      "the event was moved after its start, so no bottle's count can go below version {bottles_floor.version}'s",
-      code: "bottles_held",
-    )
-  }
-
+  holds.on_dishes(host.scope.event).check_order(edit tx, host.scope, items, signed, wanted, now)
+  holds.on_bottles(host.scope.event).check_order(edit tx, host.scope, items, signed, wanted, now)
   Created(save(edit tx, host, wanted, now))
-}
-
-fn revisions(items: [Item], kind: Kind, signed: Order, wanted: Order) -> List<Revision> {
-  items
-    .filter(item => item.kind == kind)
-    .map(item => Revision { signed: signed.quantity_of(item), wanted: wanted.quantity_of(item) })
 }
 
 // The rules in main.stet say which orders may be saved.

@@ -8,7 +8,7 @@ import ./access { Event, Scope, User, Viewer }
 import ./charges { Charges }
 import ./discounts { Applied, are_used_in_order, is_taken_off }
 import ./extras { Extra }
-import ./guarantee { is_guaranteed }
+import ./holds
 import ./menu { Kind }
 import ./orders { Order }
 import ./parts { is_fair_share }
@@ -28,7 +28,7 @@ fn stage_of(event: Event, now: Moment) -> Stage {
   claim (result == :settled) == (event.settled_at is not none)
 
   if event.settled_at is not none { return :settled }
-  if is_guaranteed(now, event.cutoff_at) { :guaranteed } else { :planning }
+  if holds.on_dishes(event).has_begun(now) { :guaranteed } else { :planning }
 }
 
 pub data ItemLine is Json {
@@ -232,12 +232,11 @@ fn draw_up(records: Records, stage: Stage) -> Statement uses nothing {
   billed = rates.to_bill(records.event, records.order)
   whole = charges.for_event(costs, records.discounts, billed)
   shares = charges.share_out(whole, records.hosts)
-  binding = if stage == :planning { records.dishes_floor } else { records.order }
   Statement {
     stage,
     meal_counts: MealCounts {
       ordered: meals.sum(line => line.tally.ordered),
-      guaranteed: binding.guests(records.menu),
+      guaranteed: records.guaranteed_order.guests(records.menu),
       served: meals.sum(line => line.tally.served),
       billed: meals.sum(line => line.billed),
     },
@@ -262,7 +261,7 @@ fn draw_up(records: Records, stage: Stage) -> Statement uses nothing {
 pub proof fn moving_changes_no_amount(
   records: Records,
   moved: Event,
-  dishes_floor: Order,
+  guaranteed_order: Order,
   was: Stage,
   stage: Stage,
 ) {
@@ -271,13 +270,14 @@ pub proof fn moving_changes_no_amount(
   require moved.tax_percent == records.event.tax_percent
   require moved.bills_shortfall() == records.event.bills_shortfall()
   claim if draw_up(records, was) returns one
-      and draw_up(Records { ..records, event: moved, dishes_floor }, stage) returns other {
+      and draw_up(Records { ..records, event: moved, guaranteed_order }, stage) returns other {
     one.charges == other.charges and one.shares == other.shares
   }
 }
 
 pub fn work_out(edit tx: Tx, scope: Scope) -> Statement {
-  draw_up(read_all(edit tx, scope), stage_of(scope.event, Clock.now()))
+  now = Clock.now()
+  draw_up(read_all(edit tx, scope, now), stage_of(scope.event, now))
 }
 
 fn show(viewer: Viewer, edit tx: Tx) -> Statement { work_out(edit tx, viewer.scope) }
