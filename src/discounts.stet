@@ -9,7 +9,7 @@ import server/verbs { Verbs }
 import ./access { Clerk, User }
 import ./common { Added, check_room }
 import ./parts { Parts }
-import ./units { Cost, Money, Name, Payment }
+import ./units { Cost, DiscountAmount, Money, Name }
 
 pub fn add_routes(edit router: http.Router<User>) {
   router.change("POST /events/:event/discounts", record)
@@ -23,7 +23,7 @@ pub Part is Json
 pub Part is Row
 
 // `amount` is what staff recorded, which may be more than there is to take off.
-pub data Discount is Json, Row { id: Int, name: Text, part: Part, amount: Payment }
+pub data Discount is Json, Row { id: Int, name: Text, part: Part, amount: DiscountAmount }
 
 spec fn offered(discounts: [Discount], part: Part) -> Money {
   discounts.sum(discount => if discount.part == part { discount.amount } else { 0 })
@@ -96,7 +96,7 @@ pub fn itemize(costs: Parts, discounts: [Discount]) -> List<Applied> {
   listed
 }
 
-data NewDiscount is Json { name: Name, part: Part, amount: Payment }
+data NewDiscount is Json { name: Name, part: Part, amount: DiscountAmount }
 
 fn record(clerk: Clerk, edit tx: Tx, new: NewDiscount) -> Created<Added> {
   check_room(edit tx, clerk.discounts().read_only(), max_discounts)

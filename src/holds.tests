@@ -17,7 +17,7 @@ test "a hold begins at its date itself" {
 }
 
 fn order_for(quantity: Count) -> Order {
-  Order { version: 1, service_percent: 0, lines: [orders.Line { item_id: 1, quantity }] }
+  Order { version: 1, service_percent: 0, lines: [orders.OrderLine { item_id: 1, quantity }] }
 }
 
 test "a count is held from that very moment" {

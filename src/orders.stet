@@ -16,11 +16,11 @@ pub fn add_routes(edit router: http.Router<User>) {
   router.query("GET /events/:event/orders/:version", show)
 }
 
-pub data Line is Json, Row { item_id: Int, quantity: Count }
+pub data OrderLine is Json, Row { item_id: Int, quantity: Count }
 
 // Before the hosts have signed anything, the order is version 0, which has no lines.
 // `service_percent` is the rate that the event had at the signing.
-pub data Order { version: Int, service_percent: Percent, lines: List<Line> }
+pub data Order { version: Int, service_percent: Percent, lines: List<OrderLine> }
 
 pub fn Order.quantity_of(self, item: Item) -> Count {
   claim if @lines.any(line => line.item_id == item.id) {
@@ -32,7 +32,7 @@ pub fn Order.quantity_of(self, item: Item) -> Count {
   @lines.first_where(line => line.item_id == item.id)?.quantity else 0
 }
 
-pub fn Order.guests(self, items: [Item]) -> Int {
+pub fn Order.meals_ordered(self, items: [Item]) -> Int {
   items.filter(item => item.kind == :meal).sum(dish => @quantity_of(dish))
 }
 
@@ -60,8 +60,9 @@ pub data Signature is Json, Row {
 
 fn read_signed(edit tx: Tx, scope: Scope, signature: Signature) -> Order {
   version = signature.version
-  lines =
-    tx.all<Line>("select * from {scope.order_lines()} where version = {version} order by item_id")
+  lines = tx.all<OrderLine>(
+    "select * from {scope.order_lines()} where version = {version} order by item_id"
+  )
   Order { version, service_percent: signature.service_percent, lines }
 }
 
@@ -80,14 +81,14 @@ pub fn read_version(edit tx: Tx, scope: Scope, version: Int) -> Order {
   read_signed(edit tx, scope, signature)
 }
 
-data SignedOrder is Json { signature: format.Flat<Signature>, guests: Int, lines: List<Line> }
+data SignedOrder is Json { signature: format.Flat<Signature>, guests: Int, lines: List<OrderLine> }
 
 fn show(viewer: Viewer, edit tx: Tx, version: Int) -> SignedOrder {
   signature = error.found(
     tx.one<Signature>("select * from {viewer.scope.orders()} where version = {version}")
   )
   order = read_signed(edit tx, viewer.scope, signature)
-  guests = order.guests(menu.items(edit tx, viewer.scope))
+  guests = order.meals_ordered(menu.items(edit tx, viewer.scope))
   SignedOrder { signature: format.Flat(signature), guests, lines: order.lines }
 }
 

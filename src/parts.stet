@@ -1,7 +1,7 @@
 // The four parts of an event's cost, and each host's share of them.
 import ./extras { Extra }
 import ./hosts { Host, every_part_has_a_payer }
-import ./tallies { Line }
+import ./tallies { BilledLine }
 import ./units { Amount, Cost, Money, Weight }
 
 // An amount for each part. `top_up` is what it takes to reach the minimum spend.
@@ -27,9 +27,9 @@ pub fn Parts.less(self, off: Parts) -> Parts {
 }
 
 pub fn for_event(
-  meals: [Line],
+  meals: [BilledLine],
   shortfall: Cost,
-  bottles: [Line],
+  bottles: [BilledLine],
   extras: [Extra],
   minimum_spend: Amount,
 ) -> Parts {

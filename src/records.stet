@@ -62,16 +62,16 @@ pub spec fn Records.are_valid(self) -> Bool {
   have_distinct_ids(@menu) and swap_only_dishes(@menu, @servings)
 }
 
-pub spec fn Records.guarantee(self) -> Int {
+pub spec fn Records.meals_ordered(self) -> Int {
   @menu.sum(item => if item.kind == :meal { @order.quantity_of(item) } else { 0 })
 }
 
 // What the latest order's dishes come to at their prices.
-pub spec fn Records.cost_of_guarantee(self) -> Money {
+pub spec fn Records.cost_of_meals_ordered(self) -> Money {
   @menu.sum(item => if item.kind == :meal { item.price * @order.quantity_of(item) } else { 0 })
 }
 
-pub spec fn Records.guests(self) -> Int {
+pub spec fn Records.meals_served(self) -> Int {
   @servings.sum(serving => if is_dish(@menu, serving.item_id) { guests_fed(serving) } else { 0 })
 }
 
@@ -95,11 +95,12 @@ pub spec fn Records.add_up_to(self, all: [Tally]) -> Bool {
 
 pub fn Records.tallies(self) -> List<Tally> {
   claim if @are_valid() { @add_up_to(result) }
-  claim result.filter(tally => tally.item.kind == :meal).sum(dish => dish.ordered) == @guarantee()
+  claim result.filter(tally => tally.item.kind == :meal).sum(dish => dish.ordered)
+    == @meals_ordered()
   claim result.filter(tally => tally.item.kind == :meal).sum(dish => dish.item.price * dish.ordered)
-    == @cost_of_guarantee()
+    == @cost_of_meals_ordered()
   claim if @are_valid() {
-    result.filter(tally => tally.item.kind == :meal).sum(dish => dish.served) == @guests()
+    result.filter(tally => tally.item.kind == :meal).sum(dish => dish.served) == @meals_served()
   }
 
   claim if @are_valid() {

@@ -9,7 +9,7 @@ import ./access { AuthorizedHost, User }
 import ./common { check_room }
 import ./holds
 import ./menu
-import ./orders { Line, Order, Signature }
+import ./orders { OrderLine, Order, Signature }
 import ./servings { has_begun_serving }
 
 pub fn add_routes(edit router: http.Router<User>) {
@@ -19,8 +19,8 @@ pub fn add_routes(edit router: http.Router<User>) {
 const max_versions = 1_000
 
 // A host says which version they're replacing, so they can't undo a change that they haven't seen.
-data NewOrder is Json { replaces_version: Int, lines: List<Line> }
-data StoredLine is Row { version: Int, line: Line }
+data NewOrder is Json { replaces_version: Int, lines: List<OrderLine> }
+data StoredLine is Row { version: Int, line: OrderLine }
 
 fn sign(host: AuthorizedHost, edit tx: Tx, new: NewOrder) -> Created<Signature> {
   items = menu.items(edit tx, host.scope)

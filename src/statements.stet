@@ -14,7 +14,7 @@ import ./orders { Order }
 import ./parts { is_fair_share }
 import ./rates { Rates }
 import ./records { Records, read_all }
-import ./tallies { Line, Tally, bill_bottles, bill_meals, net_served, shortfall_of }
+import ./tallies { BilledLine, Tally, bill_bottles, bill_meals, net_served, shortfall_of }
 import ./units { Amount, Cost, Money, Percent, Price }
 
 pub fn add_routes(edit router: http.Router<User>) {
@@ -42,7 +42,7 @@ pub data ItemLine is Json {
 }
 
 // Leaves out the items that were neither ordered nor served.
-fn item_lines(lines: [Line]) -> List<ItemLine> {
+fn item_lines(lines: [BilledLine]) -> List<ItemLine> {
   lines.filter(line => line.tally.ordered > 0 or line.tally.served != 0).map(line => ItemLine {
     item_id: line.tally.item.id,
     name: line.tally.item.name,
@@ -132,7 +132,7 @@ spec fn agree_with(records: Records, lines: [ItemLine], kind: Kind) -> Bool {
   are_true and are_complete
 }
 
-proof fn lines_agree(records: Records, all: [Tally], lines: [Line], kind: Kind) {
+proof fn lines_agree(records: Records, all: [Tally], lines: [BilledLine], kind: Kind) {
   require records.add_up_to(all)
   require is_permutation(
     lines.map(line => line.tally),
@@ -160,18 +160,18 @@ fn draw_up(records: Records, stage: Stage) -> Statement uses nothing {
   claim if records.are_valid() { agree_with(records, result.bottles, :bottle) }
 
   // No item is counted twice, and nor is a guest who swaps a dish.
-  claim result.meal_counts.ordered == records.guarantee()
-  claim if records.are_valid() { result.meal_counts.served == records.guests() }
+  claim result.meal_counts.ordered == records.meals_ordered()
+  claim if records.are_valid() { result.meal_counts.served == records.meals_served() }
 
   // Whatever is served or swapped, the hall gets what the dishes that were signed for come to.
   claim if records.event.settled_at is none or records.event.settled_by_shortfall_rule {
-    result.charges.meals >= records.cost_of_guarantee()
+    result.charges.meals >= records.cost_of_meals_ordered()
   } else {
     result.guarantee_shortfall == 0
   }
 
   // A shortfall never takes the family past that.
-  claim result.guarantee_shortfall == 0 or result.charges.meals == records.cost_of_guarantee()
+  claim result.guarantee_shortfall == 0 or result.charges.meals == records.cost_of_meals_ordered()
 
   claim if records.are_valid() { result.charges.bottles == records.cost_of_bottles() }
 
@@ -236,7 +236,7 @@ fn draw_up(records: Records, stage: Stage) -> Statement uses nothing {
     stage,
     meal_counts: MealCounts {
       ordered: meals.sum(line => line.tally.ordered),
-      guaranteed: records.guaranteed_order.guests(records.menu),
+      guaranteed: records.guaranteed_order.meals_ordered(records.menu),
       served: meals.sum(line => line.tally.served),
       billed: meals.sum(line => line.billed),
     },

@@ -8,7 +8,7 @@ import ./units { Cost, Count, Money, Quantity }
 // that `replaces_item_id` names, which have already been recorded.
 pub data Serving is Json, Row { item_id: Int, quantity: Quantity, replaces_item_id: Int? = none }
 
-pub data Tally is Json { item: Item, ordered: Count, served: Int = 0 }
+pub data Tally { item: Item, ordered: Count, served: Int = 0 }
 
 // How many more guests were fed, which for a swap is none.
 pub spec fn guests_fed(serving: Serving) -> Int {
@@ -106,15 +106,17 @@ pub fn swaps_have_plates(dish_id: Int, servings: [Serving]) -> Bool {
   true
 }
 
-pub data Line { tally: Tally, billed: Int, amount: Money }
+// How many of an item are billed, and what they come to.
+pub data BilledLine { tally: Tally, billed: Int, amount: Money }
 
-fn line_for(tally: Tally, billed: Int) -> Line {
-  Line { tally, billed, amount: tally.item.price * billed }
+fn line_for(tally: Tally, billed: Int) -> BilledLine {
+  BilledLine { tally, billed, amount: tally.item.price * billed }
 }
 
 // Returns a line for each dish, cheapest first. What's left of the guarantee once the served meals
-// are counted is billed as dishes that were ordered and not served.
-pub fn bill_meals(dishes: [Tally]) -> List<Line> {
+// are counted is billed as dishes that were ordered and not served. The meals cost what these lines
+// come to, plus any `shortfall_of` them.
+pub fn bill_meals(dishes: [Tally]) -> List<BilledLine> {
   claim result.sum(line => line.billed)
     == max(dishes.sum(dish => dish.ordered), dishes.sum(dish => dish.served))
   claim is_permutation(result.map(line => line.tally), dishes)
@@ -128,7 +130,7 @@ pub fn bill_meals(dishes: [Tally]) -> List<Line> {
   }
 
   // No absent guest is billed for a dish while a cheaper one was left over. With the claims above,
-  // that allows only one price for the meals.
+  // that allows only one price for the lines.
   claim every line in result {
     every other in result {
       if line.billed > line.tally.served and other.tally.item.price < line.tally.item.price {
@@ -142,27 +144,27 @@ pub fn bill_meals(dishes: [Tally]) -> List<Line> {
     every line in result { line.billed == line.tally.ordered }
   }
 
-  // A family that met its guarantee pays for no plate that it didn't get.
+  // If a family met its guarantee, no line bills a plate that it didn't get.
   claim if dishes.sum(dish => dish.served) >= dishes.sum(dish => dish.ordered) {
     every line in result { line.billed == line.tally.served }
   }
 
-  shortfall = max(dishes.sum(dish => dish.ordered) - dishes.sum(dish => dish.served), 0)
-  var absent = shortfall, lines = List<Line>()
+  absent_guests = max(dishes.sum(dish => dish.ordered) - dishes.sum(dish => dish.served), 0)
+  var unbilled = absent_guests, lines = List<BilledLine>()
   by_price = dishes.sorted_by(dish => dish.item.price)
   for at, dish in by_price {
     invariant lines.map(line => line.tally) == by_price[..at]
-    invariant 0 <= absent <= by_price[at..].sum(each => max(each.ordered - each.served, 0))
-    invariant lines.sum(line => line.billed) + absent
-      == by_price[..at].sum(each => each.served) + shortfall
-    invariant absent == 0 or every line in lines { line.billed >= line.tally.ordered }
+    invariant 0 <= unbilled <= by_price[at..].sum(each => max(each.ordered - each.served, 0))
+    invariant lines.sum(line => line.billed) + unbilled
+      == by_price[..at].sum(each => each.served) + absent_guests
+    invariant unbilled == 0 or every line in lines { line.billed >= line.tally.ordered }
     invariant if every each in dishes { each.served <= each.ordered } {
-      absent == by_price[at..].sum(each => each.ordered - each.served)
+      unbilled == by_price[at..].sum(each => each.ordered - each.served)
         and every line in lines { line.billed == line.tally.ordered }
     }
 
-    uneaten = min(absent, max(dish.ordered - dish.served, 0))
-    absent -= uneaten
+    uneaten = min(unbilled, max(dish.ordered - dish.served, 0))
+    unbilled -= uneaten
     lines.push(line_for(dish, dish.served + uneaten))
   }
 
@@ -170,7 +172,7 @@ pub fn bill_meals(dishes: [Tally]) -> List<Line> {
 }
 
 // Returns how far the lines fall short of the dishes that were ordered, at their prices.
-pub fn shortfall_of(lines: [Line], dishes: [Tally]) -> Cost {
+pub fn shortfall_of(lines: [BilledLine], dishes: [Tally]) -> Cost {
   max(dishes.sum(dish => dish.item.price * dish.ordered) - lines.sum(line => line.amount), 0)
 }
 
@@ -209,7 +211,7 @@ pub spec fn cost_within_order(bottle: Item, ordered: Int, opened: Int) -> Money 
 }
 
 // Only the bottles that were both ordered and opened are billed here.
-pub fn bill_bottles(bottles: [Tally]) -> List<Line> {
+pub fn bill_bottles(bottles: [Tally]) -> List<BilledLine> {
   claim result.map(line => line.tally) == bottles
   claim every line in result {
     line.billed == min(line.tally.ordered, line.tally.served)

@@ -10,11 +10,14 @@ pub type Cost = Money where it >= 0
 // What one meal, bottle or extra costs.
 pub type Price = Money where 0 <= it <= 100_000
 
-// A minimum spend or a deposit.
+// A minimum spend, a deposit or a discount.
 pub type Amount = Money where 0 <= it <= 100_000_000
 
-// A new deposit, or a discount.
+// A new deposit.
 pub type Payment = Amount where it > 0
+
+// The most that a discount may take off.
+pub type DiscountAmount = Amount where it > 0
 
 // How many of an item are ordered.
 pub type Count = Int where 0 <= it <= 10_000
