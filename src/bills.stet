@@ -7,7 +7,7 @@ import server/verbs { Verbs }
 import ./access { User, Viewer }
 import ./charges { Charges }
 import ./deposits { Deposit }
-import ./discounts { Applied }
+import ./discounts { ListedDiscount }
 import ./extras { Extra }
 import ./statements { Stage, Statement }
 import ./units { Money, Percent }
@@ -21,7 +21,7 @@ pub fn add_routes(edit router: http.Router<User>) {
 data Bill is Json {
   account_id: Int,
   stage: Stage,
-  discounts: List<Applied>,
+  discounts: List<ListedDiscount>,
   service_percent: Percent,
   tax_percent: Percent,
   event_total: Money,

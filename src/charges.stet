@@ -2,44 +2,46 @@
 part proofs/charges
 
 import json { Json }
-import ./discounts { Discount, is_taken_off, taken_off }
 import ./hosts { Host, every_part_has_a_payer }
 import ./parts { Parts, add_up_to, is_fair, is_fair_share, split }
 import ./rates { Rates, is_percent_of, percent_of }
 import ./units { Cost, Money }
 
-// The whole event's charges, or one host's share of them. `off` is the discount by part, and
-// isn't sent.
+// The whole event's charges, or one host's share of them. `discount_by_part` isn't sent.
 pub type Charges {
   pub readonly meals: Cost,
   pub readonly bottles: Cost,
   pub readonly extras: Cost,
   pub readonly top_up: Cost,
-  pub readonly off: Parts = Parts(0, 0, 0, 0),
+  pub readonly discount_by_part: Parts = Parts(0, 0, 0, 0),
   pub readonly discount: Cost,
   pub readonly service: Cost,
   pub readonly tax: Cost,
   pub readonly total: Money,
 }
   claim @total == @meals + @bottles + @extras + @top_up - @discount + @service + @tax
-  claim @discount == @off.meals + @off.bottles + @off.extras + @off.top_up
+  claim @discount
+    == @discount_by_part.meals
+      + @discount_by_part.bottles
+      + @discount_by_part.extras
+      + @discount_by_part.top_up
 
   // No discount takes a part below 0, so the hall never pays anyone to dine.
-  claim @off.meals <= @meals
-    and @off.bottles <= @bottles
-    and @off.extras <= @extras
-    and @off.top_up <= @top_up
+  claim @discount_by_part.meals <= @meals
+    and @discount_by_part.bottles <= @bottles
+    and @discount_by_part.extras <= @extras
+    and @discount_by_part.top_up <= @top_up
   claim @total >= 0
 
-pub Charges is Json { skip off }
+pub Charges is Json { skip discount_by_part }
 
-fn Charges.new(costs: Parts, off: Parts, service: Cost, tax: Cost) -> Charges {
-  proved require off.fit_in(costs)
+fn Charges.new(costs: Parts, discount_by_part: Parts, service: Cost, tax: Cost) -> Charges {
+  proved require discount_by_part.fit_in(costs)
 
   Parts { meals, bottles, extras, top_up } = costs
-  discount = off.total()
+  discount = discount_by_part.total()
   total = costs.total() - discount + service + tax
-  Charges { meals, bottles, extras, top_up, off, discount, service, tax, total }
+  Charges { meals, bottles, extras, top_up, discount_by_part, discount, service, tax, total }
 }
 
 pub fn Charges.parts(self) -> Parts { Parts(@meals, @bottles, @extras, @top_up) }
@@ -47,7 +49,7 @@ pub fn Charges.parts(self) -> Parts { Parts(@meals, @bottles, @extras, @top_up) 
 pub spec fn Charges.are_just_parts(self) -> Bool { @discount == 0 and @service == 0 and @tax == 0 }
 
 spec fn Charges.bearing_service(self) -> Money {
-  @meals + @bottles + @extras - (@discount - @off.top_up)
+  @meals + @bottles + @extras - (@discount - @discount_by_part.top_up)
 }
 
 spec fn Charges.bearing_tax(self) -> Money { @total - @tax }
@@ -58,14 +60,14 @@ pub spec fn Charges.are_at(self, rates: Rates) -> Bool {
     and is_percent_of(@tax, rates.tax_percent, @bearing_tax())
 }
 
-pub fn for_event(costs: Parts, discounts: [Discount], rates: Rates) -> Charges {
+pub fn for_event(costs: Parts, discount_by_part: Parts, rates: Rates) -> Charges {
+  proved require discount_by_part.fit_in(costs)
   claim result.parts() == costs and result.are_at(rates)
-  claim is_taken_off(result.off, costs, discounts)
+  claim result.discount_by_part == discount_by_part
 
-  off = taken_off(costs, discounts)
-  left = costs.less(off)
+  left = costs.less(discount_by_part)
   service = percent_of(rates.service_percent, left.without_top_up())
-  Charges(costs, off, service, percent_of(rates.tax_percent, left.total() + service))
+  Charges(costs, discount_by_part, service, percent_of(rates.tax_percent, left.total() + service))
 }
 
 // Whether `share` is less than a cent from what `own`, out of `all`, calls for.
@@ -89,42 +91,43 @@ fn prorate(whole: Cost, amounts: [Money]) -> List<Money> {
   split(whole, amounts.map(amount => amount.units))
 }
 
-spec fn is_discount_prorated(own_off: Parts, off: Parts, own: Parts, all: Parts) -> Bool {
+spec fn is_discount_prorated(own_discount: Parts, discount: Parts, own: Parts, all: Parts) -> Bool {
   opaque
-  is_in_proportion(own_off.meals, off.meals, own.meals, all.meals)
-    and is_in_proportion(own_off.bottles, off.bottles, own.bottles, all.bottles)
-    and is_in_proportion(own_off.extras, off.extras, own.extras, all.extras)
-    and is_in_proportion(own_off.top_up, off.top_up, own.top_up, all.top_up)
+  is_in_proportion(own_discount.meals, discount.meals, own.meals, all.meals)
+    and is_in_proportion(own_discount.bottles, discount.bottles, own.bottles, all.bottles)
+    and is_in_proportion(own_discount.extras, discount.extras, own.extras, all.extras)
+    and is_in_proportion(own_discount.top_up, discount.top_up, own.top_up, all.top_up)
 }
 
-fn share_off_part(off: Cost, cost: Cost, shares: [Money]) -> List<Money> {
-  proved require off <= cost and shares.sum() == cost
-  claim result.size == shares.size and result.sum() == off
+fn share_part_discount(discount: Cost, cost: Cost, shares: [Money]) -> List<Money> {
+  proved require discount <= cost and shares.sum() == cost
+  claim result.size == shares.size and result.sum() == discount
   claim every i, share in shares { result[i] <= share }
-  claim every i, share in shares { is_in_proportion(result[i], off, share, cost) }
+  claim every i, share in shares { is_in_proportion(result[i], discount, share, cost) }
 
-  prorate(off, shares)
+  prorate(discount, shares)
 }
 
 // Shares what comes off each part in proportion to the hosts' shares of that part.
 fn share_discount(event: Charges, costs: [Parts]) -> List<Parts> {
   proved require add_up_to(costs, event.parts())
-  claim result.size == costs.size and add_up_to(result, event.off)
+  claim result.size == costs.size and add_up_to(result, event.discount_by_part)
   claim every i, own in costs { result[i].fit_in(own) }
   claim every i, own in costs {
-    is_discount_prorated(result[i], event.off, own, event.parts())
+    is_discount_prorated(result[i], event.discount_by_part, own, event.parts())
   }
 
-  meals = share_off_part(event.off.meals, event.meals, costs.map(own => Money(own.meals)))
-  bottles = share_off_part(event.off.bottles, event.bottles, costs.map(own => Money(own.bottles)))
-  extras = share_off_part(event.off.extras, event.extras, costs.map(own => Money(own.extras)))
-  top_ups = share_off_part(event.off.top_up, event.top_up, costs.map(own => Money(own.top_up)))
+  whole = event.discount_by_part
+  meals = share_part_discount(whole.meals, event.meals, costs.map(own => Money(own.meals)))
+  bottles = share_part_discount(whole.bottles, event.bottles, costs.map(own => Money(own.bottles)))
+  extras = share_part_discount(whole.extras, event.extras, costs.map(own => Money(own.extras)))
+  top_ups = share_part_discount(whole.top_up, event.top_up, costs.map(own => Money(own.top_up)))
   List.filled_by(costs.size, i => Parts(meals[i], bottles[i], extras[i], top_ups[i]))
 }
 
 // Whether a host's discount, service and tax are in proportion to their own amounts that bear them.
 pub spec fn Charges.are_prorated_from(self, event: Charges) -> Bool {
-  is_discount_prorated(@off, event.off, @parts(), event.parts())
+  is_discount_prorated(@discount_by_part, event.discount_by_part, @parts(), event.parts())
     and is_in_proportion(@service, event.service, @bearing_service(), event.bearing_service())
     and is_in_proportion(@tax, event.tax, @bearing_tax(), event.bearing_tax())
 }
@@ -148,9 +151,9 @@ pub fn share_out(event: Charges, hosts: [Host]) -> List<Charges> {
   claim every share in result { share.are_prorated_from(event) }
 
   costs = parts.share_out(event.parts(), hosts)
-  offs = share_discount(event, costs)
-  left = List.filled_by(hosts.size, i => costs[i].less(offs[i]))
-  prove add_up_to(left, event.parts().less(event.off))
+  discounts = share_discount(event, costs)
+  left = List.filled_by(hosts.size, i => costs[i].less(discounts[i]))
+  prove add_up_to(left, event.parts().less(event.discount_by_part))
   for_service = left.map(own => own.without_top_up())
   prove for_service.sum() == event.bearing_service()
   services = prorate(event.service, for_service)
@@ -161,10 +164,13 @@ pub fn share_out(event: Charges, hosts: [Host]) -> List<Charges> {
 
   prove for_tax.sum() == event.bearing_tax()
   taxes = prorate(event.tax, for_tax)
-  shares = List.filled_by(hosts.size, i => Charges(costs[i], offs[i], services[i], taxes[i]))
-  prove every i, share in shares { share.parts() == costs[i] and share.off == offs[i] }
+  shares = List.filled_by(hosts.size, i => Charges(costs[i], discounts[i], services[i], taxes[i]))
+  prove every i, share in shares {
+    share.parts() == costs[i] and share.discount_by_part == discounts[i]
+  }
+
   prove every i, share in shares { share.service == services[i] and share.tax == taxes[i] }
   prove every i, share in shares { share.bearing_service() == for_service[i] }
-  proof shares_add_up(shares, event, costs, offs, services, taxes)
+  proof shares_add_up(shares, event, costs, discounts, services, taxes)
   shares
 }

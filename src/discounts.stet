@@ -8,7 +8,7 @@ import server/row
 import server/verbs { Verbs }
 import ./access { Clerk, User }
 import ./common { Added, check_room }
-import ./parts { Parts }
+import ./parts { Part, Parts }
 import ./units { Cost, DiscountAmount, Money, Name }
 
 pub fn add_routes(edit router: http.Router<User>) {
@@ -18,10 +18,6 @@ pub fn add_routes(edit router: http.Router<User>) {
 
 const max_discounts = 100
 
-pub type Part = meals | bottles | extras | top_up
-pub Part is Json
-pub Part is Row
-
 // `amount` is what staff recorded, which may be more than there is to take off.
 pub data Discount is Json, Row { id: Int, name: Text, part: Part, amount: DiscountAmount }
 
@@ -30,70 +26,60 @@ spec fn offered(discounts: [Discount], part: Part) -> Money {
 }
 
 // Whether each part loses what its own discounts come to, or all that it costs if that's less.
-pub spec fn is_taken_off(off: Parts, costs: Parts, discounts: [Discount]) -> Bool {
-  off.meals == min(costs.meals, offered(discounts, :meals))
-    and off.bottles == min(costs.bottles, offered(discounts, :bottles))
-    and off.extras == min(costs.extras, offered(discounts, :extras))
-    and off.top_up == min(costs.top_up, offered(discounts, :top_up))
-}
-
-fn off_part(cost: Cost, part: Part, discounts: [Discount]) -> Cost {
-  min(cost, discounts.filter(discount => discount.part == part).sum(discount => discount.amount))
-}
-
-// Returns what the discounts really take off each part.
-pub fn taken_off(costs: Parts, discounts: [Discount]) -> Parts {
-  claim is_taken_off(result, costs, discounts)
-
-  Parts {
-    meals: off_part(costs.meals, :meals, discounts),
-    bottles: off_part(costs.bottles, :bottles, discounts),
-    extras: off_part(costs.extras, :extras, discounts),
-    top_up: off_part(costs.top_up, :top_up, discounts),
-  }
+pub spec fn is_discount_by_part(lost: Parts, costs: Parts, discounts: [Discount]) -> Bool {
+  lost.meals == min(costs.meals, offered(discounts, :meals))
+    and lost.bottles == min(costs.bottles, offered(discounts, :bottles))
+    and lost.extras == min(costs.extras, offered(discounts, :extras))
+    and lost.top_up == min(costs.top_up, offered(discounts, :top_up))
 }
 
 // A discount as it's listed, with what it really took off the whole event.
-pub data Applied is Json { discount: format.Flat<Discount>, taken_off: Cost }
-
-fn cost_of(costs: Parts, part: Part) -> Cost {
-  match part {
-    :meals => costs.meals
-    :bottles => costs.bottles
-    :extras => costs.extras
-    :top_up => costs.top_up
-  }
-}
+pub data ListedDiscount is Json { discount: format.Flat<Discount>, taken_off: Cost }
 
 // Whether each discount is listed, and takes off all that it can of what the older ones have left.
-pub spec fn are_used_in_order(listed: [Applied], costs: Parts, discounts: [Discount]) -> Bool {
+pub spec fn are_used_in_order(
+  listed: [ListedDiscount],
+  costs: Parts,
+  discounts: [Discount],
+) -> Bool {
   listed.size == discounts.size and every i, discount in discounts {
-    left = max(cost_of(costs, discount.part) - offered(discounts[..i], discount.part), 0)
+    left = max(costs.get(discount.part) - offered(discounts[..i], discount.part), 0)
     listed[i].discount.value == discount and listed[i].taken_off == min(discount.amount, left)
   }
 }
 
-spec fn all_taken_off(costs: Parts, discounts: [Discount]) -> Money {
-  min(costs.meals, offered(discounts, :meals))
-    + min(costs.bottles, offered(discounts, :bottles))
-    + min(costs.extras, offered(discounts, :extras))
-    + min(costs.top_up, offered(discounts, :top_up))
-}
-
-pub fn itemize(costs: Parts, discounts: [Discount]) -> List<Applied> {
+// Works out what each discount takes off. Every other amount of discount is a sum of these.
+pub fn itemize(costs: Parts, discounts: [Discount]) -> List<ListedDiscount> {
   claim are_used_in_order(result, costs, discounts)
-  claim result.sum(applied => applied.taken_off) == all_taken_off(costs, discounts)
+  claim is_discount_by_part(by_part(result), costs, discounts)
 
-  var listed = List<Applied>()
+  var listed = List<ListedDiscount>()
   for at, discount in discounts {
-    invariant listed.sum(applied => applied.taken_off) == all_taken_off(costs, discounts[..at])
+    invariant is_discount_by_part(by_part(listed), costs, discounts[..at])
 
-    cost = cost_of(costs, discount.part)
-    left = cost - off_part(cost, discount.part, discounts[..at])
-    listed.push(Applied { discount: format.Flat(discount), taken_off: min(discount.amount, left) })
+    left = costs.get(discount.part) - sum_for(discount.part, listed)
+    listed.push(ListedDiscount {
+      discount: format.Flat(discount),
+      taken_off: min(discount.amount, left),
+    })
   }
 
   listed
+}
+
+pub fn by_part(listed: [ListedDiscount]) -> Parts {
+  claim result.total() == listed.sum(each => each.taken_off)
+
+  Parts {
+    meals: sum_for(:meals, listed),
+    bottles: sum_for(:bottles, listed),
+    extras: sum_for(:extras, listed),
+    top_up: sum_for(:top_up, listed),
+  }
+}
+
+fn sum_for(part: Part, listed: [ListedDiscount]) -> Cost {
+  listed.sum(each => if each.discount.value.part == part { Money(each.taken_off) } else { 0 })
 }
 
 data NewDiscount is Json { name: Name, part: Part, amount: DiscountAmount }

@@ -1,14 +1,29 @@
 // The four parts of an event's cost, and each host's share of them.
+import json { Json }
+import sql { Row }
 import ./extras { Extra }
 import ./hosts { Host, every_part_has_a_payer }
 import ./tallies { BilledLine }
 import ./units { Amount, Cost, Money, Weight }
+
+pub type Part = meals | bottles | extras | top_up
+pub Part is Json
+pub Part is Row
 
 // An amount for each part. `top_up` is what it takes to reach the minimum spend.
 pub data Parts { meals: Cost, bottles: Cost, extras: Cost, top_up: Cost }
 
 pub fn Parts.new(meals: Cost, bottles: Cost, extras: Cost, top_up: Cost) -> Parts {
   Parts { meals, bottles, extras, top_up }
+}
+
+pub fn Parts.get(self, part: Part) -> Cost {
+  match part {
+    :meals => @meals
+    :bottles => @bottles
+    :extras => @extras
+    :top_up => @top_up
+  }
 }
 
 pub fn Parts.total(self) -> Money { @meals + @bottles + @extras + @top_up }
@@ -22,8 +37,13 @@ pub spec fn Parts.fit_in(self, other: Parts) -> Bool {
     and @top_up <= other.top_up
 }
 
-pub fn Parts.less(self, off: Parts) -> Parts {
-  Parts(@meals - off.meals, @bottles - off.bottles, @extras - off.extras, @top_up - off.top_up)
+pub fn Parts.less(self, other: Parts) -> Parts {
+  Parts(
+    @meals - other.meals,
+    @bottles - other.bottles,
+    @extras - other.extras,
+    @top_up - other.top_up,
+  )
 }
 
 pub fn for_event(

@@ -6,7 +6,7 @@ import server/http
 import server/verbs { Verbs }
 import ./access { Event, Scope, User, Viewer }
 import ./charges { Charges }
-import ./discounts { Applied, are_used_in_order, is_taken_off }
+import ./discounts { ListedDiscount, are_used_in_order, is_discount_by_part }
 import ./extras { Extra }
 import ./holds
 import ./menu { Kind }
@@ -68,7 +68,7 @@ pub type Statement {
   approved_extras: List<Extra>,
   pub readonly pending_extras: List<Extra>,
   minimum_spend: Amount,
-  pub readonly discounts: List<Applied>,
+  pub readonly discounts: List<ListedDiscount>,
   pub readonly service_percent: Percent,
   pub readonly tax_percent: Percent,
   pub readonly charges: Charges,
@@ -95,7 +95,7 @@ pub type Statement {
   claim @charges.meals + @charges.bottles + @charges.extras + @charges.top_up
     == max(@charges.meals + @charges.bottles + @charges.extras, @minimum_spend)
   // What the listed discounts say that they took off is what came off.
-  claim @discounts.sum(applied => applied.taken_off) == @charges.discount
+  claim @discounts.sum(listed => listed.taken_off) == @charges.discount
   // The shares add up to the total, and so does each part of them.
   claim @shares.sum(share => share.charges.total) == @charges.total
   claim @shares.sum(share => share.charges.meals) == @charges.meals
@@ -151,7 +151,11 @@ fn draw_up(records: Records, stage: Stage) -> Statement uses nothing {
   claim result.stage == stage
   claim result.minimum_spend == records.event.minimum_spend
   claim are_used_in_order(result.discounts, result.charges.parts(), records.discounts)
-  claim is_taken_off(result.charges.off, result.charges.parts(), records.discounts)
+  claim is_discount_by_part(
+    result.charges.discount_by_part,
+    result.charges.parts(),
+    records.discounts,
+  )
   claim result.approved_extras == records.extras.filter(extra => extra.status == :approved)
   claim result.pending_extras == records.extras.filter(extra => extra.status == :pending)
 
@@ -230,7 +234,8 @@ fn draw_up(records: Records, stage: Stage) -> Statement uses nothing {
   shortfall: Cost = if records.event.bills_shortfall() { shortfall_of(meals, dishes) } else { 0 }
   costs = parts.for_event(meals, shortfall, bottles, records.extras, records.event.minimum_spend)
   billed = rates.to_bill(records.event, records.order)
-  whole = charges.for_event(costs, records.discounts, billed)
+  listed = discounts.itemize(costs, records.discounts)
+  whole = charges.for_event(costs, discounts.by_part(listed), billed)
   shares = charges.share_out(whole, records.hosts)
   Statement {
     stage,
@@ -246,7 +251,7 @@ fn draw_up(records: Records, stage: Stage) -> Statement uses nothing {
     approved_extras: records.extras.filter(extra => extra.status == :approved),
     pending_extras: records.extras.filter(extra => extra.status == :pending),
     minimum_spend: records.event.minimum_spend,
-    discounts: discounts.itemize(costs, records.discounts),
+    discounts: listed,
     service_percent: billed.service_percent,
     tax_percent: billed.tax_percent,
     charges: whole,

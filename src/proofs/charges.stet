@@ -10,15 +10,18 @@ proof fn shares_add_up(
   shares: [Charges],
   event: Charges,
   costs: [Parts],
-  offs: [Parts],
+  discounts: [Parts],
   services: [Money],
   taxes: [Money],
 ) {
   require costs.size == shares.size and add_up_to(costs, event.parts())
-  require offs.size == shares.size and add_up_to(offs, event.off)
+  require discounts.size == shares.size and add_up_to(discounts, event.discount_by_part)
   require services.size == shares.size and services.sum() == event.service
   require taxes.size == shares.size and taxes.sum() == event.tax
-  require every i, share in shares { share.parts() == costs[i] and share.off == offs[i] }
+  require every i, share in shares {
+    share.parts() == costs[i] and share.discount_by_part == discounts[i]
+  }
+
   require every i, share in shares { share.service == services[i] and share.tax == taxes[i] }
   claim shares.sum(share => share.meals) == event.meals
   claim shares.sum(share => share.bottles) == event.bottles
@@ -29,8 +32,8 @@ proof fn shares_add_up(
   claim shares.sum(share => share.discount) == event.discount
   claim shares.sum(share => share.total) == event.total
 
-  prove shares.sum(share => share.off.meals) == event.off.meals
-  prove shares.sum(share => share.off.bottles) == event.off.bottles
-  prove shares.sum(share => share.off.extras) == event.off.extras
-  prove shares.sum(share => share.off.top_up) == event.off.top_up
+  prove shares.sum(share => share.discount_by_part.meals) == event.discount_by_part.meals
+  prove shares.sum(share => share.discount_by_part.bottles) == event.discount_by_part.bottles
+  prove shares.sum(share => share.discount_by_part.extras) == event.discount_by_part.extras
+  prove shares.sum(share => share.discount_by_part.top_up) == event.discount_by_part.top_up
 }
