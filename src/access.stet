@@ -124,9 +124,6 @@ pub Event is Json {
   skip settled_by_shortfall_rule
 }
 
-// An event that was settled before there were shortfalls keeps its amounts.
-pub fn Event.bills_shortfall(self) -> Bool { @settled_at is none or @settled_by_shortfall_rule }
-
 pub fn Event.check_started(self) {
   if Clock.now() < @starts_at {
     fail error.conflict("the event hasn't started", code: "not_started")

@@ -146,6 +146,11 @@ proof fn lines_agree(records: Records, all: [Tally], lines: [BilledLine], kind: 
   }
 }
 
+// An event that was settled before there were shortfalls keeps its amounts.
+fn bills_shortfall(event: Event) -> Bool {
+  event.settled_at is none or event.settled_by_shortfall_rule
+}
+
 // This reads no clock, so a statement only changes when its records or its stage do.
 fn draw_up(records: Records, stage: Stage) -> Statement uses nothing {
   claim result.stage == stage
@@ -231,7 +236,7 @@ fn draw_up(records: Records, stage: Stage) -> Statement uses nothing {
     lines_agree(records, all, bottles, :bottle)
   }
 
-  shortfall: Cost = if records.event.bills_shortfall() { shortfall_of(meals, dishes) } else { 0 }
+  shortfall: Cost = if bills_shortfall(records.event) { shortfall_of(meals, dishes) } else { 0 }
   costs = parts.for_event(meals, shortfall, bottles, records.extras, records.event.minimum_spend)
   billed = rates.to_bill(records.event, records.order)
   listed = discounts.itemize(costs, records.discounts)
@@ -273,7 +278,7 @@ pub proof fn moving_changes_no_amount(
   require moved.minimum_spend == records.event.minimum_spend
   require moved.service_percent == records.event.service_percent
   require moved.tax_percent == records.event.tax_percent
-  require moved.bills_shortfall() == records.event.bills_shortfall()
+  require bills_shortfall(moved) == bills_shortfall(records.event)
   claim if draw_up(records, was) returns one
       and draw_up(Records { ..records, event: moved, guaranteed_order }, stage) returns other {
     one.charges == other.charges and one.shares == other.shares
