@@ -48,6 +48,10 @@ pub spec fn are_used_in_order(
   }
 }
 
+spec fn taken_off_part(listed: [ListedDiscount], part: Part) -> Money {
+  listed.sum(each => if each.discount.value.part == part { each.taken_off } else { 0 })
+}
+
 // Works out what each discount takes off. Every other amount of discount is a sum of these.
 pub fn itemize(costs: Parts, discounts: [Discount]) -> List<ListedDiscount> {
   claim are_used_in_order(result, costs, discounts)
@@ -55,7 +59,10 @@ pub fn itemize(costs: Parts, discounts: [Discount]) -> List<ListedDiscount> {
 
   var listed = List<ListedDiscount>()
   for at, discount in discounts {
-    invariant is_discount_by_part(by_part(listed), costs, discounts[..at])
+    invariant are_used_in_order(listed, costs, discounts[..at])
+    invariant every part: Part {
+      taken_off_part(listed, part) == min(costs.get(part), offered(discounts[..at], part))
+    }
 
     left = costs.get(discount.part) - sum_for(discount.part, listed)
     listed.push(ListedDiscount {
@@ -79,6 +86,8 @@ pub fn by_part(listed: [ListedDiscount]) -> Parts {
 }
 
 fn sum_for(part: Part, listed: [ListedDiscount]) -> Cost {
+  claim result == taken_off_part(listed, part)
+
   listed.sum(each => if each.discount.value.part == part { Money(each.taken_off) } else { 0 })
 }
 
