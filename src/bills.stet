@@ -48,18 +48,7 @@ fn bill_for(account_id: Int, statement: Statement, deposits: [Deposit]) -> Bill?
       and bill.event_total == statement.charges.total
   }
 
-  // A host is credited with all of their own deposits, and is shown nobody else's.
-  claim if result is some(bill) {
-    bill.share.total - bill.balance_due
-        == deposits.sum(deposit => if deposit.account_id == account_id {
-          deposit.amount
-        } else {
-          0
-        })
-      and every deposit in bill.deposits { deposit.account_id == account_id }
-  }
-
-  // Each of their own is listed once, and the list accounts for all that comes off their share.
+  // A host is shown each of their own deposits once, and nobody else's, and is credited with those.
   claim if result is some(bill) {
     bill.deposits == deposits.filter(deposit => deposit.account_id == account_id)
       and bill.balance_due == bill.share.total - bill.deposits.sum(deposit => deposit.amount)

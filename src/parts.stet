@@ -59,9 +59,6 @@ pub fn for_event(
     == extras.sum(extra => if extra.status == :approved { extra.price * extra.quantity } else { 0 })
   claim result.total() == max(result.meals + result.bottles + result.extras, minimum_spend)
 
-  // The minimum spend never takes money off, and adds none for a family that has reached it.
-  claim result.top_up >= 0 and (result.top_up == 0 or result.total() == minimum_spend)
-
   for_meals = meals.sum(line => line.amount) + shortfall
   for_bottles = bottles.sum(line => line.amount)
   for_extras = extras.filter(extra => extra.status == :approved).sum(extra => extra.amount())

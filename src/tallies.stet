@@ -186,10 +186,8 @@ pub spec fn is_each_billed_once(ordered: Int, opened: Int, set_aside: Int) -> Bo
 pub fn bottles_beyond_order(before: Tally, opened: Quantity) -> Int {
   claim 0 <= result <= opened
 
-  // Each bottle is billed under the order or becomes an extra, and never both.
-  claim min(before.served + opened, before.ordered) + result
-    == min(before.served, before.ordered) + opened
-
+  // Each bottle is billed under the order or becomes an extra, and never both. This is in the words
+  // that the proof of `servings.record` needs.
   claim every set_aside: Int {
     if is_each_billed_once(before.ordered, before.served, set_aside) {
       is_each_billed_once(before.ordered, before.served + opened, set_aside + result)
