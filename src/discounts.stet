@@ -55,7 +55,9 @@ spec fn taken_off_part(listed: [ListedDiscount], part: Part) -> Money {
 // Works out what each discount takes off. Every other amount of discount is a sum of these.
 pub fn itemize(costs: Parts, discounts: [Discount]) -> List<ListedDiscount> {
   claim are_used_in_order(result, costs, discounts)
-  claim is_discount_by_part(by_part(result), costs, discounts)
+  claim every part: Part {
+    taken_off_part(result, part) == min(costs.get(part), offered(discounts, part))
+  }
 
   var listed = List<ListedDiscount>()
   for at, discount in discounts {
@@ -75,7 +77,8 @@ pub fn itemize(costs: Parts, discounts: [Discount]) -> List<ListedDiscount> {
 }
 
 pub fn by_part(listed: [ListedDiscount]) -> Parts {
-  claim result.total() == listed.sum(each => each.taken_off)
+  claim result.meals + result.bottles + result.extras + result.top_up
+    == listed.sum(each => each.taken_off)
 
   Parts {
     meals: sum_for(:meals, listed),
