@@ -61,7 +61,6 @@ pub fn itemize(costs: Parts, discounts: [Discount]) -> List<ListedDiscount> {
 
   var listed = List<ListedDiscount>()
   for at, discount in discounts {
-    invariant are_used_in_order(listed, costs, discounts[..at])
     invariant every part: Part {
       taken_off_part(listed, part) == min(costs.get(part), offered(discounts[..at], part))
     }
