@@ -77,6 +77,16 @@ test "between the cutoff and the start, the wine can still be taken off the orde
   })
 }
 
+test "all of a settled event's meals are guaranteed, even if the clock is behind its cutoff" {
+  with_server(() => {
+    party = book_party()
+    _ = party.sign(party.ann, 0, [(party.beef, 30)])
+    expect party.statement().int_at("meal_counts.guaranteed") == 0
+    expect broken_rule(["update event set settled_at = now()"]) == ""
+    expect party.statement().int_at("meal_counts.guaranteed") == 30
+  })
+}
+
 type Few = Int where 0 <= it <= 3
 
 test "whatever is signed during dinner, the hall is paid for the most of each bottle that was ordered" (

@@ -9,7 +9,7 @@ import ./access { AuthorizedHost, User }
 import ./common { check_room }
 import ./holds
 import ./menu
-import ./orders { OrderLine, Order, Signature }
+import ./orders { Order, OrderLine, Signature }
 import ./servings { has_begun_serving }
 
 pub fn add_routes(edit router: http.Router<User>) {
