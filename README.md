@@ -1,26 +1,52 @@
 # Banquet guarantees and extras
 
-An HTTP service on Postgres that settles a family's celebration at a banquet hall. Staff book the
-event and price its menu. The relatives who host it sign an order, whose meals become a guarantee at
-the cutoff. Staff record what's served and requested that evening, and each host gets a bill with
-their share, after discounts, service and tax, their deposits and the extras that still await
-approval.
+This is an HTTP service for a banquet hall. It works out what a family owes for a celebration, and
+gives a bill to each of the relatives who pay for it. It keeps its data in Postgres.
 
-[NOTES.md](NOTES.md) has the rules, including those that the brief left open.
+## How an event goes
+
+1. **Staff book the event** and price its menu. The relatives who pay are its *hosts*, and at least
+   one of them is *authorized* to sign and approve for the family. The booking has a start, a
+   *minimum spend* and a *cutoff*, which is the deadline for lowering the number of meals.
+2. **An authorized host signs an order** for dishes and bottles, and may keep changing it. From the
+   cutoff, its meals are a *guarantee*: more may be added, but none taken off, and the family pays
+   for them even if fewer guests come. From the start, no bottle may be taken off either.
+3. **Staff record the evening.** A *serving* is some plates or bottles, and a *swap* is a serving
+   that replaces a dish which a guest already had. Anything else that's asked for is an *extra*,
+   and so is any bottle beyond the order. An authorized host approves or declines each extra.
+4. **Staff settle the event,** which makes its bills final. The *statement* shows the whole event's
+   cost, and each host's *bill* shows their share, less the deposits that they've paid.
+
+The cost has four *parts*:
+
+- The **meals** are billed for the number ordered or the number served, whichever is more. A guest
+  who swaps is one meal, at the price of the dish that they ended up with. If cheaper plates bring
+  the meals below what the ordered dishes cost, the difference is added back as a *shortfall*.
+- The **bottles** are those that were both ordered and opened.
+- The **extras** are those that were approved.
+- The **top-up** is whatever it takes to bring the other three up to the minimum spend.
+
+Staff may give a discount on any one part. A service charge and tax are then added. Each host has a
+*weight* for the meals, the bottles and the extras, and pays in proportion to it. The top-up is
+shared as the meals are. [NOTES.md](NOTES.md) has the rules that must always hold, and the
+details that this page leaves out.
 
 ## Running it
 
-Build it with `stet release`. It needs Postgres 14 or later, and creates its own tables. Several
-copies can share one database. A build from before there were rates and discounts leaves them off
-its bills, so stop any such copy before staff enter one. One from before events could be moved
-answers 500, and not 409, to an order that's below what was held at a move. One from before
-there were shortfalls leaves them off too, and an event that it settles is never billed one.
+You need Postgres 14 or later, and an empty database, where the server creates its own tables. Put
+that database's address in the second line. The server listens on `HOST` and `PORT`, which are
+127.0.0.1 and 8080 by default.
 
-    export DATABASE_URL=postgres://user:password@localhost/banquets
-    export ADMIN_TOKEN=$(openssl rand -hex 16)    # signs in the first member of staff
-    out/main &                                    # listens on HOST:PORT, or 127.0.0.1:8080
+```sh
+stet release                                  # builds out/main
+export DATABASE_URL=postgres://user:password@localhost/banquets
+export ADMIN_TOKEN=$(openssl rand -hex 16)    # signs in the first member of staff
+out/main &
+until curl -sf 127.0.0.1:8080/healthz; do sleep 1; done
+```
 
-This settles a dinner that has already taken place, on an empty database:
+In the same shell, this books and settles a dinner that has already taken place. It needs curl 7.82
+or later, and its ids are those that an empty database hands out.
 
 ```sh
 as() { token=$1 path=$2; shift 2; curl -s "127.0.0.1:8080$path" -H "Authorization: Bearer $token" "$@"; echo; }
@@ -56,6 +82,10 @@ as $ADMIN_TOKEN /events/1/settle -X POST
 as $ANN /events/1/statement
 ```
 
+The last reply is the final statement. Its meals are 1,800.00, of which 20.00 is the shortfall from
+the two swaps. Its bottles are 213.00 and its extras 191.00, so a top-up of 296.00 brings the total
+to the minimum spend of 2,500.00.
+
 ## Routes
 
 A path that starts with `…` is under `/events/:event`. Anyone who isn't staff or one of that event's
@@ -69,9 +99,9 @@ hosts is refused there.
 | `POST /events` | Staff | Books an event, whose `service_percent` and `tax_percent` are 0 by default |
 | `GET /events`, `GET …` | Staff, hosts | Lists the caller's events, or shows one with its hosts |
 | `PUT …/hosts` | Staff | Replaces the `hosts`, with their weights and authority |
-| `PUT …/dates` | Staff | Moves the event, and needs both `starts_at` and `cutoff_at`. What was already guaranteed or held stays so. To take a future date into the past, it also needs `"allow_past": true`. Any servings have to be voided before it can start in the future |
+| `PUT …/dates` | Staff | Moves the event, and needs both `starts_at` and `cutoff_at`. What couldn't be taken off the order still can't. To take a future date into the past, it also needs `"allow_past": true`. Any servings have to be voided before it can start in the future |
 | `PUT …/rates` | Staff | Changes the `service_percent` and the `tax_percent`, and needs both |
-| `POST …/menu`, `DELETE …/menu/:id` | Staff | Adds a dish or a bottle, or removes one that was never used |
+| `POST …/menu`, `DELETE …/menu/:id` | Staff | Adds a dish or a bottle, or removes one that no order or serving has ever named |
 | `POST …/orders` | Authorized hosts | Signs a new version of the whole order |
 | `GET …/orders/latest`, `GET …/orders/:version` | Staff, hosts | Shows a version, who signed it, and its `service_percent` |
 | `POST …/servings`, `DELETE …/servings/:id` | Staff | Records or voids meals, a swap or bottles. A dish that was added after the signing can't cost more than the dearest that was ordered |
@@ -95,7 +125,20 @@ servings and extras come in pages: pass a reply's `next` as `?after=`. A refusal
 `{"error": "why"}`, usually with a `code`. Send an `Idempotency-Key` header with a write, and a retry
 within a day won't record it twice. Making a token is the exception: each retry makes a new one.
 
+## Upgrading
+
+Several copies of the server can share one database. While one of them is an old build, take care:
+
+- A build from before there were rates and discounts leaves them off its bills, so stop any such
+  copy before staff enter one.
+- One from before events could be moved answers 500, and not 409, to an order that's below what was
+  held at a move.
+- One from before there were shortfalls leaves them off too, and an event that it settles is never
+  billed one.
+
 ## What's proved and what's tested
+
+`stet prove` checks the proofs, which cover every input, and `stet test --scripts` runs the tests.
 
 A proof knows which functions are called and with what, but not what a SQL statement reads or
 writes. So each proof below is about the values that some function is given and hands on. The code
@@ -109,11 +152,10 @@ functions. The tests try today's routes, and the database makes the checks that 
 ### Proved
 
 - **Every statement adds up.** The meals billed are the greater of the number ordered and the number
-  served. Each line's amount is its price times its count. There are four *parts*: the meals, the
-  bottles and the extras, which are each the sum of their lines, plus any shortfall for the meals,
-  and the top-up, which is whatever those three fall short of the minimum spend. The extras that are
-  charged are exactly those marked approved. The total is the four parts, less the discount, plus
-  service and tax.
+  served. Each line's amount is its price times its count. The meals, the bottles and the extras are
+  each the sum of their lines, plus any shortfall for the meals. The top-up is what those three lack
+  of the minimum spend. The extras that are charged are exactly those marked approved. The total is
+  the four parts, less the discount, plus service and tax.
 - **The guarantee keeps its value.** Before discounts, the meals come to at least the latest order's
   dishes at their prices, and to exactly that if there's a shortfall. The exception is an event
   that an earlier build settled, which has no shortfall. Telling those apart, by a mark that the
@@ -190,7 +232,7 @@ functions. The tests try today's routes, and the database makes the checks that 
 
 ### Only tested
 
-The tests run the real server on Postgres.
+The tests run the real server on Postgres. They check these things, which no proof covers:
 
 - The SQL that reads and saves the records, the JSON that's sent, and that valid requests are
   accepted. src/main.tests plays generated evenings and moves beside a plain model, and compares the
@@ -198,7 +240,7 @@ The tests run the real server on Postgres.
 - Who may call each route, and that families are kept apart (src/access.tests). That includes that
   the host who's named on an order or an approval is the one who sent it.
 - That a host whose deposits are all voided can be dropped, and then can't see the event
-  (src/events.tests), and that the list of accounts shows nothing of tokens (src/accounts.tests).
+  (src/hosts.tests), and that the list of accounts shows nothing of tokens (src/accounts.tests).
 - That no route which writes accepts a token that's replaced while the request is on its way
   (src/accounts.tests).
 - That nothing which another host is sent, refusals included, depends on a host's deposit.
@@ -207,6 +249,6 @@ The tests run the real server on Postgres.
 - That a new release doesn't change a settled bill. Bills are worked out on each read, so
   src/database.tests pins one that the first release stored, and one from just before shortfalls.
 - That `/healthz` fails while the database is stopped, silent or dropping connections, and passes
-  once it's back (src/database.tests).
+  once it's back (src/health.tests).
 - Requests that race or are retried. `test/largest_event.py` fills an event to every quota through
   two copies of the server, and checks that each host's discount, service and tax are exact.
